@@ -1,0 +1,16 @@
+# Notes
+
+## Open questions about the spec
+- **Does a replacement's direction include the order of installing?** We say yes. If `new` replaces `old`, installing `old` over `new` is a clash, though dpkg would let it pass.
+- **May two packages ship the same link, with the same target?** We say no. The spec only lets them share a directory.
+- **Is it a clash when two paths of one package reach the same file?** The spec speaks of two packages, so this is only a warning.
+- **Is it a clash when one package has a link where another has a directory?** We say no: the directory follows the link, whichever came first. It's a clash if that leads to a file.
+
+## Rules that must always hold
+1. If two installed packages claim one file after any step, I'm told, with the packages, versions, paths and step, even if a later step mends it.
+2. Paths are compared by where they lead, through the links that are installed at that step and no others.
+3. Sharing a directory is never a clash.
+4. A package loses a file only to one that came later, and that declares that it replaces that very version.
+5. Packages that conflict are never said to clash. A sequence that needs both is reported as impossible.
+6. A link loop is reported, and never hangs the check.
+7. A mistake in the input is never taken for a clean result.
