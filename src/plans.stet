@@ -1,0 +1,152 @@
+// Puts the lines of all the input files together, and checks what they say about each other.
+import ./manifest { Release }
+import ./syntax { Line, mistake, parse_line }
+import ./version { Version }
+
+// Something to check: a sequence, or an installation that no sequence starts from. It starts with
+// at most one version of each package, and only removes packages that are installed.
+pub data Plan { title: Text, start: List<Frozen<Release>>, steps: List<Step> }
+pub type Step = install(Frozen<Release>) | remove(name: Text)
+
+pub data Source { name: Text, contents: List<u8> }
+pub data InvalidInput { message: Text }
+
+// A line may refer to something that's defined later, or in another source.
+pub fn load(sources: [Source]) -> List<Plan> {
+  var draft = Draft {}
+  for source in sources { draft.add_source(source) }
+  plans = draft.plans()
+  if plans.is_empty() {
+    fail InvalidInput { message: "nothing to check: the input has no installation or sequence" }
+  }
+
+  plans
+}
+
+data Location { source: Text, line_number: Int }
+
+fn Location.invalid(self, message: Str) -> InvalidInput {
+  InvalidInput { message: "{@source}:{@line_number}: {message}" }
+}
+
+// A release that a line names. It's looked up once all the input has been read.
+data Mention { name: Text, version: Version, location: Location }
+type DraftStep = install(Mention) | remove(name: Text, location: Location)
+data DraftSequence { start: Text?, location: Location, steps: List<DraftStep> = [] }
+
+// The block that the next line belongs to.
+type Block = outside | package(position: Int) | installation(name: Text) | sequence(name: Text)
+
+type Draft {
+  block: Block = :outside,
+  releases: Map<(Text, List<Int>), Frozen<Release>> = Map(),  // by name and version key
+  installations: Map<Text, Map<Text, Mention>> = Map(),
+  sequences: Map<Text, DraftSequence> = Map(),
+}
+
+fn Draft.add_source(edit self, source: Source) {
+  @block = :outside
+  contents = source.contents.strip_prefix("\u{feff}") else source.contents[..]
+  var location = Location { source: source.name, line_number: 0 }
+  for bytes in contents.split('\n') {
+    location.line_number += 1
+    {
+      if parse_line(bytes) is some(line) { @add_line(line, location) }
+    } catch e {
+      fail location.invalid(e.message)
+    }
+  }
+}
+
+fn Draft.add_line(edit self, line: Line, location: Location) {
+  match (line, @block) {
+    (:package(name, version), _) => @begin_package(Release { name, version })
+    (:entry(entry), :package(at)) => {
+      @releases.value_at(at).edit_value(release => release.entries.push(entry))
+    }
+    (:replaces(relation), :package(at)) => {
+      @releases.value_at(at).edit_value(release => release.replacements.push(relation))
+    }
+    (:conflicts(relation), :package(at)) => {
+      @releases.value_at(at).edit_value(release => release.conflicts.push(relation))
+    }
+    (:entry(_) | :replaces(_) | :conflicts(_), _) => fail mistake("this line belongs in a package")
+
+    (:installation(name), _) => {
+      if @installations.has(name) { fail mistake("installation {name} is defined twice") }
+      @installations[name] = Map()
+      @block = :installation(name)
+    }
+    (:has(name, version), :installation(current)) => {
+      if @installations[current].has(name) { fail mistake("{current} already has {name}") }
+      @installations[current][name] = Mention { name, version, location }
+    }
+    (:has(_, _), _) => fail mistake("this line belongs in an installation")
+
+    (:sequence(name, start), _) => {
+      if @sequences.has(name) { fail mistake("sequence {name} is defined twice") }
+      @sequences[name] = DraftSequence { start, location }
+      @block = :sequence(name)
+    }
+    (:install(name, version), :sequence(current)) => {
+      @sequences[current].steps.push(:install(Mention { name, version, location }))
+    }
+    (:remove(name), :sequence(current)) => @sequences[current].steps.push(:remove(name, location))
+    (:install(_, _) | :remove(_), _) => fail mistake("this line belongs in a sequence")
+  }
+}
+
+fn Draft.begin_package(edit self, take release: Release) {
+  key: (Text, List<Int>) = (release.name, release.version.key)
+  if @releases.has(key) { fail mistake("package {release.label()} is defined twice") }
+  @block = :package(@releases.size)
+  @releases[key] = Frozen.of(release)
+}
+
+fn Draft.plans(self) -> List<Plan> {
+  var plans = List<Plan>()
+  used = Set.of(@sequences.filter_map((_, sequence) => sequence.start))
+  for name, members in @installations {
+    if used.has(name) { continue }
+    plans.push(Plan { title: "installation {name}", start: @find_all(members), steps: [] })
+  }
+
+  for name, sequence in @sequences { plans.push(@plan_sequence(name, sequence)) }
+  plans
+}
+
+fn Draft.plan_sequence(self, name: Str, sequence: DraftSequence) -> Plan {
+  var plan = Plan { title: "sequence {name}", start: [], steps: [] }, installed = Set<Text>()
+  if sequence.start is some(start) {
+    members = @installations.get(start)
+      else fail sequence.location.invalid("there's no installation {start}")
+    plan.title.add(" from {start}")
+    plan.start = @find_all(members)
+    installed.extend(members.keys())
+  }
+
+  for step in sequence.steps {
+    match step {
+      :install(mention) => {
+        installed.add(mention.name)
+        plan.steps.push(:install(@find(mention)))
+      }
+      :remove(package, location) => {
+        if not installed.has(package) { fail location.invalid("{package} isn't installed here") }
+        installed.swap_remove(package)
+        plan.steps.push(:remove(package))
+      }
+    }
+  }
+
+  plan
+}
+
+fn Draft.find_all(self, members: Map<Text, Mention>) -> List<Frozen<Release>> {
+  members.map((_, mention) => @find(mention))
+}
+
+fn Draft.find(self, mention: Mention) -> Frozen<Release> {
+  @releases.get((mention.name, mention.version.key))
+    else fail mention.location.invalid("there's no package {mention.name} {mention.version.text}")
+}
