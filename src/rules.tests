@@ -1,0 +1,51 @@
+import ./plans { Source }
+
+// `label` is a name and a version, and `body` is the rest of the manifest.
+fn package(label: Str, body: Str = "") -> Frozen<Release> {
+  text = "package {label}\n{body}\ninstallation i\nhas {label}"
+  plans.load([Source { name: "test", contents: copy text.bytes }])[0].start[0]
+}
+
+fn stake(release: Frozen<Release>, arrival: Int, kind: Kind = :file) -> Stake {
+  Stake { release, arrival, entry: 0, kind }
+}
+
+test "a replacement holds in its direction and its ranges" {
+  taker = package("new 1", "replaces old >= 2 < 4\nreplaces old = 5")
+  expect [1, 2, 3, 4, 5, 6].filter(n => replaces(taker, package("old {n}"))) == [2, 3, 5]
+  expect not replaces(package("old 2"), taker)
+  expect not replaces(taker, package("other 2"))
+}
+
+test "only the later package takes over, and never a directory" {
+  (taker, loser) = (package("new 1", "replaces old"), package("old 1"))
+  expect losers([stake(taker, 2), stake(loser, 1)]) == [stake(loser, 1)]
+  expect losers([stake(taker, 1), stake(loser, 2)]).is_empty()
+  expect losers([stake(taker, 2), stake(loser, 1, :directory)]).is_empty()
+  expect losers([stake(taker, 2, :directory), stake(loser, 1, :link)]).is_empty()
+}
+
+test "each colliding pair is given once" {
+  kinds: List<Kind> = [:directory, :link, :file, :link, :directory]
+  expect collisions(kinds.map(kind => stake(package("a 1"), 0, kind))).sorted()
+    == [(0, 2), (1, 2), (1, 3), (2, 3), (2, 4)]
+}
+
+test "a conflict needs another package, in range" {
+  releases = [
+    package("a 1", "conflicts a\nconflicts b < 2\nconflicts c < 2\nconflicts b\nconflicts absent"),
+    package("b 1"),
+    package("c 2"),
+  ]
+  expect conflicts(Map.of(releases, release => (release.name, release))) == [("a", "b")]
+}
+
+test "an installation's packages arrive after those that they replace" {
+  start = [
+    package("a 1", "replaces b"),
+    package("b 1", "replaces a\nreplaces c"),
+    package("c 1", "replaces a"),
+  ]
+  expect arrival_order(start).map(release => release.name) == ["a", "c", "b"]
+  expect arrival_order(start.reversed()) == arrival_order(start)
+}
