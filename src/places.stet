@@ -1,0 +1,35 @@
+// Numbers the places in a file system, so that they're cheap to store and compare.
+
+pub type Place = index of Tree.nodes
+
+// It has every place that has been asked for, whether or not anything is installed there.
+pub type Tree { nodes: List<Node> }
+type Node { name: Text, parent: Place?, children: Map<Text, Place> = Map() }
+
+pub fn Tree.new() -> Tree { Tree { nodes: [Node { name: "", parent: none }] } }
+
+pub fn Tree.root(self) -> Place { Place.at(@nodes, 0) }
+
+pub fn Tree.parent(self, place: Place) -> Place? { @nodes[place].parent }
+
+// Moves by one name of a path, and follows no link.
+pub fn Tree.step(edit self, from: Place, name: Str) -> Place {
+  if name == "" or name == "." { return from }
+  if name == ".." { return @parent(from) else from }
+  if @nodes[from].children.get(name) is some(known) { return known }
+
+  @nodes.push(Node { name, parent: from })
+  child = Place.at(@nodes, @nodes.size - 1)
+  @nodes[from].children[name] = child
+  child
+}
+
+pub fn Tree.path(self, place: Place) -> Text {
+  var names = List<Str>(), at = place
+  while @parent(at) is some(parent) {
+    names.push(@nodes[at].name)
+    at = parent
+  }
+
+  "/{names.reversed().join("/")}"
+}
