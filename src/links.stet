@@ -34,6 +34,16 @@ pub fn Layout.locate(self, edit tree: Tree, path: Str, visit: fn(Place)) -> Plac
   tree.step(parent, name)
 }
 
+// The places from which the two layouts send a path different ways.
+pub fn Layout.differences(self, other: Layout) -> List<Place> {
+  var changed = other.redirects.keys().filter(place => not @redirects.has(place))
+  for place, redirect in @redirects {
+    if other.redirects.get(place)?.destination != redirect.destination { changed.push(place) }
+  }
+
+  changed
+}
+
 // Where several links land in one place, the last of them is followed.
 //
 // A link's own path may go through other links. So each round places every link by the layout from

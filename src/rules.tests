@@ -1,10 +1,4 @@
-import ./plans { Source }
-
-// `label` is a name and a version, and `body` is the rest of the manifest.
-fn package(label: Str, body: Str = "") -> Frozen<Release> {
-  text = "package {label}\n{body}\ninstallation i\nhas {label}"
-  plans.load([Source { name: "test", contents: copy text.bytes }])[0].start[0]
-}
+import ./helpers { package }
 
 fn stake(release: Frozen<Release>, arrival: Int, kind: Kind = :file) -> Stake {
   Stake { release, arrival, entry: 0, kind }
