@@ -7,7 +7,7 @@ import ./manifest { Entry, Release }
 import ./places { Place, Tree }
 import ./rules { Stake }
 
-pub data Collision { place: Place, first: Stake, second: Stake }
+pub data Collision { place: Place, earlier: Stake, later: Stake }
 
 type Package {
   release: Frozen<Release>,
@@ -18,6 +18,7 @@ type Package {
 }
 
 pub type Machine {
+  pub readonly releases: Map<Text, Frozen<Release>> = Map(),  // what's installed, by name
   tree: Tree,
   packages: Map<Text, Package> = Map(),  // in order of arrival
   arrivals: Int = 0,
@@ -44,6 +45,7 @@ pub fn Machine.install(edit self, release: Frozen<Release>) {
   }
 
   if not package.links.is_empty() { @have_links_changed = true }
+  @releases[release.name] = release
   @packages[release.name] = package
   @unplaced.add(release.name)
 }
@@ -52,6 +54,7 @@ pub fn Machine.remove(edit self, name: Str) {
   if not @packages.has(name) { return }
   if not @packages[name].links.is_empty() { @have_links_changed = true }
   @withdraw_stakes(name)
+  @releases.swap_remove(name)
   @packages.retain((other, _) => other != name)
   @unplaced.swap_remove(name)
 }
@@ -88,7 +91,7 @@ pub fn Machine.path(self, place: Place) -> Text { @tree.path(place) }
 // The links that the stake's own path names, in order.
 pub fn Machine.links_passed(edit self, stake: Stake) -> List<Stake> {
   var route = List<Place>()
-  _ = locate_entry(edit @tree, @layout, stake.release.entries[stake.entry], edit route)
+  _ = locate_entry(edit @tree, @layout, stake.source(), edit route)
   route.filter_map(place => @links[(try @layout.redirects.get(place)).link])
 }
 
@@ -102,7 +105,7 @@ fn Machine.lay_out_links(edit self) {
 
   var written = List<Link>()
   for stake in @links {
-    entry = stake.release.entries[stake.entry]
+    entry = stake.source()
     written.push(Link { path: entry.path, target: entry.target })
   }
 
@@ -179,7 +182,10 @@ fn Machine.give_up(edit self, stake: Stake) {
 
 fn Machine.judge(edit self, place: Place) {
   stakes = @stakes[place]
-  collisions = rules.collisions(stakes)
-    .map(((i, j)) => { Collision { place, first: stakes[i], second: stakes[j] } })
+  collisions = rules.collisions(stakes).map(((i, j)) => {
+    (earlier, later) = if stakes[i].seniority() < stakes[j].seniority() { (i, j) } else { (j, i) }
+    Collision { place, earlier: stakes[earlier], later: stakes[later] }
+  })
+
   if collisions.is_empty() { @contested.swap_remove(place) } else { @contested[place] = collisions }
 }

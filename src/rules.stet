@@ -1,7 +1,7 @@
 // Decides who conflicts, who may take over a file, and what's left to clash. Nothing here knows
 // about paths or links.
 import graph
-import ./manifest { Kind, Relation, Release }
+import ./manifest { Entry, Kind, Relation, Release }
 
 fn covers(relation: Relation, release: Release) -> Bool {
   relation.name == release.name and relation.bounds.all(bound => bound.admits(release.version))
@@ -32,6 +32,11 @@ pub fn conflicts(wanted: Map<Text, Frozen<Release>>) -> List<(Text, Text)> {
 // That entry either goes there, or goes below it and so needs a directory there. A package that's
 // installed later has a higher `arrival`.
 pub data Stake { release: Frozen<Release>, arrival: Int, entry: Int, kind: Kind }
+
+pub fn Stake.source(self) -> read Entry { @release.entries[@entry] }
+
+// Orders the stakes in one place, oldest first.
+pub fn Stake.seniority(self) -> (Int, Int, Int) { (@arrival, @entry, Int(@kind)) }
 
 // A directory doesn't collide with a link, because it follows it and is judged where that leads.
 table collide(first: Kind, second: Kind) -> Bool {
