@@ -37,6 +37,10 @@ test "links in a loop, and links into one, aren't followed" {
   expect landing(["/a b", "/b a", "/c a/d", "/e f"], "/e/x") == ("/f/x", [0, 1, 2])
 }
 
+test "a sound link below a loop isn't blamed for it" {
+  expect landing(["/a a", "/a/b /c"], "/a/b/x") == ("/c/x", [0])
+}
+
 test "a link that overwrites the link that it's installed through is a loop" {
   expect landing(["/a .", "/a/a b"], "/a/x") == ("/x", [1])
 }

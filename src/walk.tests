@@ -1,5 +1,8 @@
 import ./helpers { package }
-import ./plans { Step }
+import ./model { Model }
+import ./plans { Source, Step }
+import ./report { report }
+import ./worlds { World }
 
 fn walked(take start: List<Frozen<Release>>, take steps: List<Step>) -> Outcome {
   walk(Plan { title: "test", start, steps })
@@ -35,4 +38,57 @@ test "a loop fails the plan, but a package that overlaps itself doesn't" {
   expect looped.spans() == [(0, 1)] and looped.has_failed()
   overlapped = walked([package("a 1", "link /l -> d\nfile /l/x\nfile /d/x")], [])
   expect overlapped.spans() == [(0, none)] and not overlapped.has_failed()
+}
+
+fn in_model_words(stake: Stake) -> Text { "{stake.release.label()} {stake.source().path}" }
+
+fn Meeting.summary(self) -> Text {
+  "{@path} {in_model_words(@earlier.stake)} {in_model_words(@later.stake)}"
+}
+
+fn Outcome.problems_after(self, step: Int) -> List<Text> {
+  open = @findings.filter(finding => finding.step <= step < (finding.mended_at else step + 1))
+  problems = open.map(finding => match finding.problem {
+    :clash(meeting) => "clash {meeting.summary()}"
+    :overlap(meeting) => "overlap {meeting.summary()}"
+    :link_loop(link) => "loop {in_model_words(link)}"
+  })
+
+  problems.sorted()
+}
+
+fn compare_with_model(seed: u64) {
+  world = World.from_seed(seed)
+  outcome = walk(plans.load([Source { name: "world", contents: copy world.text.bytes }])[0])
+  var expected = Model.starting_with(world.start)
+  for step in 0..=world.moves.size {
+    if step > 0 {
+      move = world.moves[step - 1]
+      expected.installed.retain(member => member.name != move.name)
+      if move.package is some(arriving) { expected.installed.push(arriving) }
+    }
+
+    if expected.is_impossible() {
+      expect outcome.conflicts.first()?.step == step
+      expect outcome.findings.all(finding => finding.step < step)
+      return
+    }
+
+    expect outcome.problems_after(step) == expected.problems()
+  }
+
+  expect outcome.conflicts.is_empty()
+}
+
+test "after every step, the problems are those that the model finds" {
+  set_time_limit(120s)
+  compare_with_model(u64(each(0..1000)))
+}
+
+test "damaged input is refused or checked, without a crash" (seed: u64, at: u16, byte: u8?) {
+  var contents = World.from_seed(seed).text.into_bytes()
+  position = Int(at) % contents.size
+  if byte is some(damage) { contents[position] = damage } else { contents.truncate(position) }
+  all = plans.load([Source { name: "world", contents }]) catch _ { return }
+  for plan in all { expect report(plan, walk(plan)).starts_with(plan.title) }
 }

@@ -1,0 +1,167 @@
+// A slow, plain version of the checker, which shares no code with it. It keeps paths as text, and
+// compares every pair of claims afresh after each step.
+
+pub type Shape = file | directory | link(target: Text)
+pub data Item { path: Text, shape: Shape }
+pub data Versions { name: Text, low: Int, high: Int }
+
+pub data Package {
+  name: Text,
+  version: Int,
+  items: List<Item>,
+  replaced: List<Versions>,
+  excluded: List<Versions>,
+}
+
+// Packages are in order of arrival, and have only the items that they still own.
+pub data Model { installed: List<Package> = [] }
+
+fn names(declared: [Versions], other: Package) -> Bool {
+  declared.any(range => range.name == other.name and range.low <= other.version <= range.high)
+}
+
+pub fn Model.starting_with(packages: [Package]) -> Model {
+  var model = Model {}, seen = Set<Text>()
+  for package in packages.sorted_by(member => member.name[..]) {
+    model.add_after_replaced(package, packages, edit seen)
+  }
+
+  model
+}
+
+fn Model.add_after_replaced(edit self, package: Package, all: [Package], edit seen: Set<Text>) {
+  if seen.has(package.name) { return }
+  seen.add(package.name)
+  for range in package.replaced {
+    other = all.first_where(member => member.name == range.name) else continue
+    if names(package.replaced, other) and not names(other.replaced, package) {
+      @add_after_replaced(other, all, edit seen)
+    }
+  }
+
+  @installed.push(package)
+}
+
+pub fn Model.is_impossible(self) -> Bool {
+  @installed.any(a => @installed.any(b => a.name != b.name and names(a.excluded, b)))
+}
+
+// The root is "".
+fn parent(path: Str) -> Str { path.cut_last('/').0 }
+
+// Follows the link at a place, if there's one. Returns none on meeting one that it's following.
+fn real_path(links: Map<Text, Text>, place: Text, following: [Text]) -> Text? {
+  target = links.get(place) else return place
+  if following.has(place) { return none }
+  var at: Text = if target.starts_with("/") { "" } else { parent(place) }
+  for name in target.split('/') {
+    if name == ".." { at = "{parent(at)}" } else if name != "" and name != "." { at += "/{name}" }
+    at = try real_path(links, at, following + [place])
+  }
+
+  at
+}
+
+// Returns where the item lands, and the directories that it needs.
+fn land(links: Map<Text, Text>, item: Item) -> (Text, List<Text>) {
+  var at = "", needed = List<Text>()
+  parts = item.path[1..].split('/').list()
+  for depth, name in parts {
+    at += "/{name}"
+    if depth == parts.size - 1 and item.shape != :directory { break }
+    needed.push(at)
+    at = real_path(links, at, []) else at
+    var above = at[..]
+    while above != "" {
+      needed.push(above)
+      above = parent(above)
+    }
+  }
+
+  (at, needed)
+}
+
+// `owner` is a position in `installed`, and `item` is one among that package's items.
+data Need { place: Text, owner: Int, item: Int, shape: Shape }
+
+fn Model.needs(self, links: Map<Text, Text>) -> List<Need> {
+  var all = List<Need>()
+  for owner, package in @installed {
+    var seen = Set<Text>()
+    for item, shipped in package.items {
+      (place, directories) = land(links, shipped)
+      if shipped.shape != :directory { all.push(Need { place, owner, item, shape: shipped.shape }) }
+      for directory in directories {
+        if seen.has(directory) { continue }
+        seen.add(directory)
+        all.push(Need { place: directory, owner, item, shape: :directory })
+      }
+    }
+  }
+
+  all
+}
+
+// Returns the target at each place, and the owner and item of each link that loops.
+fn Model.links(self, restless: [(Int, Int)]) -> (Map<Text, Text>, List<(Int, Int)>) {
+  var links = Map<Text, Text>(), rounds = List<List<Need>>()
+  loop {
+    placed = @needs(links)
+      .filter(need => need.shape is :link(_) and not restless.has((need.owner, need.item)))
+    if rounds.has(placed) {
+      moved = placed.filter(need => not rounds[rounds.size - 1].has(need))
+      if moved.size > 0 {
+        return @links(restless + moved.map(need => (need.owner, need.item)))
+      }
+
+      followed = Map.of(placed, need => (need.place, (need.owner, need.item)))
+      looping = followed.filter((place, _) => real_path(links, place, []) is none)
+      return (links, restless + looping.values())
+    }
+
+    links.clear()
+    for need in placed {
+      if need.shape is :link(target) { links[need.place] = target }
+    }
+
+    rounds.push(placed)
+  }
+}
+
+fn fight(a: Need, b: Need) -> Bool {
+  a.place == b.place
+    and (a.shape == :file or b.shape == :file or (a.shape is :link(_) and b.shape is :link(_)))
+}
+
+fn Model.take_over(edit self) {
+  needs = @needs(@links([]).0)
+  var lost = needs.filter(
+    a => a.shape != :directory and needs.any(b => {
+      fight(a, b) and b.owner > a.owner and names(@installed[b.owner].replaced, @installed[a.owner])
+    })
+  )
+  if lost.any(need => need.shape != :file) { lost.retain(need => need.shape != :file) }
+  for need in reverse lost { _ = @installed[need.owner].items.remove(need.item) }
+  if lost.size > 0 { @take_over() }
+}
+
+fn Model.describe(self, owner: Int, item: Int) -> Text {
+  package = @installed[owner]
+  "{package.name} {package.version} {package.items[item].path}"
+}
+
+// Carries out the takeovers, and lists all that's wrong after them.
+pub fn Model.problems(edit self) -> List<Text> {
+  @take_over()
+  (links, loops) = @links([])
+  var problems = loops.map(((owner, item)) => "loop {@describe(owner, item)}")
+  needs = @needs(links)
+  for at, a in needs {
+    for b in needs[at + 1..].filter(other => fight(a, other)) {
+      word = if a.owner == b.owner { "overlap" } else { "clash" }
+      problems.push("{word} {a.place} {@describe(a.owner, a.item)} {@describe(b.owner, b.item)}")
+    }
+  }
+
+  problems.sorted()
+}

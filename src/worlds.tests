@@ -1,0 +1,89 @@
+// Makes up small repositories. They use so few names that paths and links often meet.
+import random { Rng }
+import ./model { Item, Package, Shape, Versions }
+
+// A step with no package removes the one that it names.
+pub data Move { name: Text, package: Package? }
+pub data World { text: Text = "", start: List<Package> = [], moves: List<Move> = [] }
+
+const package_names: List<Text> = ["p", "q", "r", "s"]
+
+pub fn World.from_seed(seed: u64) -> World {
+  var rng = random.new(seed), world = World {}, installed = Set<Text>(), all = List<Package>()
+  for name in package_names {
+    for version in 1..=3 { all.push(any_package(edit rng, name, version)) }
+  }
+
+  world.text = all.map(package => manifest(package)).join("") + "installation i\n"
+  rng.shuffle(edit all)
+  for package in all[..rng.below(6)] {
+    if installed.has(package.name) { continue }
+    installed.add(package.name)
+    world.start.push(package)
+    world.text += "has {package.name} {package.version}\n"
+  }
+
+  world.text += "sequence s from i\n"
+  for _ in 0..12 {
+    package = all[rng.below(all.size)]
+    if installed.has(package.name) and rng.chance(0.3) {
+      installed.swap_remove(package.name)
+      world.moves.push(Move { name: package.name, package: none })
+      world.text += "remove {package.name}\n"
+    } else {
+      installed.add(package.name)
+      world.moves.push(Move { name: package.name, package })
+      world.text += "install {package.name} {package.version}\n"
+    }
+  }
+
+  world
+}
+
+fn any_package(edit rng: Rng, name: Str, version: Int) -> Package {
+  items = List.filled_by(rng.below(6), _ => any_item(edit rng))
+  replaced = List.filled_by(rng.below(4), _ => any_versions(edit rng))
+  excluded = List.filled_by(if rng.chance(0.1) { 1 } else { 0 }, _ => any_versions(edit rng))
+  Package { name, version, items, replaced, excluded }
+}
+
+fn any_item(edit rng: Rng) -> Item {
+  shape: Shape = match rng.below(6) {
+    0 => :directory
+    1 => :link(any_path(edit rng, ["a", "b", "c", "..", "."]))
+    2 => :link("/" + any_path(edit rng, ["a", "b", "c", ".."]))
+    else => :file
+  }
+
+  Item { path: "/" + any_path(edit rng, ["a", "b", "c"]), shape }
+}
+
+fn any_path(edit rng: Rng, names: [Str]) -> Text {
+  List.filled_by(rng.between(1, 3), _ => "{names[rng.below(names.size)]}").join("/")
+}
+
+fn any_versions(edit rng: Rng) -> Versions {
+  low = rng.between(1, 2)
+  Versions { name: package_names[rng.below(package_names.size)], low, high: rng.between(low, 3) }
+}
+
+fn manifest(package: Package) -> Text {
+  var text = "package {package.name} {package.version}\n"
+  for item in package.items {
+    text += match item.shape {
+      :file => "file {item.path}\n"
+      :directory => "dir {item.path}\n"
+      :link(target) => "link {item.path} -> {target}\n"
+    }
+  }
+
+  for range in package.replaced {
+    text += "replaces {range.name} >= {range.low} <= {range.high}\n"
+  }
+
+  for range in package.excluded {
+    text += "conflicts {range.name} > {range.low - 1} < {range.high + 1}\n"
+  }
+
+  text
+}
