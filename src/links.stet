@@ -44,6 +44,10 @@ pub fn Layout.differences(self, other: Layout) -> List<Place> {
   changed
 }
 
+// Nested links need a round each. These are for a cycle to show itself by repeating, which a
+// contrived one could put off for ages.
+const spare_rounds = 1000
+
 // Where several links land in one place, the last of them is followed.
 //
 // A link's own path may go through other links. So each round places every link by the layout from
@@ -57,8 +61,7 @@ pub fn lay_out(edit tree: Tree, links: [Link]) -> Layout {
     if rounds.last() is some(previous) {
       if spots == previous { break }
 
-      // Nested links need a round each. The bound is for a cycle that would take ages to repeat.
-      if rounds.has(spots) or rounds.size > 2 * active.size {
+      if rounds.has(spots) or rounds.size > active.size + spare_rounds {
         for at in reverse 0..active.size {
           if spots[at] != previous[at] { restless.push(active.remove(at)) }
         }

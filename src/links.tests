@@ -45,6 +45,10 @@ test "a link that overwrites the link that it's installed through is a loop" {
   expect landing(["/a .", "/a/a b"], "/a/x") == ("/x", [1])
 }
 
+test "a link that such a loop moves only once isn't part of it" {
+  expect landing(["/a/b .", "/a/b/b ../..", "/b/b ./a"], "/b/b/x") == ("/b/a/x", [1])
+}
+
 test "a long chain is followed, even if each link goes through the next twice" {
   var chain = List.filled_by(5000, n => "/l{n} l{n + 1}/l{n + 1}")
   chain.push("/l5000 .")
