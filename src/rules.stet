@@ -3,18 +3,51 @@
 import graph
 import ./manifest { Entry, Kind, Relation, Release }
 
+// What it means for some declarations to name a release. Only claims use it, so that a slip in the
+// code can't change them too.
+spec fn is_named(release: Release, declared: [Relation]) -> Bool {
+  any relation in declared {
+    relation.name == release.name and every bound in relation.bounds {
+      if release.version.key < bound.limit.key {
+        bound.comparison is :below | :at_most
+      } else if release.version.key == bound.limit.key {
+        bound.comparison is :at_most | :exactly | :at_least
+      } else {
+        bound.comparison is :at_least | :above
+      }
+    }
+  }
+}
+
 fn covers(relation: Relation, release: Release) -> Bool {
   relation.name == release.name and relation.bounds.all(bound => bound.admits(release.version))
 }
 
 // A package that names itself is ignored, since its new version displaces the old one anyway.
 pub fn replaces(taker: Release, loser: Release) -> Bool {
+  claim result == (taker.name != loser.name and is_named(loser, taker.replacements))
+
   taker.name != loser.name and taker.replacements.any(relation => covers(relation, loser))
 }
 
 // Returns the names of each package that declares a conflict, and of the one that it rules out.
 // `wanted` has the releases by name.
 pub fn conflicts(wanted: Map<Text, Frozen<Release>>) -> List<(Text, Text)> {
+  claim every name, release in wanted {
+    every other_name, other in wanted {
+      if other.name == other_name and name != other_name and is_named(other, release.conflicts) {
+        result.has((name, other_name))
+      }
+    }
+  }
+
+  claim every pair in result {
+    pair.0 != pair.1
+      and wanted.has(pair.0)
+      and wanted.has(pair.1)
+      and is_named(wanted[pair.1], wanted[pair.0].conflicts)
+  }
+
   var found = List<(Text, Text)>()
   for name, release in wanted {
     for relation in release.conflicts {
@@ -55,16 +88,77 @@ fn takes_over(taker: Stake, loser: Stake) -> Bool {
 // Given all the stakes in one place, returns those that are taken over. A directory never is, since
 // what's in it would have nowhere to go.
 pub fn losers(stakes: [Stake]) -> List<Stake> {
+  // A stake is lost only to a later package that names its owner's version.
+  claim every lost in result {
+    stakes.has(lost) and any taker in stakes {
+      taker.arrival > lost.arrival and is_named(lost.release, taker.release.replacements)
+    }
+  }
+
+  // A file is always lost to such a package.
+  claim every held in stakes {
+    every taker in stakes {
+      if held.kind == :file
+          and taker.arrival > held.arrival
+          and taker.release.name != held.release.name
+          and is_named(held.release, taker.release.replacements) {
+        result.has(held)
+      }
+    }
+  }
+
+  // The harm: no directory vanishes, and packages that replace each other can't leave a file with
+  // no owner, which would hide later clashes over it.
+  claim every kept in stakes {
+    if kept.kind == :directory or (every other in stakes { other.arrival <= kept.arrival }) {
+      not result.has(kept)
+    }
+  }
+
   stakes.filter(stake => stake.kind != :directory and stakes.any(other => takes_over(other, stake)))
+}
+
+spec fn is_fight(a: Stake, b: Stake) -> Bool {
+  a.kind == :file or b.kind == :file or (a.kind == :link and b.kind == :link)
 }
 
 // Given the stakes that remain in one place, returns the positions of each pair that collides.
 // Thousands of packages may share a directory, so pairs of directories are never visited.
 pub fn collisions(stakes: [Stake]) -> List<(Int, Int)> {
+  // No fight is missed.
+  claim every i in 0..stakes.size {
+    every j in i + 1..stakes.size {
+      if is_fight(stakes[i], stakes[j]) { result.has((i, j)) }
+    }
+  }
+
+  // Nothing else is reported, so sharing a directory never is.
+  claim every pair in result {
+    0 <= pair.0 < pair.1 < stakes.size and is_fight(stakes[pair.0], stakes[pair.1])
+  }
+
   var pairs = List<(Int, Int)>()
   for i, first in stakes {
+    invariant every a in 0..i {
+      every b in 0..stakes.size {
+        if stakes[a].kind != :directory and is_fight(stakes[a], stakes[b]) {
+          (if a < b { pairs.has((a, b)) })
+            and (if b < a and stakes[b].kind == :directory { pairs.has((b, a)) })
+        }
+      }
+    }
+
     if first.kind == :directory { continue }
+    spec before = pairs
     for j, second in stakes {
+      invariant every pair in before { pairs.has(pair) }
+      invariant every b in 0..j {
+        if is_fight(first, stakes[b]) {
+          (if i < b { pairs.has((i, b)) })
+            and (if b < i and stakes[b].kind == :directory { pairs.has((b, i)) })
+        }
+      }
+
       is_first_visit = i < j or second.kind == :directory
       if is_first_visit and collide(first.kind, second.kind) { pairs.push((min(i, j), max(i, j))) }
     }
