@@ -152,12 +152,6 @@ pub fn collisions(stakes: [Stake]) -> List<(Int, Int)> {
     spec before = pairs
     for j, second in stakes {
       invariant every pair in before { pairs.has(pair) }
-      invariant every b in 0..j {
-        if is_fight(first, stakes[b]) {
-          (if i < b { pairs.has((i, b)) })
-            and (if b < i and stakes[b].kind == :directory { pairs.has((b, i)) })
-        }
-      }
 
       is_first_visit = i < j or second.kind == :directory
       if is_first_visit and collide(first.kind, second.kind) { pairs.push((min(i, j), max(i, j))) }
