@@ -4,7 +4,7 @@
 - **Does a replacement's direction include the order of installing?** We say yes. If `new` replaces `old`, installing `old` over `new` is a clash, though dpkg would let it pass.
 - **May two packages ship the same link, with the same target?** We say no. The spec only lets them share a directory.
 - **Is it a clash when two paths of one package reach the same file?** The spec speaks of two packages, so this is only a warning.
-- **Is it a clash when one package has a link where another has a directory?** We say no: the directory follows the link, whichever came first. It's a clash if that leads to a file.
+- **Is it a clash when one package has a link where another has a directory?** We say no: the directory follows the link, whichever came first. It's a clash if that leads to a file. If nothing is installed where it leads, we suppose that the directory is made there.
 
 ## Rules that must always hold
 1. If two installed packages claim one file after any step, I'm told, with the packages, versions, paths and step, even if a later step mends it.
@@ -14,3 +14,15 @@
 5. Packages that conflict are never said to clash. A sequence that needs both is reported as impossible.
 6. A link loop is reported, and never hangs the check.
 7. A mistake in the input is never taken for a clean result.
+
+## Other rules
+- Installations that no sequence uses are reported first, and then the sequences, each in the input's order. Within a step, problems are listed by path, with the earlier package first.
+- A clash is reported anew when either of its packages is installed again, and `until step N` then points to that step.
+- When a file blocks a directory, there's one clash for each package that needs it, which names the first entry that does.
+- A takeover comes before the clashes of its step, so a package doesn't clash over a file that it has just lost.
+- Links are taken over before files, so no file is lost through a link that goes in the same step.
+- Where links clash, the one that was installed last is followed.
+- A sound link that sits below a looping one is still followed.
+- If an installation's replacements form a ring of three or more, no order can honor them all, and one of them doesn't count. The order of the `has` lines never matters.
+- A `replaces` or `conflicts` line has no effect if it names its own package, or one that doesn't exist.
+- Reading stops at the first mistake, and then nothing is checked. Input with no installation and no sequence is a mistake.

@@ -150,6 +150,17 @@ fn Model.describe(self, owner: Int, item: Int) -> Text {
   "{package.name} {package.version} {package.items[item].path}"
 }
 
+// Whether it's a directory that's reached through another package's link.
+fn Model.is_diverted(self, need: Need, links: Map<Text, Text>, loops: [(Int, Int)]) -> Bool {
+  sound =
+    @needs(links).filter(link => link.shape is :link(_) and not loops.has((link.owner, link.item)))
+  (_, route) = land(links, @installed[need.owner].items[need.item])
+  need.shape == :directory and route.any(place => {
+    followed = sound.last_where(link => link.place == place) else return false
+    followed.owner != need.owner and real_path(links, place, []) is not none
+  })
+}
+
 // Carries out the takeovers, and lists all that's wrong after them.
 pub fn Model.problems(edit self) -> List<Text> {
   @take_over()
@@ -158,7 +169,8 @@ pub fn Model.problems(edit self) -> List<Text> {
   needs = @needs(links)
   for at, a in needs {
     for b in needs[at + 1..].filter(other => fight(a, other)) {
-      word = if a.owner == b.owner { "overlap" } else { "clash" }
+      is_diverted = @is_diverted(a, links, loops) or @is_diverted(b, links, loops)
+      word = if a.owner == b.owner and not is_diverted { "overlap" } else { "clash" }
       problems.push("{word} {a.place} {@describe(a.owner, a.item)} {@describe(b.owner, b.item)}")
     }
   }

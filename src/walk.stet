@@ -51,7 +51,7 @@ pub fn walk(plan: Plan) -> Outcome {
 }
 
 // What makes a problem the same one from step to step.
-type Identity = collision(Place, StakeId, StakeId) | link_loop(StakeId)
+type Identity = collision(Place, StakeId, StakeId, is_clash: Bool) | link_loop(StakeId)
 data StakeId { arrival: Int, entry: Int, kind: Kind }
 
 fn id_of(stake: Stake) -> StakeId {
@@ -66,7 +66,12 @@ type History {
 fn History.observe(edit self, edit machine: Machine, step: Int) {
   var present = Set<Identity>(), fresh = List<(Identity, Problem)>()
   for collision in machine.collisions() {
-    identity = Identity.collision(collision.place, id_of(collision.earlier), id_of(collision.later))
+    identity = Identity.collision(
+      collision.place,
+      id_of(collision.earlier),
+      id_of(collision.later),
+      is_clash(edit machine, collision),
+    )
     present.add(identity)
     if not @open.has(identity) { fresh.push((identity, explain(edit machine, collision))) }
   }
@@ -96,8 +101,20 @@ fn explain(edit machine: Machine, collision: Collision) -> Problem {
     later: Party { stake: collision.later, links: machine.links_passed(collision.later) },
   }
 
-  is_one_package = collision.earlier.arrival == collision.later.arrival
-  if is_one_package { :overlap(meeting) } else { :clash(meeting) }
+  if is_clash(edit machine, collision) { :clash(meeting) } else { :overlap(meeting) }
+}
+
+// A clash takes two packages. The second may just have a link that stands where the first needs a
+// directory, and leads to one of the first's files.
+fn is_clash(edit machine: Machine, collision: Collision) -> Bool {
+  collision.earlier.arrival != collision.later.arrival
+    or is_diverted_directory(edit machine, collision.earlier)
+    or is_diverted_directory(edit machine, collision.later)
+}
+
+fn is_diverted_directory(edit machine: Machine, stake: Stake) -> Bool {
+  stake.kind == :directory
+    and machine.links_passed(stake).any(link => link.arrival != stake.arrival)
 }
 
 // Within a step, problems are listed by path.

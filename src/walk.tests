@@ -40,6 +40,16 @@ test "a loop fails the plan, but a package that overlaps itself doesn't" {
   expect overlapped.spans() == [(0, none)] and not overlapped.has_failed()
 }
 
+test "a link that turns another package's directory into that package's file is a clash" {
+  outcome = walked([package("a 1", "dir /d\nfile /f"), package("b 1", "link /d -> f")], [])
+  expect outcome.findings is [only] and only.problem is :clash(_)
+}
+
+test "a warning doesn't hide such a clash, if the link comes later" {
+  (a, b) = (package("a 1", "dir /f\nfile /f"), package("b 1", "link /f -> ."))
+  expect walked([a], [:install(b)]).spans() == [(0, 1), (1, none), (1, none)]
+}
+
 fn in_model_words(stake: Stake) -> Text { "{stake.release.label()} {stake.source().path}" }
 
 fn Meeting.summary(self) -> Text {
