@@ -85,23 +85,28 @@ fn takes_over(taker: Stake, loser: Stake) -> Bool {
     and replaces(taker.release, loser.release)
 }
 
+spec fn may_displace(taker: Stake, held: Stake) -> Bool {
+  taker.arrival > held.arrival
+    and taker.release.name != held.release.name
+    and is_named(held.release, taker.release.replacements)
+}
+
 // Given all the stakes in one place, returns those that are taken over. A directory never is, since
 // what's in it would have nowhere to go.
 pub fn losers(stakes: [Stake]) -> List<Stake> {
-  // A stake is lost only to a later package that names its owner's version.
+  // A stake is lost only to a later package that names its owner's version, and a link is never
+  // lost to a directory.
   claim every lost in result {
     stakes.has(lost) and any taker in stakes {
-      taker.arrival > lost.arrival and is_named(lost.release, taker.release.replacements)
+      may_displace(taker, lost) and (lost.kind == :file or taker.kind != :directory)
     }
   }
 
-  // A file is always lost to such a package.
+  // A file is always lost to such a package, and a link is if that has a file or a link there.
   claim every held in stakes {
     every taker in stakes {
-      if held.kind == :file
-          and taker.arrival > held.arrival
-          and taker.release.name != held.release.name
-          and is_named(held.release, taker.release.replacements) {
+      if may_displace(taker, held)
+          and (held.kind == :file or (held.kind == :link and taker.kind != :directory)) {
         result.has(held)
       }
     }

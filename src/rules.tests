@@ -19,6 +19,11 @@ test "only the later package takes over, and never a directory" {
   expect losers([stake(taker, 2, :directory), stake(loser, 1, :link)]).is_empty()
 }
 
+test "a link is lost to a file or a link" {
+  (taker, link) = (package("new 1", "replaces old"), stake(package("old 1"), 1, :link))
+  expect losers([link, stake(taker, 2, each(Kind.file, :link))]) == [link]
+}
+
 test "each colliding pair is given once" {
   kinds: List<Kind> = [:directory, :link, :file, :link, :directory]
   expect collisions(kinds.map(kind => stake(package("a 1"), 0, kind))).sorted()
