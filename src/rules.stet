@@ -169,6 +169,10 @@ pub fn collisions(stakes: [Stake]) -> List<(Int, Int)> {
 // An installation doesn't say how it came about, so we suppose that each package arrived after
 // those that it replaces. Two that replace each other can come in either order.
 pub fn arrival_order(start: [Frozen<Release>]) -> List<Frozen<Release>> {
+  // No package is dropped, which would hide its clashes, and none is made up.
+  claim every release in start { result.has(release) }
+  claim every release in result { start.has(release) }
+
   releases = start.sorted_by(release => release.name[..])
   everyone = List.filled_by(releases.size, at => at)
   positions = Map<Text, Int>.of(everyone, at => (releases[at].name, at))
