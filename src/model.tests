@@ -3,21 +3,36 @@
 
 pub type Shape = file | directory | link(target: Text)
 pub data Item { path: Text, shape: Shape }
-pub data Versions { name: Text, low: Int, high: Int }
+
+// A version is known by its rank, so the model never has to read how one is spelled.
+pub data Version { rank: Int, spelling: Text }
+pub data Limit { symbol: Text, version: Version }
+pub data Versions { name: Text, limits: List<Limit> }
+
+pub fn Versions.written(self) -> Text {
+  @limits.map(limit => "{limit.symbol} {limit.version.spelling}").join(" ")
+}
 
 pub data Package {
   name: Text,
-  version: Int,
+  version: Version,
   items: List<Item>,
   replaced: List<Versions>,
   excluded: List<Versions>,
 }
 
+pub fn Package.label(self) -> Text { "{@name} {@version.spelling}" }
+
 // Packages are in order of arrival, and have only the items that they still own.
 pub data Model { installed: List<Package> = [] }
 
 fn names(declared: [Versions], other: Package) -> Bool {
-  declared.any(range => range.name == other.name and range.low <= other.version <= range.high)
+  declared.any(
+    range => range.name == other.name and range.limits.all(limit => {
+      gap = other.version.rank - limit.version.rank
+      limit.symbol.contains(if gap < 0 { "<" } else if gap == 0 { "=" } else { ">" })
+    })
+  )
 }
 
 pub fn Model.starting_with(packages: [Package]) -> Model {
@@ -42,8 +57,12 @@ fn Model.add_after_replaced(edit self, package: Package, all: [Package], edit se
   @installed.push(package)
 }
 
-pub fn Model.is_impossible(self) -> Bool {
-  @installed.any(a => @installed.any(b => a.name != b.name and names(a.excluded, b)))
+// The labels of each package that declares a conflict, and of the one that it rules out.
+pub fn Model.conflicts(self) -> List<(Text, Text)> {
+  by_name = @installed.sorted_by(package => package.name[..])
+  by_name.flat_map(a => {
+    by_name.filter(b => a.name != b.name and names(a.excluded, b)).map(b => (a.label(), b.label()))
+  })
 }
 
 // The root is "".
@@ -147,7 +166,7 @@ fn Model.take_over(edit self) {
 
 fn Model.describe(self, owner: Int, item: Int) -> Text {
   package = @installed[owner]
-  "{package.name} {package.version} {package.items[item].path}"
+  "{package.label()} {package.items[item].path}"
 }
 
 // Whether it's a directory that's reached through another package's link.

@@ -78,8 +78,11 @@ fn compare_with_model(seed: u64) {
       if move.package is some(arriving) { expected.installed.push(arriving) }
     }
 
-    if expected.is_impossible() {
-      expect outcome.conflicts.first()?.step == step
+    conflicts = expected.conflicts()
+    if not conflicts.is_empty() {
+      expect outcome.conflicts.map(found => (found.declarer.label(), found.other.label()))
+        == conflicts
+      expect outcome.conflicts.all(conflict => conflict.step == step)
       expect outcome.findings.all(finding => finding.step < step)
       return
     }

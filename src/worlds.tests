@@ -1,6 +1,6 @@
 // Makes up small repositories. They use so few names that paths and links often meet.
 import random { Rng }
-import ./model { Item, Package, Shape, Versions }
+import ./model { Item, Limit, Package, Shape, Version, Versions }
 
 // A step with no package removes the one that it names.
 pub data Move { name: Text, package: Package? }
@@ -8,10 +8,31 @@ pub data World { text: Text = "", start: List<Package> = [], moves: List<Move> =
 
 const package_names: List<Text> = ["p", "q", "r", "s"]
 
+// In ascending order, each with another way to spell it.
+const ladder: List<(Text, Text)> = [
+  ("1.0~rc1", "1.0~rc01"),
+  ("1.0", "1.0-0"),
+  ("1.0-1", "0:1.0-1"),
+  ("1.9", "01.9"),
+  ("1.10", "1.010"),
+  ("1:0.1", "01:0.1-0"),
+]
+
+fn spelled(edit rng: Rng, rank: Int) -> Version {
+  Version { rank, spelling: if rng.chance(0.5) { ladder[rank].0 } else { ladder[rank].1 } }
+}
+
+// Names the package, though perhaps not as its manifest does.
+fn mention(edit rng: Rng, package: Package) -> Text {
+  "{package.name} {spelled(edit rng, package.version.rank).spelling}"
+}
+
 pub fn World.from_seed(seed: u64) -> World {
   var rng = random.new(seed), world = World {}, installed = Set<Text>(), all = List<Package>()
   for name in package_names {
-    for version in 1..=3 { all.push(any_package(edit rng, name, version)) }
+    for rank in rng.sample(List.filled_by(ladder.size, at => at), 3) {
+      all.push(any_package(edit rng, name, rank))
+    }
   }
 
   world.text = all.map(package => manifest(package)).join("") + "installation i\n"
@@ -20,7 +41,7 @@ pub fn World.from_seed(seed: u64) -> World {
     if installed.has(package.name) { continue }
     installed.add(package.name)
     world.start.push(package)
-    world.text += "has {package.name} {package.version}\n"
+    world.text += "has {mention(edit rng, package)}\n"
   }
 
   world.text += "sequence s from i\n"
@@ -33,18 +54,19 @@ pub fn World.from_seed(seed: u64) -> World {
     } else {
       installed.add(package.name)
       world.moves.push(Move { name: package.name, package })
-      world.text += "install {package.name} {package.version}\n"
+      world.text += "install {mention(edit rng, package)}\n"
     }
   }
 
   world
 }
 
-fn any_package(edit rng: Rng, name: Str, version: Int) -> Package {
+fn any_package(edit rng: Rng, name: Str, rank: Int) -> Package {
   items = List.filled_by(rng.below(6), _ => any_item(edit rng))
   replaced = List.filled_by(rng.below(4), _ => any_versions(edit rng))
-  excluded = List.filled_by(if rng.chance(0.1) { 1 } else { 0 }, _ => any_versions(edit rng))
-  Package { name, version, items, replaced, excluded }
+  excluded =
+    List.filled_by(if rng.chance(0.1) { rng.between(1, 2) } else { 0 }, _ => any_versions(edit rng))
+  Package { name, version: spelled(edit rng, rank), items, replaced, excluded }
 }
 
 fn any_item(edit rng: Rng) -> Item {
@@ -63,12 +85,16 @@ fn any_path(edit rng: Rng, names: [Str]) -> Text {
 }
 
 fn any_versions(edit rng: Rng) -> Versions {
-  low = rng.between(1, 2)
-  Versions { name: package_names[rng.below(package_names.size)], low, high: rng.between(low, 3) }
+  limits = List.filled_by(rng.below(3), _ => {
+    rank = rng.below(ladder.size)
+    Limit { symbol: ["<", "<=", "=", ">=", ">"][rng.below(5)], version: spelled(edit rng, rank) }
+  })
+
+  Versions { name: package_names[rng.below(package_names.size)], limits }
 }
 
 fn manifest(package: Package) -> Text {
-  var text = "package {package.name} {package.version}\n"
+  var text = "package {package.label()}\n"
   for item in package.items {
     text += match item.shape {
       :file => "file {item.path}\n"
@@ -77,13 +103,7 @@ fn manifest(package: Package) -> Text {
     }
   }
 
-  for range in package.replaced {
-    text += "replaces {range.name} >= {range.low} <= {range.high}\n"
-  }
-
-  for range in package.excluded {
-    text += "conflicts {range.name} > {range.low - 1} < {range.high + 1}\n"
-  }
-
+  for range in package.replaced { text += "replaces {range.name} {range.written()}\n" }
+  for range in package.excluded { text += "conflicts {range.name} {range.written()}\n" }
   text
 }
