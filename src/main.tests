@@ -1,5 +1,7 @@
 // These tests run the real main on a simulated machine.
 import server/scenarios { CommandResult, run_command }
+import ./transcript
+import ./worlds { World }
 
 const example: [u8] = embed "../examples/editor.txt"
 
@@ -88,5 +90,18 @@ test "wrong or missing input exits with 2, and reports nothing" with scenarios {
     expect run_command("good x")
       == CommandResult { exit_code: 2, stderr: "clashcheck: \"x\": no such file or folder\n" }
     expect run_command("").exit_code == 2
+  })
+}
+
+// Long sequences nearly always fail, so short ones are here to pass, and to fail in any position.
+const shapes: List<List<Int>> = [[12], [12], [2, 1, 0], [0, 1, 2], []]
+
+test "the report and the exit code are those that the model gives" with scenarios {
+  set_time_limit(120s)
+  seed = each(0..1000)
+  world = World.from_seed(u64(seed), shapes[seed % shapes.size])
+  (stdout, exit_code) = transcript.expected(world)
+  with_tool(() => {
+    expect run_command("-", input: world.text) == CommandResult { exit_code, stdout }
   })
 }

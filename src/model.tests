@@ -2,7 +2,17 @@
 // compares every pair of claims afresh after each step.
 
 pub type Shape = file | directory | link(target: Text)
-pub data Item { path: Text, shape: Shape }
+
+// `line` tells an item from others of its package that are written the same way.
+pub data Item { path: Text, shape: Shape, line: Int }
+
+pub fn Item.written(self) -> Text {
+  match @shape {
+    :file => "file {@path}"
+    :directory => "dir {@path}"
+    :link(target) => "link {@path} -> {target}"
+  }
+}
 
 // A version is known by its rank, so the model never has to read how one is spelled.
 pub data Version { rank: Int, spelling: Text }
@@ -26,7 +36,7 @@ pub fn Package.label(self) -> Text { "{@name} {@version.spelling}" }
 // Packages are in order of arrival, and have only the items that they still own.
 pub data Model { installed: List<Package> = [] }
 
-fn names(declared: [Versions], other: Package) -> Bool {
+pub fn names(declared: [Versions], other: Package) -> Bool {
   declared.any(
     range => range.name == other.name and range.limits.all(limit => {
       gap = other.version.rank - limit.version.rank
@@ -55,6 +65,14 @@ fn Model.add_after_replaced(edit self, package: Package, all: [Package], edit se
   }
 
   @installed.push(package)
+}
+
+// A step with no package removes the one that it names.
+pub data Move { name: Text, package: Package? }
+
+pub fn Model.take_step(edit self, move: Move) {
+  @installed.retain(member => member.name != move.name)
+  if move.package is some(arriving) { @installed.push(arriving) }
 }
 
 // The labels of each package that declares a conflict, and of the one that it rules out.
@@ -164,35 +182,54 @@ fn Model.take_over(edit self) {
   if lost.size > 0 { @take_over() }
 }
 
-fn Model.describe(self, owner: Int, item: Int) -> Text {
-  package = @installed[owner]
-  "{package.label()} {package.items[item].path}"
+// One package's part in a problem. `through` has the links that the item's path names, in order.
+pub data Side { package: Package, item: Item, shape: Shape, through: List<(Package, Item)> }
+
+// A loop has one side, and a clash or an overlap has two, of which the earlier is first.
+pub data Problem { word: Text, place: Text, sides: List<Side> }
+
+fn Model.side(self, need: Need, links: Map<Text, Text>, sound: [Need]) -> Side {
+  package = @installed[need.owner]
+  item = package.items[need.item]
+  (_, route) = land(links, item)
+  through = route.filter_map(place => {
+    link = try sound.last_where(other => other.place == place)
+    _ = try real_path(links, place, [])
+    (@installed[link.owner], @installed[link.owner].items[link.item])
+  })
+
+  Side { package, item, shape: need.shape, through }
 }
 
 // Whether it's a directory that's reached through another package's link.
-fn Model.is_diverted(self, need: Need, links: Map<Text, Text>, loops: [(Int, Int)]) -> Bool {
-  sound =
-    @needs(links).filter(link => link.shape is :link(_) and not loops.has((link.owner, link.item)))
-  (_, route) = land(links, @installed[need.owner].items[need.item])
-  need.shape == :directory and route.any(place => {
-    followed = sound.last_where(link => link.place == place) else return false
-    followed.owner != need.owner and real_path(links, place, []) is not none
-  })
+fn Side.is_diverted(self) -> Bool {
+  @shape == :directory and @through.any(((owner, _)) => owner.name != @package.name)
 }
 
-// Carries out the takeovers, and lists all that's wrong after them.
-pub fn Model.problems(edit self) -> List<Text> {
+// Carries out the takeovers, and lists all that's wrong after them, in order of place and then of
+// arrival.
+pub fn Model.problems(edit self) -> List<Problem> {
   @take_over()
   (links, loops) = @links([])
-  var problems = loops.map(((owner, item)) => "loop {@describe(owner, item)}")
   needs = @needs(links)
+  sound = needs.filter(need => need.shape is :link(_) and not loops.has((need.owner, need.item)))
+  var problems = List<Problem>()
   for at, a in needs {
+    if a.shape is :link(_) and not sound.has(a) {
+      side = @side(a, links, sound)
+      problems.push(Problem { word: "loop", place: side.item.path, sides: [side] })
+    }
+
     for b in needs[at + 1..].filter(other => fight(a, other)) {
-      is_diverted = @is_diverted(a, links, loops) or @is_diverted(b, links, loops)
-      word = if a.owner == b.owner and not is_diverted { "overlap" } else { "clash" }
-      problems.push("{word} {a.place} {@describe(a.owner, a.item)} {@describe(b.owner, b.item)}")
+      sides: List<Side> = [@side(a, links, sound), @side(b, links, sound)]
+      is_clash = a.owner != b.owner or sides.any(side => side.is_diverted())
+      problems.push(Problem {
+        word: if is_clash { "clash" } else { "overlap" },
+        place: a.place,
+        sides,
+      })
     }
   }
 
-  problems.sorted()
+  problems.sorted_by(problem => problem.place[..])
 }

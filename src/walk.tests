@@ -61,22 +61,24 @@ fn Outcome.problems_after(self, step: Int) -> List<Text> {
   problems = open.map(finding => match finding.problem {
     :clash(meeting) => "clash {meeting.summary()}"
     :overlap(meeting) => "overlap {meeting.summary()}"
-    :link_loop(link) => "loop {in_model_words(link)}"
+    :link_loop(link) => "loop {link.source().path} {in_model_words(link)}"
   })
 
   problems.sorted()
+}
+
+fn summary(problem: model.Problem) -> Text {
+  sides = problem.sides.map(side => "{side.package.label()} {side.item.path}")
+  "{problem.word} {problem.place} {sides.join(" ")}"
 }
 
 fn compare_with_model(seed: u64) {
   world = World.from_seed(seed)
   outcome = walk(plans.load([Source { name: "world", contents: copy world.text.bytes }])[0])
   var expected = Model.starting_with(world.start)
-  for step in 0..=world.moves.size {
-    if step > 0 {
-      move = world.moves[step - 1]
-      expected.installed.retain(member => member.name != move.name)
-      if move.package is some(arriving) { expected.installed.push(arriving) }
-    }
+  moves = world.sequences[0]
+  for step in 0..=moves.size {
+    if step > 0 { expected.take_step(moves[step - 1]) }
 
     conflicts = expected.conflicts()
     if not conflicts.is_empty() {
@@ -87,7 +89,7 @@ fn compare_with_model(seed: u64) {
       return
     }
 
-    expect outcome.problems_after(step) == expected.problems()
+    expect outcome.problems_after(step) == expected.problems().map(found => summary(found)).sorted()
   }
 
   expect outcome.conflicts.is_empty()

@@ -1,10 +1,8 @@
 // Makes up small repositories. They use so few names that paths and links often meet.
 import random { Rng }
-import ./model { Item, Limit, Package, Shape, Version, Versions }
+import ./model { Item, Limit, Move, Package, Shape, Version, Versions }
 
-// A step with no package removes the one that it names.
-pub data Move { name: Text, package: Package? }
-pub data World { text: Text = "", start: List<Package> = [], moves: List<Move> = [] }
+pub data World { text: Text = "", start: List<Package> = [], sequences: List<List<Move>> = [] }
 
 const package_names: List<Text> = ["p", "q", "r", "s"]
 
@@ -27,8 +25,9 @@ fn mention(edit rng: Rng, package: Package) -> Text {
   "{package.name} {spelled(edit rng, package.version.rank).spelling}"
 }
 
-pub fn World.from_seed(seed: u64) -> World {
-  var rng = random.new(seed), world = World {}, installed = Set<Text>(), all = List<Package>()
+// It has one installation, and a sequence from there for each of `lengths`.
+pub fn World.from_seed(seed: u64, lengths: [Int] = [12]) -> World {
+  var rng = random.new(seed), world = World {}, all = List<Package>()
   for name in package_names {
     for rank in rng.sample(List.filled_by(ladder.size, at => at), 3) {
       all.push(any_package(edit rng, name, rank))
@@ -38,38 +37,43 @@ pub fn World.from_seed(seed: u64) -> World {
   world.text = all.map(package => manifest(package)).join("") + "installation i\n"
   rng.shuffle(edit all)
   for package in all[..rng.below(6)] {
-    if installed.has(package.name) { continue }
-    installed.add(package.name)
+    if world.start.any(member => member.name == package.name) { continue }
     world.start.push(package)
     world.text += "has {mention(edit rng, package)}\n"
   }
 
-  world.text += "sequence s from i\n"
-  for _ in 0..12 {
-    package = all[rng.below(all.size)]
-    if installed.has(package.name) and rng.chance(0.3) {
-      installed.swap_remove(package.name)
-      world.moves.push(Move { name: package.name, package: none })
-      world.text += "remove {package.name}\n"
-    } else {
-      installed.add(package.name)
-      world.moves.push(Move { name: package.name, package })
-      world.text += "install {mention(edit rng, package)}\n"
-    }
-  }
-
+  for length in lengths { world.add_sequence(edit rng, all, length) }
   world
 }
 
+fn World.add_sequence(edit self, edit rng: Rng, all: [Package], length: Int) {
+  var installed = Set.of(@start.map(package => package.name)), moves = List<Move>()
+  @text += "sequence s{@sequences.size} from i\n"
+  for _ in 0..length {
+    package = all[rng.below(all.size)]
+    if installed.has(package.name) and rng.chance(0.3) {
+      installed.swap_remove(package.name)
+      moves.push(Move { name: package.name, package: none })
+      @text += "remove {package.name}\n"
+    } else {
+      installed.add(package.name)
+      moves.push(Move { name: package.name, package })
+      @text += "install {mention(edit rng, package)}\n"
+    }
+  }
+
+  @sequences.push(moves)
+}
+
 fn any_package(edit rng: Rng, name: Str, rank: Int) -> Package {
-  items = List.filled_by(rng.below(6), _ => any_item(edit rng))
+  items = List.filled_by(rng.below(6), line => any_item(edit rng, line))
   replaced = List.filled_by(rng.below(4), _ => any_versions(edit rng))
   excluded =
     List.filled_by(if rng.chance(0.1) { rng.between(1, 2) } else { 0 }, _ => any_versions(edit rng))
   Package { name, version: spelled(edit rng, rank), items, replaced, excluded }
 }
 
-fn any_item(edit rng: Rng) -> Item {
+fn any_item(edit rng: Rng, line: Int) -> Item {
   shape: Shape = match rng.below(6) {
     0 => :directory
     1 => :link(any_path(edit rng, ["a", "b", "c", "..", "."]))
@@ -77,7 +81,7 @@ fn any_item(edit rng: Rng) -> Item {
     else => :file
   }
 
-  Item { path: "/" + any_path(edit rng, ["a", "b", "c"]), shape }
+  Item { path: "/" + any_path(edit rng, ["a", "b", "c"]), shape, line }
 }
 
 fn any_path(edit rng: Rng, names: [Str]) -> Text {
@@ -95,14 +99,7 @@ fn any_versions(edit rng: Rng) -> Versions {
 
 fn manifest(package: Package) -> Text {
   var text = "package {package.label()}\n"
-  for item in package.items {
-    text += match item.shape {
-      :file => "file {item.path}\n"
-      :directory => "dir {item.path}\n"
-      :link(target) => "link {item.path} -> {target}\n"
-    }
-  }
-
+  for item in package.items { text += "{item.written()}\n" }
   for range in package.replaced { text += "replaces {range.name} {range.written()}\n" }
   for range in package.excluded { text += "conflicts {range.name} {range.written()}\n" }
   text
