@@ -1,3 +1,6 @@
+import random { Rng }
+import ./disk { Disk }
+
 // Each link is written "PATH TARGET". Returns where the file lands, and which links loop.
 fn landing(written: [Text], file: Str) -> (Text, List<Int>) {
   var tree = Tree.new(), links = List<Link>()
@@ -53,4 +56,83 @@ test "a long chain is followed, even if each link goes through the next twice" {
   var chain = List.filled_by(5000, n => "/l{n} l{n + 1}/l{n + 1}")
   chain.push("/l5000 .")
   expect landing(chain, "/l0/x") == ("/x", [])
+}
+
+data Written { path: Text, target: Text }
+
+fn any_path(edit rng: Rng, names: [Str]) -> Text {
+  List.filled_by(rng.between(1, 4), _ => "{names[rng.below(names.size)]}").join("/")
+}
+
+// There are so few names that most links meet others.
+fn any_link(edit rng: Rng) -> Written {
+  start = if rng.chance(0.4) { "/" } else { "" }
+  Written {
+    path: "/" + any_path(edit rng, ["a", "b"]),
+    target: start + any_path(edit rng, ["a", "a", "b", "b", "c", "..", "..", "."]),
+  }
+}
+
+fn real(tree: Tree, place: Place) -> Text { tree.path(place).trim_suffix("/") }
+
+// Lays the links out, and checks the layout on a disk that has the links which it follows. Returns
+// that disk, and the loops.
+fn checked_layout(edit rng: Rng, written: [Written]) -> (Disk, List<Int>) {
+  var tree = Tree.new(), links = List<Link>(), disk = Disk {}
+  for link in written { links.push(Link { path: link.path, target: link.target }) }
+  layout = lay_out(edit tree, links)
+  for place, redirect in layout.redirects {
+    disk.targets[real(tree, place)] = written[redirect.link].target
+  }
+
+  // A link sits where its path leads, and leads where its target does.
+  for place, redirect in layout.redirects {
+    expect disk.spot(written[redirect.link].path) == real(tree, place)
+    expect disk.destination(real(tree, place)) == real(tree, redirect.destination)
+    expect not layout.loops.has(redirect.link)
+  }
+
+  // Each link is followed, or is reported, or lies under a later one.
+  followed = layout.redirects.values().map(redirect => redirect.link)
+  for at, link in written {
+    if layout.loops.has(at) { continue }
+    expect (followed + layout.loops).any(other => {
+      other >= at and disk.spot(written[other].path) == disk.spot(link.path)
+    })
+  }
+
+  file = "/" + any_path(edit rng, ["a", "b", "c"])
+  place = layout.locate(edit tree, file, _ => {})
+  expect real(tree, place) == disk.spot(file)
+  (disk, layout.loops.sorted())
+}
+
+test "any layout is right about the links that it follows" {
+  var rng = random.new(u64(each(0..100)))
+  for _ in 0..100 {
+    written = List.filled_by(rng.between(1, 8), _ => any_link(edit rng))
+    _ = checked_layout(edit rng, written)
+  }
+}
+
+test "if no link is below another, the loops are just those that a kernel gives up on" {
+  var rng = random.new(u64(each(0..100)))
+  for _ in 0..50 {
+    var written = List<Written>(), disk = Disk {}
+    for _ in 0..10 {
+      link = any_link(edit rng)
+      is_apart = written.all(other => {
+        not link.path.starts_with(other.path) and not other.path.starts_with(link.path)
+      })
+
+      if not is_apart { continue }
+      written.push(link)
+      disk.targets[link.path] = link.target
+    }
+
+    (_, loops) = checked_layout(edit rng, written)
+    for at, link in written {
+      expect loops.has(at) == (disk.destination(link.path) is none)
+    }
+  }
 }
