@@ -50,46 +50,81 @@ const spare_rounds = 1000
 
 // Where several links land in one place, the last of them is followed.
 //
-// A link's own path may go through other links. So each round places every link by the layout from
-// the round before, until none moves. Links that keep moving each other count as loops, and the
-// rest are laid out again without them.
+// A link's own path may go through other links. The first round installs them in turn, and each
+// later one places every link by the layout from the round before, until none moves. Links that
+// keep moving each other count as loops, and the rest are laid out again without them.
 pub fn lay_out(edit tree: Tree, links: [Link]) -> Layout {
   var active = List.filled_by(links.size, link => link), restless = List<Int>()
-  var layout = Layout {}, rounds = List<List<Place>>()
   loop {
-    spots = active.map(link => layout.locate(edit tree, links[link].path, _ => {}))
-    if rounds.last() is some(previous) {
-      if spots == previous { break }
+    var rounds = List<List<Place>>(), link_at = Map<Place, Int>()
+    var previous = place_in_turn(edit tree, links, active, edit link_at)
+    loop {
+      var layout = resolve(edit tree, links, link_at)
+      spots = active.map(link => layout.locate(edit tree, links[link].path, _ => {}))
+      if spots == previous {
+        layout.loops.extend(restless)
+        return layout
+      }
 
-      if rounds.has(spots) or rounds.size > active.size + spare_rounds {
+      if rounds.has(spots) or rounds.size >= active.size + spare_rounds {
         for at in reverse 0..active.size {
           if spots[at] != previous[at] { restless.push(active.remove(at)) }
         }
 
-        layout = Layout {}
-        rounds.clear()
-        continue
+        break
       }
+
+      link_at.clear()
+      for at, spot in spots { link_at[spot] = active[at] }
+      rounds.push(replace(edit previous, spots))
     }
-
-    var link_at = Map<Place, Int>()
-    for at, spot in spots { link_at[spot] = active[at] }
-    layout = resolve(edit tree, links, link_at)
-    rounds.push(spots)
   }
-
-  layout.loops.extend(restless)
-  layout
 }
 
 // A link is `entered` from when we begin to follow it, and stays so if it never leads anywhere.
 type Progress = unvisited | entered | leads_to(Place)
 
+// Adds each active link to `link_at`, where it lands given just those before it, and returns those
+// places. If they were all put where they're written instead, one could land on another by mistake,
+// and the rounds might not recover.
+fn place_in_turn(
+  edit tree: Tree,
+  links: [Link],
+  active: [Int],
+  edit link_at: Map<Place, Int>,
+) -> List<Place> {
+  var spots = List<Place>(), passed = Set<Place>()
+  var progress = List.filled(links.size, Progress.unvisited)
+  for link in active {
+    (directory, some(last)) = links[link].path.cut_last('/') else panic("paths are absolute")
+    var at = tree.root()
+    for name in directory.split('/') {
+      at = tree.step(at, name)
+      if link_at.has(at) {
+        at = follow(edit tree, links, link_at, edit progress, at, place => passed.add(place))
+          else at
+      }
+    }
+
+    spot = tree.step(at, last)
+    spots.push(spot)
+    link_at[spot] = link
+
+    // The links that have been followed through this place may now lead elsewhere.
+    if passed.has(spot) {
+      passed.clear()
+      progress = List.filled(links.size, Progress.unvisited)
+    }
+  }
+
+  spots
+}
+
 // Follows each link once, however many others lead through it.
 fn resolve(edit tree: Tree, links: [Link], link_at: Map<Place, Int>) -> Layout {
   var layout = Layout {}, progress = List.filled(links.size, Progress.unvisited)
   for spot, link in link_at {
-    if follow(edit tree, links, link_at, edit progress, spot) is some(destination) {
+    if follow(edit tree, links, link_at, edit progress, spot, _ => {}) is some(destination) {
       layout.redirects[spot] = Redirect { link, destination }
     } else {
       layout.loops.push(link)
@@ -102,16 +137,19 @@ fn resolve(edit tree: Tree, links: [Link], link_at: Map<Place, Int>) -> Layout {
 // A link that's being followed, and the part of its target that's still to go.
 type Frame { link: Int, rest: Str? }
 
-// Returns none for a loop. It keeps its own stack, since the input decides how long a chain is.
+// Returns none for a loop, and gives `visit` each place where it looks for a link. It keeps its own
+// stack, since the input decides how long a chain is.
 fn follow(
   edit tree: Tree,
   links: [Link],
   link_at: Map<Place, Int>,
   edit progress: List<Progress>,
   start: Place,
+  visit: fn(Place),
 ) -> Place? {
   var at = start, stack = List<Frame>()
   loop {
+    visit(at)
     if link_at.get(at) is some(link) {
       match progress[link] {
         :entered => return none

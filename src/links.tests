@@ -49,7 +49,18 @@ test "a link that overwrites the link that it's installed through is a loop" {
 }
 
 test "a link that such a loop moves only once isn't part of it" {
-  expect landing(["/a/b .", "/a/b/b ../..", "/b/b ./a"], "/b/b/x") == ("/b/a/x", [1])
+  expect landing(["/a/b .", "/a/b/b ../a/../..", "/b/b ./a"], "/b/b/x") == ("/b/a/x", [1])
+}
+
+test "links aren't blamed for where they'd land if the earlier ones weren't there" {
+  looped: List<Text> = [
+    "/b /", "/b/a/a /c/a/a/b", "/b/a/a/a c/..", "/a/b/b ../a/../..", "/a/b/b/b a/c/c",
+  ]
+  expect landing(looped, "/b/a/a/a/x") == ("/c/a/a/b/x", [])
+  displaced: List<Text> = [
+    "/b /", "/a/b a/b/../..", "/b/b/a/a /b/c/c", "/a/b/b ../a", "/a/b/a/a c/..",
+  ]
+  expect landing(displaced, "/a/b/x") == ("/c/x", [])
 }
 
 test "a long chain is followed, even if each link goes through the next twice" {
@@ -134,5 +145,37 @@ test "if no link is below another, the loops are just those that a kernel gives 
     for at, link in written {
       expect loops.has(at) == (disk.destination(link.path) is none)
     }
+  }
+}
+
+// Installs the links one by one. Returns none unless each can still be found by its own path
+// afterward, and leads somewhere.
+fn installed(written: [Written]) -> Disk? {
+  var disk = Disk {}, spots = List<Text>()
+  for link in written {
+    spot = try disk.spot(link.path)
+    if spots.has(spot) { return none }
+    spots.push(spot)
+    disk.targets[spot] = link.target
+  }
+
+  for at, spot in spots {
+    if disk.spot(written[at].path) != spot or disk.destination(spot) is none { return none }
+  }
+
+  disk
+}
+
+test "links that install cleanly, one by one, are laid out as they'd be on a disk" {
+  set_time_limit(120s)
+  var rng = random.new(u64(each(0..200)))
+  for _ in 0..100 {
+    var written = List<Written>(), expected = Disk {}
+    for _ in 0..rng.between(5, 20) {
+      more = written + [any_link(edit rng)]
+      if installed(more) is some(disk) { (written, expected) = (more, disk) }
+    }
+
+    expect checked_layout(edit rng, written) == (expected, [])
   }
 }

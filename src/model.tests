@@ -139,12 +139,33 @@ fn Model.needs(self, links: Map<Text, Text>) -> List<Need> {
   all
 }
 
+// Where each link lands if only those before it are there.
+fn Model.place_in_turn(self, restless: [(Int, Int)]) -> List<Need> {
+  var links = Map<Text, Text>(), placed = List<Need>()
+  for owner, package in @installed {
+    for item, shipped in package.items {
+      :link(target) = shipped.shape else continue
+      if restless.has((owner, item)) { continue }
+      (place, _) = land(links, shipped)
+      links[place] = target
+      placed.push(Need { place, owner, item, shape: shipped.shape })
+    }
+  }
+
+  placed
+}
+
 // Returns the target at each place, and the owner and item of each link that loops.
 fn Model.links(self, restless: [(Int, Int)]) -> (Map<Text, Text>, List<(Int, Int)>) {
   var links = Map<Text, Text>(), rounds = List<List<Need>>()
   loop {
-    placed = @needs(links)
-      .filter(need => need.shape is :link(_) and not restless.has((need.owner, need.item)))
+    placed = if rounds.is_empty() {
+      @place_in_turn(restless)
+    } else {
+      @needs(links)
+        .filter(need => need.shape is :link(_) and not restless.has((need.owner, need.item)))
+    }
+
     if rounds.has(placed) {
       moved = placed.filter(need => not rounds[rounds.size - 1].has(need))
       if moved.size > 0 {
