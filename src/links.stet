@@ -169,6 +169,9 @@ fn follow(
       if frame.rest is some(remaining) {
         (name, rest) = remaining.cut('/')
         stack.push(Frame { link: frame.link, rest })
+
+        // ./x is the same as x, even in a directory that's a looping link.
+        if (name == "" or name == ".") and rest is not none { continue }
         at = tree.step(at, name)
         break
       }

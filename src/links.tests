@@ -42,6 +42,8 @@ test "links in a loop, and links into one, aren't followed" {
 
 test "a sound link below a loop isn't blamed for it" {
   expect landing(["/a a", "/a/b /c"], "/a/b/x") == ("/c/x", [0])
+  expect landing(["/a a", each("/a/b c", "/a/b ./c", "/a/b .//c/")], "/a/b/x") == ("/a/c/x", [0])
+  expect landing(["/a a", each("/a/b .", "/a/b ./")], "/a/b/x") == ("/a/b/x", [0, 1])
 }
 
 test "a link that overwrites the link that it's installed through is a loop" {

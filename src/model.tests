@@ -91,7 +91,9 @@ fn real_path(links: Map<Text, Text>, place: Text, following: [Text]) -> Text? {
   target = links.get(place) else return place
   if following.has(place) { return none }
   var at: Text = if target.starts_with("/") { "" } else { parent(place) }
-  for name in target.split('/') {
+  parts = target.split('/').list()
+  for depth, name in parts {
+    if (name == "" or name == ".") and depth < parts.size - 1 { continue }
     if name == ".." { at = "{parent(at)}" } else if name != "" and name != "." { at += "/{name}" }
     at = try real_path(links, at, following + [place])
   }
