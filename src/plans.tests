@@ -29,6 +29,11 @@ test "a mistake is reported with its file and line" {
   expect complaint(["installation i\ninstall a 1"]) == "f0:2: this line belongs in a sequence"
 }
 
+test "a comment can't hide lines that end with a bare CR" {
+  expect complaint(["sequence s", "# old\rsequence t\rinstall a 1\r"])
+    == "f1:1: a line ends with CR, and not with LF or CR LF"
+}
+
 test "nothing is defined twice" {
   expect complaint(["package a 1", "package a 01"]) == "f1:1: package a 01 is defined twice"
   expect complaint(["installation i\ninstallation i"]) == "f0:2: installation i is defined twice"

@@ -58,6 +58,12 @@ pub fn parse_line(bytes: [u8]) -> Line? {
 // Any word may end up in the report, so none may hold something that a terminal would act on.
 fn split_words(bytes: [u8]) -> List<Text> {
   text = bytes.utf8() else fail mistake("the line isn't UTF-8")
+
+  // Otherwise a comment would swallow the rest of a file whose lines end this way.
+  if text.trim_end().has('\r') {
+    fail mistake("a line ends with CR, and not with LF or CR LF")
+  }
+
   words =
     shlex.split(text, skip_comments: true) else fail mistake("a quote or an escape is unfinished")
   for word in words {
