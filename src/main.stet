@@ -25,8 +25,17 @@ fn read_source(file: cli.FileOrDash) -> Source {
 
 // Returns true if every plan passed.
 fn check_all(all: [Plan]) -> Bool {
+  claim if succeeds {
+    result == every plan in all { not walk(plan).has_failed() }
+  }
+
+  claim if succeeds { io.write_stdout never failed }
+
   var failed = 0
-  for plan in all {
+  for at, plan in all {
+    invariant (failed == 0) == every done in all[..at] { not walk(done).has_failed() }
+    invariant failed >= 0
+
     outcome = walk(plan)
     if outcome.has_failed() { failed += 1 }
     io.write_stdout(report(plan, outcome))
@@ -37,6 +46,14 @@ fn check_all(all: [Plan]) -> Bool {
 }
 
 fn main() -> u8 {
+  // Nothing is reported unless all the input was read, and no mistake was found in it.
+  claim before check_all(all) {
+    last plans.load returned loaded and identical(loaded, all) and read_source never failed
+  }
+
+  // It exits with 0 only if every plan passed. `cli.report` is for --help.
+  claim if result == 0 { check_all returned true or cli.report called }
+
   options = cli.read<Options>("clashcheck") catch e { return cli.report(e) }
   all = plans.load(options.files.map(file => read_source(file))) catch e {
     return match e {

@@ -1,5 +1,5 @@
 // These tests run the real main on a simulated machine.
-import server/scenarios { CommandResult, run_command }
+import server/scenarios { CommandResult, run_command, start_command }
 import ./transcript
 import ./worlds { World }
 
@@ -103,5 +103,29 @@ test "the report and the exit code are those that the model gives" with scenario
   (stdout, exit_code) = transcript.expected(world)
   with_tool(() => {
     expect run_command("-", input: world.text) == CommandResult { exit_code, stdout }
+  })
+}
+
+test "a line that's wrong is reported wherever it is, and nothing passes" with scenarios {
+  lines = World.from_seed(1, [2]).text.lines().map(line => "{line}")
+  wrong =
+    each("flie /x", "file x", "install p 7", "has absent 7", "remove absent", "replaces p<2", "'")
+  with_tool(() => {
+    for at in 0..=lines.size {
+      ran = run_command("-", input: (lines[..at] + [wrong] + lines[at..]).join("\n"))
+      expect ran.exit_code == 2 and ran.stdout == ""
+      expect ran.stderr.starts_with("clashcheck: -:{at + 1}: ")
+    }
+  })
+}
+
+test "a report that can't be written exits with 3" with scenarios {
+  with_tool(() => {
+    tool = start_command("-")
+    tool.close_output()
+    tool.type_text("sequence s\n")
+    tool.close_input()
+    expect tool.wait_for_exit(1s) == 3
+    expect tool.stderr().starts_with("clashcheck: output was lost: ")
   })
 }
