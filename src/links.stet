@@ -1,4 +1,6 @@
 // Works out where a set of symbolic links lead.
+part proofs/links
+
 import ./places { Place, Tree }
 
 pub data Link { path: Str, target: Str }
@@ -10,32 +12,77 @@ pub data Redirect { link: Int, destination: Place }
 // redirect, and a path through one is taken as it's written.
 pub data Layout { redirects: Map<Place, Redirect> = Map(), loops: List<Int> = [] }
 
-// Returns where a directory's path leads. `visit` is given each place on the way, and for a link,
-// both where it sits and where it leads.
-pub fn Layout.enter(self, edit tree: Tree, directory: Str, visit: fn(Place)) -> Place {
+// What it means to follow a path's names from the root. These are none, or false, where the tree
+// hasn't yet numbered a place.
+pub spec fn Layout.onward(self, at: Place) -> Place { @redirects.get(at)?.destination else at }
+
+pub spec fn Layout.leads(self, tree: Tree, names: [List<u8>]) -> Place? {
+  last = names.last() else return Place(0)
+  @onward(try tree.next(try @leads(tree, names[..names.size - 1]), last))
+}
+
+// For a link, a path passes both where it sits and where it leads.
+pub spec fn Layout.passes(self, tree: Tree, names: [List<u8>], place: Place) -> Bool {
+  last = names.last() else return false
+  from = @leads(tree, names[..names.size - 1]) else return false
+  at = tree.next(from, last) else return false
+  place == at or place == @onward(at) or @passes(tree, names[..names.size - 1], place)
+}
+
+pub spec fn names_above(path: Str) -> List<List<u8>> { path.cut_last('/').0.parts('/') }
+
+// A link at the last name isn't followed, since that's what would be overwritten.
+pub spec fn Layout.spot(self, tree: Tree, path: Str) -> Place? {
+  tree.next(try @leads(tree, names_above(path)), try path.cut_last('/').1)
+}
+
+// Returns where a directory's path leads, and sets `route` to the places that it passes.
+pub fn Layout.enter(self, edit tree: Tree, directory: Str, edit route: List<Place>) -> Place {
+  claim @leads(tree, directory.parts('/')) == result and tree.extends(old tree)
+  claim every place: Place {
+    route.has(place) == @passes(tree, directory.parts('/'), place)
+  }
+
   var at = tree.root()
+  spec var done: [List<u8>] = []
+  route.clear()
   for name in directory.split('/') {
+    invariant done + _rest.remaining() == directory.parts('/')
+    invariant @leads(tree, done) == at and tree.extends(old tree)
+    invariant every place: Place { route.has(place) == @passes(tree, done, place) }
+
+    spec before = tree
     at = tree.step(at, name)
-    visit(at)
+    proof route_is_kept(self, before, self, tree, done)
+    route.push(at)
     if @redirects.get(at) is some(redirect) {
       at = redirect.destination
-      visit(at)
+      route.push(at)
     }
+
+    spec done = done + [name.bytes]
   }
 
   at
 }
 
-// Like `enter`, for the path of a file or a link. A link at the last name isn't followed, since
-// that's what would be overwritten.
-pub fn Layout.locate(self, edit tree: Tree, path: Str, visit: fn(Place)) -> Place {
+// Like `enter`, for the path of a file or a link.
+pub fn Layout.locate(self, edit tree: Tree, path: Str, edit route: List<Place>) -> Place {
+  claim @spot(tree, path) == result and tree.extends(old tree)
+  claim every place: Place { route.has(place) == @passes(tree, names_above(path), place) }
+
   (directory, some(name)) = path.cut_last('/') else panic("paths are absolute")
-  parent = @enter(edit tree, directory, visit)
-  tree.step(parent, name)
+  parent = @enter(edit tree, directory, edit route)
+  spec before = tree
+  spot = tree.step(parent, name)
+  proof route_is_kept(self, before, self, tree, names_above(path))
+  spot
 }
 
 // The places from which the two layouts send a path different ways.
 pub fn Layout.differences(self, other: Layout) -> List<Place> {
+  claim every place: Place { result.has(place) or @onward(place) == other.onward(place) }
+
   var changed = other.redirects.keys().filter(place => not @redirects.has(place))
   for place, redirect in @redirects {
     if other.redirects.get(place)?.destination != redirect.destination { changed.push(place) }
@@ -55,12 +102,13 @@ const spare_rounds = 1000
 // keep moving each other count as loops, and the rest are laid out again without them.
 pub fn lay_out(edit tree: Tree, links: [Link]) -> Layout {
   var active = List.filled_by(links.size, link => link), restless = List<Int>()
+  var route = List<Place>()
   loop {
     var rounds = List<List<Place>>(), link_at = Map<Place, Int>()
     var previous = place_in_turn(edit tree, links, active, edit link_at)
     loop {
       var layout = resolve(edit tree, links, link_at)
-      spots = active.map(link => layout.locate(edit tree, links[link].path, _ => {}))
+      spots = active.map(link => layout.locate(edit tree, links[link].path, edit route))
       if spots == previous {
         layout.loops.extend(restless)
         return layout

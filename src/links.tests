@@ -3,14 +3,14 @@ import ./disk { Disk }
 
 // Each link is written "PATH TARGET". Returns where the file lands, and which links loop.
 fn landing(written: [Text], file: Str) -> (Text, List<Int>) {
-  var tree = Tree.new(), links = List<Link>()
+  var tree = Tree.new(), links = List<Link>(), route = List<Place>()
   for line in written {
     (path, some(target)) = line.cut(' ') else panic("a link has a target")
     links.push(Link { path, target })
   }
 
   layout = lay_out(edit tree, links)
-  place = layout.locate(edit tree, file, _ => {})
+  place = layout.locate(edit tree, file, edit route)
   (tree.path(place), layout.loops.sorted())
 }
 
@@ -91,7 +91,7 @@ fn real(tree: Tree, place: Place) -> Text { tree.path(place).trim_suffix("/") }
 // Lays the links out, and checks the layout on a disk that has the links which it follows. Returns
 // that disk, and the loops.
 fn checked_layout(edit rng: Rng, written: [Written]) -> (Disk, List<Int>) {
-  var tree = Tree.new(), links = List<Link>(), disk = Disk {}
+  var tree = Tree.new(), links = List<Link>(), route = List<Place>(), disk = Disk {}
   for link in written { links.push(Link { path: link.path, target: link.target }) }
   layout = lay_out(edit tree, links)
   for place, redirect in layout.redirects {
@@ -115,7 +115,7 @@ fn checked_layout(edit rng: Rng, written: [Written]) -> (Disk, List<Int>) {
   }
 
   file = "/" + any_path(edit rng, ["a", "b", "c"])
-  place = layout.locate(edit tree, file, _ => {})
+  place = layout.locate(edit tree, file, edit route)
   expect real(tree, place) == disk.spot(file)
   (disk, layout.loops.sorted())
 }

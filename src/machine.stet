@@ -152,11 +152,11 @@ fn Package.stakes(self, edit tree: Tree, layout: Layout) -> List<(Place, Stake)>
   stakes
 }
 
-// Returns where the entry goes, and adds the places that it needs as directories to `route`.
+// Returns where the entry goes, and sets `route` to the places that it needs as directories.
 fn locate_entry(edit tree: Tree, layout: Layout, entry: Entry, edit route: List<Place>) -> Place {
   match entry.kind {
-    :directory => layout.enter(edit tree, entry.path, place => route.push(place))
-    :file | :link => layout.locate(edit tree, entry.path, place => route.push(place))
+    :directory => layout.enter(edit tree, entry.path, edit route)
+    :file | :link => layout.locate(edit tree, entry.path, edit route)
   }
 }
 
