@@ -101,21 +101,57 @@ const spare_rounds = 1000
 // later one places every link by the layout from the round before, until none moves. Links that
 // keep moving each other count as loops, and the rest are laid out again without them.
 pub fn lay_out(edit tree: Tree, links: [Link]) -> Layout {
+  claim terminates
+  claim tree.extends(old tree)
+
+  // A link that's followed sits where its own path leads.
+  claim every spot, redirect in result.redirects {
+    links.get(redirect.link) is some(link) and result.spot(tree, link.path) == spot
+  }
+
+  // No link is forgotten. It's reported, or the link that's on top where it sits is followed or
+  // reported.
+  claim every at, link in links {
+    result.loops.has(at)
+      or (result.spot(tree, link.path) is some(spot)
+        and (result.redirects.has(spot) or any other in result.loops {
+          links.get(other) is some(top) and result.spot(tree, top.path) == spot
+        }))
+  }
+
   var active = List.filled_by(links.size, link => link), restless = List<Int>()
-  var route = List<Place>()
   loop {
+    decreases active.size
+    invariant tree.extends(old tree)
+    invariant every link in active { 0 <= link < links.size }
+    invariant every link in 0..links.size { active.has(link) or restless.has(link) }
+
+    spec started = active
+    spec settled = restless
     var rounds = List<List<Place>>(), link_at = Map<Place, Int>()
     var previous = place_in_turn(edit tree, links, active, edit link_at)
     loop {
+      decreases active.size + spare_rounds - rounds.size
+      invariant tree.extends(old tree) and active == started and restless == settled
+      invariant previous.size == active.size and is_index(link_at, previous, active)
+      invariant rounds.size <= active.size + spare_rounds
+
       var layout = resolve(edit tree, links, link_at)
-      spots = active.map(link => layout.locate(edit tree, links[link].path, edit route))
+      spots = place_by(edit tree, links, active, layout)
       if spots == previous {
+        spec resolved = layout
         layout.loops.extend(restless)
+        proof loops_are_ignored(resolved, layout, tree)
         return layout
       }
 
       if rounds.has(spots) or rounds.size >= active.size + spare_rounds {
         for at in reverse 0..active.size {
+          invariant at <= active.size <= started.size and active[..at] == started[..at]
+          invariant active.size < started.size or spots[at..] == previous[at..]
+          invariant every link in active { started.has(link) }
+          invariant every link in 0..links.size { active.has(link) or restless.has(link) }
+
           if spots[at] != previous[at] { restless.push(active.remove(at)) }
         }
 
@@ -123,10 +159,37 @@ pub fn lay_out(edit tree: Tree, links: [Link]) -> Layout {
       }
 
       link_at.clear()
-      for at, spot in spots { link_at[spot] = active[at] }
+      for at, spot in spots {
+        invariant is_index(link_at, spots[..at], active)
+
+        link_at[spot] = active[at]
+      }
+
       rounds.push(replace(edit previous, spots))
     }
   }
+}
+
+// Returns where each active link's path leads in the layout.
+fn place_by(edit tree: Tree, links: [Link], active: [Int], layout: Layout) -> List<Place> {
+  claim tree.extends(old tree) and result.size == active.size
+  claim every at, link in active {
+    links.get(link) is some(found) and layout.spot(tree, found.path) == result[at]
+  }
+
+  var spots = List<Place>(), route = List<Place>()
+  for done, link in active {
+    invariant tree.extends(old tree) and spots.size == done
+    invariant every at in 0..done {
+      links.get(active[at]) is some(found) and layout.spot(tree, found.path) == spots[at]
+    }
+
+    spec before = tree
+    spots.push(layout.locate(edit tree, links[link].path, edit route))
+    proof spot_is_kept(layout, before, tree)
+  }
+
+  spots
 }
 
 // A link is `entered` from when we begin to follow it, and stays so if it never leads anywhere.
@@ -141,12 +204,19 @@ fn place_in_turn(
   active: [Int],
   edit link_at: Map<Place, Int>,
 ) -> List<Place> {
+  proved require link_at.is_empty()
+  claim tree.extends(old tree) and result.size == active.size and is_index(link_at, result, active)
+
   var spots = List<Place>(), passed = Set<Place>()
   var progress = List.filled(links.size, Progress.unvisited)
-  for link in active {
+  for done, link in active {
+    invariant tree.extends(old tree) and spots.size == done and is_index(link_at, spots, active)
+
     (directory, some(last)) = links[link].path.cut_last('/') else panic("paths are absolute")
     var at = tree.root()
     for name in directory.split('/') {
+      invariant tree.extends(old tree)
+
       at = tree.step(at, name)
       if link_at.has(at) {
         at = follow(edit tree, links, link_at, edit progress, at, place => passed.add(place))
@@ -170,8 +240,14 @@ fn place_in_turn(
 
 // Follows each link once, however many others lead through it.
 fn resolve(edit tree: Tree, links: [Link], link_at: Map<Place, Int>) -> Layout {
+  claim tree.extends(old tree)
+  claim every spot, redirect in result.redirects { link_at.get(spot) == redirect.link }
+  claim every spot, link in link_at { result.redirects.has(spot) or result.loops.has(link) }
+
   var layout = Layout {}, progress = List.filled(links.size, Progress.unvisited)
   for spot, link in link_at {
+    invariant tree.extends(old tree)
+
     if follow(edit tree, links, link_at, edit progress, spot, _ => {}) is some(destination) {
       layout.redirects[spot] = Redirect { link, destination }
     } else {
@@ -195,8 +271,13 @@ fn follow(
   start: Place,
   visit: fn(Place),
 ) -> Place? {
+  claim tree.extends(old tree)
+
   var at = start, stack = List<Frame>()
   loop {
+    decreases (progress.count(state => state is :unvisited), work_left(stack))
+    invariant tree.extends(old tree)
+
     visit(at)
     if link_at.get(at) is some(link) {
       match progress[link] {
@@ -212,7 +293,13 @@ fn follow(
       }
     }
 
+    spec work = work_left(stack)
+    spec unvisited = progress.count(state => state is :unvisited)
     loop {
+      decreases work_left(stack)
+      invariant tree.extends(old tree) and work_left(stack) <= work
+      invariant progress.count(state => state is :unvisited) <= unvisited
+
       frame = stack.pop() else return at
       if frame.rest is some(remaining) {
         (name, rest) = remaining.cut('/')
