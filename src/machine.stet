@@ -3,7 +3,8 @@
 // A step places just the entries that it can have moved: those of its own package, and of packages
 // that go through a link that changed.
 import ./links { Layout, Link, lay_out }
-import ./manifest { Entry, Release }
+import ./manifest { Release }
+import ./placement { locate_entry, place_release }
 import ./places { Place, Tree }
 import ./rules { Stake }
 
@@ -124,39 +125,12 @@ fn Machine.lay_out_links(edit self) {
 
 fn Machine.place_entries(edit self, name: Str) {
   @withdraw_stakes(name)
-  for (place, stake) in @packages[name].stakes(edit @tree, @layout) {
+  package = @packages[name]
+  stakes = place_release(edit @tree, @layout, package.release, package.arrival, package.lost)
+  for (place, stake) in stakes {
     @stakes.get_or_insert(place, []).push(stake)
     @packages[name].places.add(place)
     @unjudged.add(place)
-  }
-}
-
-// A package has one stake in each directory that it needs, for the first entry that needs it.
-fn Package.stakes(self, edit tree: Tree, layout: Layout) -> List<(Place, Stake)> {
-  var stakes = List<(Place, Stake)>(), directories = Set<Place>(), route = List<Place>()
-  for at, entry in @release.entries {
-    if @lost.has(at) { continue }
-    stake = Stake { release: @release, arrival: @arrival, entry: at, kind: entry.kind }
-    place = locate_entry(edit tree, layout, entry, edit route)
-    if entry.kind != :directory { stakes.push((place, stake)) }
-
-    // The directories above a link's destination are needed too.
-    while route.pop() is some(directory) {
-      if directories.has(directory) { continue }
-      directories.add(directory)
-      stakes.push((directory, Stake { ..stake, kind: :directory }))
-      if tree.parent(directory) is some(parent) { route.push(parent) }
-    }
-  }
-
-  stakes
-}
-
-// Returns where the entry goes, and sets `route` to the places that it needs as directories.
-fn locate_entry(edit tree: Tree, layout: Layout, entry: Entry, edit route: List<Place>) -> Place {
-  match entry.kind {
-    :directory => layout.enter(edit tree, entry.path, edit route)
-    :file | :link => layout.locate(edit tree, entry.path, edit route)
   }
 }
 

@@ -4,13 +4,22 @@ pub type Place = index of Tree.nodes
 
 // It has every place that has been asked for, whether or not anything is installed there.
 pub type Tree { nodes: List<Node> }
+  // Going up always ends at the root.
+  claim every at, node in @nodes {
+    if node.parent is some(parent) { Int(parent) < at }
+  }
+
 type Node { name: Text, parent: Place?, children: Map<Text, Place> = Map() }
 
 pub fn Tree.new() -> Tree { Tree { nodes: [Node { name: "", parent: none }] } }
 
 pub fn Tree.root(self) -> Place { Place.at(@nodes, 0) }
 
-pub fn Tree.parent(self, place: Place) -> Place? { @nodes[place].parent }
+pub fn Tree.parent(self, place: Place) -> Place? {
+  claim @next(place, "..") == (result else place) and result != place
+
+  @nodes[place].parent
+}
 
 // Where one name of a path leads, if that has been asked before.
 pub spec fn Tree.next(self, from: Place, name: [u8]) -> Place? {

@@ -1,0 +1,273 @@
+// Works out the places that one package needs, given where the links lead.
+import ./links { Layout, names_above, route_is_kept }
+import ./manifest { Entry, Release }
+import ./places { Place, Tree }
+import ./rules { Stake }
+
+// The names in an entry's path that have to be directories.
+pub spec fn directory_names(entry: Entry) -> List<List<u8>> {
+  if entry.kind == :directory { entry.path.parts('/') } else { names_above(entry.path) }
+}
+
+pub spec fn has_directory(stakes: [(Place, Stake)], place: Place) -> Bool {
+  any (at, stake) in stakes { at == place and stake.kind == :directory }
+}
+
+// An entry has a stake where it lands, and its package has one in each place that it passes.
+pub spec fn is_covered(
+  stakes: [(Place, Stake)],
+  tree: Tree,
+  layout: Layout,
+  stake: Stake,
+  entry: Entry,
+) -> Bool {
+  layout.leads(tree, directory_names(entry)) is not none
+    and (entry.kind == :directory
+      or (layout.spot(tree, entry.path) is some(spot) and stakes.has((spot, stake))))
+    and every place: Place {
+      if layout.passes(tree, directory_names(entry), place) { has_directory(stakes, place) }
+    }
+}
+
+pub spec fn is_above_directory(stakes: [(Place, Stake)], tree: Tree, place: Place) -> Bool {
+  any (below, stake) in stakes {
+    stake.kind == :directory and below != place and tree.next(below, "..") == place
+  }
+}
+
+// A file or a link is staked only where it lands. A directory is staked only where its entry
+// passes, or above another.
+pub spec fn is_justified(
+  stakes: [(Place, Stake)],
+  tree: Tree,
+  layout: Layout,
+  place: Place,
+  stake: Stake,
+) -> Bool {
+  entry = stake.release.entries.get(stake.entry) else return false
+  if stake.kind == :directory {
+    layout.passes(tree, directory_names(entry), place) or is_above_directory(stakes, tree, place)
+  } else {
+    stake.kind == entry.kind and layout.spot(tree, entry.path) == place
+  }
+}
+
+// What it means for `stakes` to be those of a release's first `count` entries, less any it has
+// lost.
+pub spec fn is_placement(
+  stakes: [(Place, Stake)],
+  tree: Tree,
+  layout: Layout,
+  release: Frozen<Release>,
+  arrival: Int,
+  lost: Set<Int>,
+  count: Int,
+) -> Bool {
+  opaque
+  (every at, entry in release.entries {
+    at >= count
+      or lost.has(at)
+      or is_covered(
+        stakes,
+        tree,
+        layout,
+        Stake { release, arrival, entry: at, kind: entry.kind },
+        entry,
+      )
+  })
+    and (every (place, stake) in stakes {
+      stake.release == release
+        and stake.arrival == arrival
+        and stake.entry < count
+        and not lost.has(stake.entry)
+        and is_justified(stakes, tree, layout, place, stake)
+    })
+    and every (place, stake) in stakes {
+      stake.kind != :directory
+        or (tree.next(place, "..") is some(parent) and has_directory(stakes, parent))
+    }
+}
+
+// A package has one stake in each directory that it needs, for the first entry that needs it.
+pub fn place_release(
+  edit tree: Tree,
+  layout: Layout,
+  release: Frozen<Release>,
+  arrival: Int,
+  lost: Set<Int>,
+) -> List<(Place, Stake)> {
+  claim terminates
+  claim tree.extends(old tree)
+  claim is_placement(result, tree, layout, release, arrival, lost, release.entries.size)
+
+  var stakes = List<(Place, Stake)>(), directories = Set<Place>(), route = List<Place>()
+  for at, entry in release.entries {
+    invariant tree.extends(old tree)
+      and is_placement(stakes, tree, layout, release, arrival, lost, at)
+    invariant every place: Place { directories.has(place) == has_directory(stakes, place) }
+
+    if lost.has(at) { continue }
+    stake = Stake { release, arrival, entry: at, kind: entry.kind }
+    spec before = tree
+    place = locate_entry(edit tree, layout, entry, edit route)
+    proof placement_is_kept(stakes, before, layout, tree, layout, release, arrival, lost, at)
+    spec earlier = stakes
+    if entry.kind != :directory { stakes.push((place, stake)) }
+    spec own = stakes
+    add_directories(edit stakes, edit directories, tree, edit route, Stake {
+      ..stake,
+      kind: :directory,
+    })
+
+    prove every item in earlier { stakes.has(item) }
+    prove every spot: Place {
+      if has_directory(earlier, spot) { has_directory(stakes, spot) }
+    }
+
+    prove every spot: Place {
+      if is_above_directory(earlier, tree, spot) { is_above_directory(stakes, tree, spot) }
+    }
+
+    prove is_covered(
+      stakes,
+      tree,
+      layout,
+      Stake { release, arrival, entry: at, kind: entry.kind },
+      entry,
+    )
+    prove every index, other in release.entries {
+      index > at
+        or lost.has(index)
+        or is_covered(
+          stakes,
+          tree,
+          layout,
+          Stake { release, arrival, entry: index, kind: other.kind },
+          other,
+        )
+    }
+
+    prove every (spot, held) in stakes {
+      held.kind != :directory
+        or (tree.next(spot, "..") is some(parent) and has_directory(stakes, parent))
+    } by {
+      prove held.kind != :directory or directories.has(spot)
+    }
+
+    prove every (spot, held) in earlier { is_justified(stakes, tree, layout, spot, held) }
+    prove every (spot, held) in own { is_justified(stakes, tree, layout, spot, held) }
+    prove every (spot, held) in stakes { is_justified(stakes, tree, layout, spot, held) }
+  }
+
+  stakes
+}
+
+// Stakes each place on the route that isn't in `directories` yet. The directories above a link's
+// destination are needed too.
+fn add_directories(
+  edit stakes: List<(Place, Stake)>,
+  edit directories: Set<Place>,
+  tree: Tree,
+  edit route: List<Place>,
+  stake: Stake,
+) {
+  proved require stake.kind == :directory
+  proved require every place: Place { directories.has(place) == has_directory(stakes, place) }
+  proved require every place in directories {
+    tree.next(place, "..") is some(parent) and directories.has(parent)
+  }
+
+  claim every place: Place { directories.has(place) == has_directory(stakes, place) }
+  claim every place in directories {
+    tree.next(place, "..") is some(parent) and directories.has(parent)
+  }
+
+  claim every place in old route { directories.has(place) }
+  claim every item in old stakes { stakes.has(item) }
+  claim every (place, held) in stakes {
+    (old stakes).has((place, held))
+      or (held == stake and ((old route).has(place) or is_above_directory(stakes, tree, place)))
+  }
+
+  while route.pop() is some(directory) {
+    decreases ((1 << 32) - directories.size, route.size)
+    invariant every place: Place { directories.has(place) == has_directory(stakes, place) }
+    invariant every place in directories {
+      tree.next(place, "..") is some(parent) and (directories.has(parent) or route.has(parent))
+    }
+
+    invariant every place in old route { directories.has(place) or route.has(place) }
+    invariant every place in route {
+      (old route).has(place) or is_above_directory(stakes, tree, place)
+    }
+
+    invariant every item in old stakes { stakes.has(item) }
+    invariant every (place, held) in stakes {
+      (old stakes).has((place, held))
+        or (held == stake and ((old route).has(place) or is_above_directory(stakes, tree, place)))
+    }
+
+    if directories.has(directory) { continue }
+    directories.add(directory)
+    stakes.push((directory, stake))
+    if tree.parent(directory) is some(parent) { route.push(parent) }
+  }
+}
+
+// Returns where the entry goes, and sets `route` to the places that it needs as directories.
+pub fn locate_entry(
+  edit tree: Tree,
+  layout: Layout,
+  entry: Entry,
+  edit route: List<Place>,
+) -> Place {
+  claim tree.extends(old tree) and layout.leads(tree, directory_names(entry)) is not none
+  claim entry.kind == :directory or layout.spot(tree, entry.path) == result
+  claim every place: Place {
+    route.has(place) == layout.passes(tree, directory_names(entry), place)
+  }
+
+  match entry.kind {
+    :directory => layout.enter(edit tree, entry.path, edit route)
+    :file | :link => layout.locate(edit tree, entry.path, edit route)
+  }
+}
+
+// A package needn't be placed again unless a link changes where it has a directory stake.
+pub proof fn placement_is_kept(
+  stakes: [(Place, Stake)],
+  before: Tree,
+  was: Layout,
+  tree: Tree,
+  now: Layout,
+  release: Frozen<Release>,
+  arrival: Int,
+  lost: Set<Int>,
+  count: Int,
+) {
+  require is_placement(stakes, before, was, release, arrival, lost, count), tree.extends(before)
+  require every (place, stake) in stakes {
+    stake.kind != :directory or now.onward(place) == was.onward(place)
+  }
+
+  claim is_placement(stakes, tree, now, release, arrival, lost, count)
+
+  prove every at, entry in release.entries {
+    if at < count and not lost.has(at) {
+      now.leads(tree, directory_names(entry)) == was.leads(before, directory_names(entry))
+        and (entry.kind == :directory or now.spot(tree, entry.path) == was.spot(before, entry.path))
+        and every place: Place {
+          now.passes(tree, directory_names(entry), place)
+            == was.passes(before, directory_names(entry), place)
+        }
+    }
+  } by {
+    route_is_kept(was, before, now, tree, directory_names(entry))
+  }
+
+  prove every place: Place {
+    if is_above_directory(stakes, before, place) { is_above_directory(stakes, tree, place) }
+  }
+
+  prove every (place, stake) in stakes { is_justified(stakes, tree, now, place, stake) }
+}
