@@ -2,9 +2,11 @@
 //
 // A step places just the entries that it can have moved: those of its own package, and of packages
 // that go through a link that changed.
+part proofs/machine
+
 import ./links { Layout, Link, lay_out }
 import ./manifest { Release }
-import ./placement { locate_entry, place_release }
+import ./placement { is_placement, locate_entry, place_release, placement_is_kept }
 import ./places { Place, Tree }
 import ./rules { Stake }
 
@@ -16,7 +18,11 @@ type Package {
   links: List<Int>,            // the entries that are links, and that it still owns
   lost: Set<Int> = Set(),      // the entries that were taken over
   places: Set<Place> = Set(),  // where it has stakes
+  placed: ProofOnly<List<(Place, Stake)>> = proof_only([]),
 }
+  claim every (place, stake) in @placed {
+    @places.has(place) and stake.release == @release and stake.arrival == @arrival
+  }
 
 pub type Machine {
   pub readonly releases: Map<Text, Frozen<Release>> = Map(),  // what's installed, by name
@@ -33,6 +39,20 @@ pub type Machine {
   unplaced: Set<Text> = Set(),
   unjudged: Set<Place> = Set(),
 }
+  claim every name, package in @packages {
+    package.release.name == name
+      and @releases.get(name) == package.release
+      and package.arrival <= @arrivals
+  }
+  claim every name, _ in @releases { @packages.has(name) }
+  claim every a, first in @packages {
+    every b, second in @packages { a == b or first.arrival != second.arrival }
+  }
+
+  // Though it redoes only what a step changed, it holds the stakes that placing everything afresh
+  // would give.
+  claim are_placed(@packages, @unplaced, @tree, @layout)
+  claim is_index(@stakes, @packages)
 
 pub fn Machine.new() -> Machine { Machine { tree: Tree.new() } }
 
@@ -52,6 +72,8 @@ pub fn Machine.install(edit self, release: Frozen<Release>) {
 }
 
 pub fn Machine.remove(edit self, name: Str) {
+  claim not @packages.has(name)
+
   if not @packages.has(name) { return }
   if not @packages[name].links.is_empty() { @have_links_changed = true }
   @withdraw_stakes(name)
@@ -64,8 +86,8 @@ pub fn Machine.remove(edit self, name: Str) {
 // before asking about the machine.
 pub fn Machine.settle(edit self) {
   loop {
-    if replace(edit @have_links_changed, false) { @lay_out_links() }
-    for name in replace(edit @unplaced, Set()) { @place_entries(name) }
+    if @have_links_changed { @lay_out_links() }
+    for name in copy @unplaced { @place_entries(name) }
 
     var losers = List<Stake>()
     for place in @unjudged { losers.append(rules.losers(@stakes[place])) }
@@ -92,7 +114,9 @@ pub fn Machine.path(self, place: Place) -> Text { @tree.path(place) }
 // The links that the stake's own path names, in order.
 pub fn Machine.links_passed(edit self, stake: Stake) -> List<Stake> {
   var route = List<Place>()
+  spec before = @tree
   _ = locate_entry(edit @tree, @layout, stake.source(), edit route)
+  proof placements_are_kept(@packages, @unplaced, before, @layout, @tree, @layout)
   route.filter_map(place => @links[(try @layout.redirects.get(place)).link])
 }
 
@@ -110,38 +134,126 @@ fn Machine.lay_out_links(edit self) {
     written.push(Link { path: entry.path, target: entry.target })
   }
 
+  spec before = @tree
   layout = lay_out(edit @tree, written)
+  add_passers(edit @unplaced, @stakes, layout.differences(@layout))
+  proof placements_are_kept(@packages, @unplaced, before, @layout, @tree, layout)
+  @layout = layout
+  @have_links_changed = false
+}
 
-  // Whoever goes through a place has a directory stake in it.
-  for place in layout.differences(@layout) {
-    stakes = @stakes.get(place) else continue
-    for stake in stakes {
-      if stake.kind == :directory { @unplaced.add(stake.release.name) }
+// Adds the packages whose paths go through these places. Each has a directory stake there.
+fn add_passers(edit names: Set<Text>, held: Map<Place, List<Stake>>, places: [Place]) {
+  claim every name in old names { names.has(name) }
+  claim every place in places {
+    if held.get(place) is some(stakes) {
+      every stake in stakes { stake.kind != :directory or names.has(stake.release.name) }
     }
   }
 
-  @layout = layout
+  for place in places {
+    stakes = held.get(place) else continue
+    for stake in stakes {
+      if stake.kind == :directory { names.add(stake.release.name) }
+    }
+  }
 }
 
 fn Machine.place_entries(edit self, name: Str) {
+  claim every other: Text {
+    @unplaced.has(other) == (other != name and (old @unplaced).has(other))
+  }
+
   @withdraw_stakes(name)
-  package = @packages[name]
+  edit package = @packages[name]
+  spec before = @tree
+  spec packages = @packages
   stakes = place_release(edit @tree, @layout, package.release, package.arrival, package.lost)
-  for (place, stake) in stakes {
-    @stakes.get_or_insert(place, []).push(stake)
-    @packages[name].places.add(place)
-    @unjudged.add(place)
+  proof placements_are_kept(packages, @unplaced, before, @layout, @tree, @layout)
+  package.placed = proof_only(stakes)
+  add_stakes(edit @stakes, edit package.places, edit @unjudged, stakes)
+  @unplaced.swap_remove(name)
+}
+
+fn add_stakes(
+  edit held: Map<Place, List<Stake>>,
+  edit places: Set<Place>,
+  edit unjudged: Set<Place>,
+  take added: List<(Place, Stake)>,
+) {
+  claim every (place, stake) in old added {
+    places.has(place) and held.get(place) is some(stakes) and stakes.has(stake)
+  }
+
+  claim every place, stakes in old held {
+    held.get(place) is some(now) and every stake in stakes { now.has(stake) }
+  }
+
+  claim every place, stakes in held {
+    every stake in stakes {
+      (old added).has((place, stake)) or ((old held).get(place) is some(had) and had.has(stake))
+    }
+  }
+
+  claim every place: Place {
+    unjudged.has(place)
+      or (not (old unjudged).has(place) and held.get(place) == (old held).get(place))
+  }
+
+  for (place, stake) in take added {
+    held.get_or_insert(place, []).push(stake)
+    places.add(place)
+    unjudged.add(place)
   }
 }
 
+// The package is then waiting to be placed.
 fn Machine.withdraw_stakes(edit self, name: Str) {
-  edit package = @packages[name]
-  for place in package.places {
-    @stakes[place].retain(stake => stake.arrival != package.arrival)
-    @unjudged.add(place)
+  claim @packages.get(name) is some(package) and package.placed.is_empty()
+  claim every other: Text {
+    @unplaced.has(other) == (other == name or (old @unplaced).has(other))
   }
 
+  edit package = @packages[name]
+  drop_stakes(edit @stakes, package.places, edit @unjudged, package.arrival)
   package.places.clear()
+  package.placed = proof_only([])
+  @unplaced.add(name)
+}
+
+fn drop_stakes(
+  edit held: Map<Place, List<Stake>>,
+  places: Set<Place>,
+  edit unjudged: Set<Place>,
+  arrival: Int,
+) {
+  claim every place, stakes in old held {
+    held.get(place) is some(now)
+      and every stake in stakes { stake.arrival == arrival or now.has(stake) }
+  }
+
+  claim every place, stakes in held {
+    (old held).get(place) is some(had) and every stake in stakes {
+      had.has(stake) and not (stake.arrival == arrival and places.has(place))
+    }
+  }
+
+  claim every place: Place {
+    unjudged.has(place)
+      or (not (old unjudged).has(place) and held.get(place) == (old held).get(place))
+  }
+
+  for place in places {
+    invariant every spot, stakes in held {
+      (old held).get(spot) is some(had) and every stake in stakes {
+        had.has(stake)
+          and not (stake.arrival == arrival and places.has(spot) and not _rest.has(spot))
+      }
+    }
+
+    held[place].retain(stake => stake.arrival != arrival)
+    unjudged.add(place)
+  }
 }
 
 fn Machine.give_up(edit self, stake: Stake) {
