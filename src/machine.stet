@@ -6,11 +6,16 @@ part proofs/machine
 
 import ./links { Layout, Link, lay_out }
 import ./manifest { Release }
-import ./placement { is_placement, locate_entry, place_release, placement_is_kept }
+import ./placement { directory_names, is_placement, locate_entry, place_release, placement_is_kept }
 import ./places { Place, Tree }
-import ./rules { Stake }
+import ./rules { Stake, is_fight, must_yield }
 
 pub data Collision { place: Place, earlier: Stake, later: Stake }
+
+spec fn has_pair(found: [Collision], place: Place, a: Stake, b: Stake) -> Bool {
+  found.has(Collision { place, earlier: a, later: b })
+    or found.has(Collision { place, earlier: b, later: a })
+}
 
 type Package {
   release: Frozen<Release>,
@@ -53,6 +58,34 @@ pub type Machine {
   // would give.
   claim are_placed(@packages, @unplaced, @tree, @layout)
   claim is_index(@stakes, @packages)
+  claim every place: Place {
+    @unjudged.has(place) or is_judged(place, listed(@stakes, place), listed(@contested, place))
+  }
+
+pub spec fn Machine.is_settled(self) -> Bool {
+  not @have_links_changed and @unplaced.is_empty() and @unjudged.is_empty()
+}
+
+// The stake is for an entry of an installed package, and that entry hasn't been taken over.
+pub spec fn Machine.owns(self, stake: Stake) -> Bool {
+  @packages.get(stake.release.name) is some(owner)
+    and (owner.release, owner.arrival) == (stake.release, stake.arrival)
+    and 0 <= stake.entry < stake.release.entries.size
+    and not owner.lost.has(stake.entry)
+}
+
+// It's a file or a link, whose path leads to this place through the links that are followed now.
+pub spec fn Machine.lands(self, stake: Stake, place: Place) -> Bool {
+  @owns(stake)
+    and stake.kind != :directory
+    and stake.kind == stake.source().kind
+    and @layout.spot(@tree, stake.source().path) == place
+}
+
+// Its path needs a directory in this place.
+pub spec fn Machine.passes(self, stake: Stake, place: Place) -> Bool {
+  @owns(stake) and @layout.passes(@tree, directory_names(stake.source()), place)
+}
 
 pub fn Machine.new() -> Machine { Machine { tree: Tree.new() } }
 
@@ -85,12 +118,18 @@ pub fn Machine.remove(edit self, name: Str) {
 // Carries out the takeovers, and finds what collides. Call it after installs and removals, and
 // before asking about the machine.
 pub fn Machine.settle(edit self) {
+  claim @is_settled()
+
   loop {
     if @have_links_changed { @lay_out_links() }
-    for name in copy @unplaced { @place_entries(name) }
+    waiting = copy @unplaced
+    for name in waiting {
+      invariant not @have_links_changed and every other in @unplaced { _rest.has(other) }
 
-    var losers = List<Stake>()
-    for place in @unjudged { losers.append(rules.losers(@stakes[place])) }
+      @place_entries(name)
+    }
+
+    var losers = losers_at(@stakes, @unjudged)
     if losers.is_empty() { break }
 
     // Links go first, since two paths may no longer meet once a link is gone.
@@ -98,12 +137,74 @@ pub fn Machine.settle(edit self) {
     for stake in losers { @give_up(stake) }
   }
 
-  for place in replace(edit @unjudged, Set()) { @judge(place) }
+  judge_places(edit @contested, @stakes, @unjudged)
+  @unjudged = Set()
 }
 
 pub fn Machine.collisions(self) -> List<Collision> {
+  proved require @is_settled()
+
+  // Two files or links whose paths lead to one place collide.
+  claim every place: Place {
+    every earlier: Stake {
+      every later: Stake {
+        if @lands(earlier, place)
+            and @lands(later, place)
+            and earlier.seniority() < later.seniority() {
+          result.has(Collision { place, earlier, later })
+        }
+      }
+    }
+  }
+
+  // A file collides with each package that needs a directory in its place.
+  claim every place: Place {
+    every file: Stake {
+      every below: Stake {
+        if @lands(file, place) and file.kind == :file and @passes(below, place) {
+          any directory: Stake {
+            directory.kind == :directory
+              and directory.release == below.release
+              and has_pair(result, place, file, directory)
+          }
+        }
+      }
+    }
+  }
+
+  // Nothing else does: not two directories, nor what has been removed, taken over or moved away,
+  // nor a pair that a replacement excuses.
+  claim every found in result {
+    is_fight(found.earlier, found.later)
+      and not must_yield(found.earlier, found.later)
+      and @owns(found.earlier)
+      and (found.earlier.kind == :directory or @lands(found.earlier, found.place))
+      and @owns(found.later)
+      and (found.later.kind == :directory or @lands(found.later, found.place))
+  }
+
   var all = List<Collision>()
   for _, collisions in @contested { all.extend(collisions) }
+  prove every place: Place {
+    is_judged(place, listed(@stakes, place), listed(@contested, place))
+  }
+
+  prove every place: Place {
+    every found in listed(@contested, place) { all.has(found) }
+  }
+
+  prove every found in all { listed(@contested, found.place).has(found) }
+  prove every place: Place {
+    every file in listed(@stakes, place) {
+      every directory in listed(@stakes, place) {
+        if file.kind == :file and directory.kind == :directory {
+          has_pair(all, place, file, directory)
+        }
+      }
+    }
+  }
+
+  proof stakes_are_fresh(self)
   all
 }
 
@@ -266,12 +367,50 @@ fn Machine.give_up(edit self, stake: Stake) {
   }
 }
 
-fn Machine.judge(edit self, place: Place) {
-  stakes = @stakes[place]
-  collisions = rules.collisions(stakes).map(((i, j)) => {
+fn losers_at(held: Map<Place, List<Stake>>, places: Set<Place>) -> List<Stake> {
+  claim if result.is_empty() {
+    every place in places { has_no_loser(listed(held, place)) }
+  }
+
+  var losers = List<Stake>()
+  for place in places { losers.append(rules.losers(held[place])) }
+  losers
+}
+
+fn judge_places(
+  edit contested: Map<Place, List<Collision>>,
+  held: Map<Place, List<Stake>>,
+  places: Set<Place>,
+) {
+  proved require every place in places { has_no_loser(listed(held, place)) }
+  claim every place in places {
+    is_judged(place, listed(held, place), listed(contested, place))
+  }
+
+  claim every place: Place {
+    places.has(place) or listed(contested, place) == listed(old contested, place)
+  }
+
+  for place in places {
+    invariant every done in places {
+      _rest.has(done) or is_judged(done, listed(held, done), listed(contested, done))
+    }
+
+    invariant every other: Place {
+      places.has(other) or listed(contested, other) == listed(old contested, other)
+    }
+
+    collisions = judge(place, held[place])
+    if collisions.is_empty() { contested.swap_remove(place) } else { contested[place] = collisions }
+  }
+}
+
+fn judge(place: Place, stakes: [Stake]) -> List<Collision> {
+  proved require has_no_loser(stakes)
+  claim is_judged(place, stakes, result)
+
+  rules.collisions(stakes).map(((i, j)) => {
     (earlier, later) = if stakes[i].seniority() < stakes[j].seniority() { (i, j) } else { (j, i) }
     Collision { place, earlier: stakes[earlier], later: stakes[later] }
   })
-
-  if collisions.is_empty() { @contested.swap_remove(place) } else { @contested[place] = collisions }
 }

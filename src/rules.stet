@@ -91,6 +91,13 @@ spec fn may_displace(taker: Stake, held: Stake) -> Bool {
     and is_named(held.release, taker.release.replacements)
 }
 
+// A file is lost to a later package that names its owner's version, and a link is if that has a
+// file or a link there.
+pub spec fn must_yield(held: Stake, taker: Stake) -> Bool {
+  may_displace(taker, held)
+    and (held.kind == :file or (held.kind == :link and taker.kind != :directory))
+}
+
 // Given all the stakes in one place, returns those that are taken over. A directory never is, since
 // what's in it would have nowhere to go.
 pub fn losers(stakes: [Stake]) -> List<Stake> {
@@ -102,13 +109,10 @@ pub fn losers(stakes: [Stake]) -> List<Stake> {
     }
   }
 
-  // A file is always lost to such a package, and a link is if that has a file or a link there.
+  // No takeover is missed.
   claim every held in stakes {
     every taker in stakes {
-      if may_displace(taker, held)
-          and (held.kind == :file or (held.kind == :link and taker.kind != :directory)) {
-        result.has(held)
-      }
+      if must_yield(held, taker) { result.has(held) }
     }
   }
 
@@ -123,7 +127,7 @@ pub fn losers(stakes: [Stake]) -> List<Stake> {
   stakes.filter(stake => stake.kind != :directory and stakes.any(other => takes_over(other, stake)))
 }
 
-spec fn is_fight(a: Stake, b: Stake) -> Bool {
+pub spec fn is_fight(a: Stake, b: Stake) -> Bool {
   a.kind == :file or b.kind == :file or (a.kind == :link and b.kind == :link)
 }
 

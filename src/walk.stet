@@ -64,6 +64,8 @@ type History {
 }
 
 fn History.observe(edit self, edit machine: Machine, step: Int) {
+  proved require machine.is_settled()
+
   var present = Set<Identity>(), fresh = List<(Identity, Problem)>()
   for collision in machine.collisions() {
     identity = Identity.collision(

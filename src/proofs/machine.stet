@@ -61,3 +61,61 @@ spec fn is_index(held: Map<Place, List<Stake>>, packages: Map<Text, Package>) ->
       }
     }
 }
+
+spec fn listed<T>(by_place: Map<Place, List<T>>, place: Place) -> [T] {
+  by_place.get(place) else []
+}
+
+// Nothing in one place is left to be taken over.
+spec fn has_no_loser(stakes: [Stake]) -> Bool {
+  every held in stakes {
+    every taker in stakes { not must_yield(held, taker) }
+  }
+}
+
+// `found` has each fight among the stakes in one place, and nothing else.
+spec fn is_judged(place: Place, stakes: [Stake], found: [Collision]) -> Bool {
+  opaque
+  has_no_loser(stakes)
+    and (every earlier in stakes {
+      every later in stakes {
+        if is_fight(earlier, later) and earlier.seniority() < later.seniority() {
+          found.has(Collision { place, earlier, later })
+        }
+      }
+    })
+    and every collision in found {
+      collision.place == place
+        and stakes.has(collision.earlier)
+        and stakes.has(collision.later)
+        and is_fight(collision.earlier, collision.later)
+        and collision.earlier.arrival <= collision.later.arrival
+    }
+}
+
+// What the type's claims come to, once no package is waiting to be placed.
+proof fn stakes_are_fresh(machine: Machine) {
+  require machine.unplaced.is_empty()
+
+  claim every place: Place {
+    every stake: Stake {
+      if machine.lands(stake, place) { listed(machine.stakes, place).has(stake) }
+    }
+  }
+
+  claim every place: Place {
+    every below: Stake {
+      if machine.passes(below, place) {
+        any stake in listed(machine.stakes, place) {
+          stake.kind == :directory and stake.release == below.release
+        }
+      }
+    }
+  }
+
+  claim every place: Place {
+    every stake in listed(machine.stakes, place) {
+      machine.owns(stake) and (stake.kind == :directory or machine.lands(stake, place))
+    }
+  }
+}
