@@ -4,11 +4,11 @@
 // that go through a link that changed.
 part proofs/machine
 
-import ./links { Layout, Link, lay_out }
+import ./links { Layout, Link, lay_out, spot_is_kept }
 import ./manifest { Release }
 import ./placement { directory_names, is_placement, locate_entry, place_release, placement_is_kept }
 import ./places { Place, Tree }
-import ./rules { Stake, is_fight, must_yield }
+import ./rules { Stake, is_fight, may_displace, must_yield }
 
 pub data Collision { place: Place, earlier: Stake, later: Stake }
 
@@ -27,6 +27,12 @@ type Package {
 }
   claim every (place, stake) in @placed {
     @places.has(place) and stake.release == @release and stake.arrival == @arrival
+  }
+  claim every at in @links {
+    @release.entries.get(at)?.kind == :link and not @lost.has(at)
+  }
+  claim every at, entry in @release.entries {
+    entry.kind != :link or @lost.has(at) or @links.has(at)
   }
 
 pub type Machine {
@@ -58,6 +64,8 @@ pub type Machine {
   // would give.
   claim are_placed(@packages, @unplaced, @tree, @layout)
   claim is_index(@stakes, @packages)
+  claim @have_links_changed or are_links_of(@links, @packages)
+  claim is_layout_of(@links, @tree, @layout)
   claim every place: Place {
     @unjudged.has(place) or is_judged(place, listed(@stakes, place), listed(@contested, place))
   }
@@ -82,6 +90,26 @@ pub spec fn Machine.lands(self, stake: Stake, place: Place) -> Bool {
     and @layout.spot(@tree, stake.source().path) == place
 }
 
+// Nothing has been gained, and only files and links have been lost, each to a later package that
+// replaces its owner's version.
+pub spec fn Machine.has_only_yielded_since(self, earlier: Machine) -> Bool {
+  every stake: Stake {
+    @owns(stake) == earlier.owns(stake)
+      or (earlier.owns(stake)
+        and stake.source().kind != :directory
+        and any taker: Stake { earlier.owns(taker) and may_displace(taker, stake) })
+  }
+}
+
+// The link that paths follow at this place.
+pub spec fn Machine.follows(self, place: Place) -> Stake? {
+  @links.get((try @layout.redirects.get(place)).link)
+}
+
+pub spec fn Machine.loops(self, link: Stake) -> Bool {
+  any at in @layout.loops { @links.get(at) == link }
+}
+
 // Its path needs a directory in this place.
 pub spec fn Machine.passes(self, stake: Stake, place: Place) -> Bool {
   @owns(stake) and @layout.passes(@tree, directory_names(stake.source()), place)
@@ -91,13 +119,29 @@ pub fn Machine.new() -> Machine { Machine { tree: Tree.new() } }
 
 // Any other version of the package is removed.
 pub fn Machine.install(edit self, release: Frozen<Release>) {
-  @remove(release.name)
-  @arrivals += 1
-  var package = Package { release, arrival: @arrivals, links: [] }
-  for at, entry in release.entries {
-    if entry.kind == :link { package.links.push(at) }
+  claim every name: Text {
+    @releases.get(name) == if name == release.name { release } else { (old @releases).get(name) }
   }
 
+  // It owns all its entries, and comes after every other package. They keep what they had.
+  claim every at, entry in release.entries {
+    @owns(Stake { release, arrival: @arrivals, entry: at, kind: entry.kind })
+  }
+
+  claim every stake: Stake {
+    stake.release.name == release.name
+      or (@owns(stake) == (old self).owns(stake)
+        and (not @owns(stake) or stake.arrival < @arrivals))
+  }
+
+  @remove(release.name)
+  @arrivals += 1
+  var links = List<Int>()
+  for at, entry in release.entries {
+    if entry.kind == :link { links.push(at) }
+  }
+
+  package = Package { release, arrival: @arrivals, links }
   if not package.links.is_empty() { @have_links_changed = true }
   @releases[release.name] = release
   @packages[release.name] = package
@@ -105,7 +149,13 @@ pub fn Machine.install(edit self, release: Frozen<Release>) {
 }
 
 pub fn Machine.remove(edit self, name: Str) {
-  claim not @packages.has(name)
+  claim every other: Text {
+    @releases.get(other) == if other == name { none } else { (old @releases).get(other) }
+  }
+
+  claim every stake: Stake {
+    @owns(stake) == ((old self).owns(stake) and stake.release.name != name)
+  }
 
   if not @packages.has(name) { return }
   if not @packages[name].links.is_empty() { @have_links_changed = true }
@@ -118,23 +168,22 @@ pub fn Machine.remove(edit self, name: Str) {
 // Carries out the takeovers, and finds what collides. Call it after installs and removals, and
 // before asking about the machine.
 pub fn Machine.settle(edit self) {
-  claim @is_settled()
+  claim terminates
+  claim @is_settled() and @has_only_yielded_since(old self)
 
   loop {
-    if @have_links_changed { @lay_out_links() }
-    waiting = copy @unplaced
-    for name in waiting {
-      invariant not @have_links_changed and every other in @unplaced { _rest.has(other) }
+    decreases room_to_lose(@packages)
+    invariant @has_only_yielded_since(old self)
 
-      @place_entries(name)
-    }
-
+    @catch_up()
     var losers = losers_at(@stakes, @unjudged)
     if losers.is_empty() { break }
 
     // Links go first, since two paths may no longer meet once a link is gone.
+    proof stakes_are_fresh(self)
+    prove every loser in losers { @may_lose(loser) }
     if losers.any(stake => stake.kind == :link) { losers.retain(stake => stake.kind == :link) }
-    for stake in losers { @give_up(stake) }
+    @give_up_all(losers)
   }
 
   judge_places(edit @contested, @stakes, @unjudged)
@@ -208,7 +257,43 @@ pub fn Machine.collisions(self) -> List<Collision> {
   all
 }
 
-pub fn Machine.looping_links(self) -> List<Stake> { @layout.loops.map(link => @links[link]) }
+pub fn Machine.looping_links(self) -> List<Stake> {
+  proved require @is_settled()
+  claim every link: Stake { result.has(link) == @loops(link) }
+  claim every link in result { @owns(link) and link.source().kind == :link }
+
+  @layout.loops.map(link => @links[link])
+}
+
+pub proof fn follows_the_installed_links(machine: Machine) {
+  require machine.is_settled()
+
+  // Paths go through no links but those that are installed and haven't been taken over, and each
+  // of those sits where its own path leads.
+  claim every place: Place {
+    machine.layout.redirects.has(place)
+      == (machine.follows(place) is some(link)
+        and link.kind == :link
+        and machine.lands(link, place))
+  }
+
+  // Each installed link loops, or the link that's on top where it sits is followed or loops.
+  claim every link: Stake {
+    if machine.owns(link) and link.kind == :link and link.source().kind == :link {
+      machine.loops(link) or any place: Place {
+        machine.lands(link, place)
+          and (machine.follows(place) is not none
+            or any top: Stake { machine.loops(top) and machine.lands(top, place) })
+      }
+    }
+  }
+
+  prove every at, link in machine.links {
+    link.kind == :link and every place: Place {
+      sits_at(machine.links, at, machine.tree, machine.layout, place) == machine.lands(link, place)
+    }
+  }
+}
 
 pub fn Machine.path(self, place: Place) -> Text { @tree.path(place) }
 
@@ -218,29 +303,66 @@ pub fn Machine.links_passed(edit self, stake: Stake) -> List<Stake> {
   spec before = @tree
   _ = locate_entry(edit @tree, @layout, stake.source(), edit route)
   proof placements_are_kept(@packages, @unplaced, before, @layout, @tree, @layout)
+  proof layout_is_kept(@links, @layout, before, @tree)
   route.filter_map(place => @links[(try @layout.redirects.get(place)).link])
 }
 
-fn Machine.lay_out_links(edit self) {
-  @links.clear()
-  for _, package in @packages {
-    for entry in package.links {
-      @links.push(Stake { release: package.release, arrival: package.arrival, entry, kind: :link })
-    }
-  }
+// Lays out the links and places the packages, as far as that's out of date.
+fn Machine.catch_up(edit self) {
+  claim not @have_links_changed and @unplaced.is_empty() and @has_owners_of(old self)
 
+  if @have_links_changed { @lay_out_links() }
+  waiting = copy @unplaced
+  for name in waiting {
+    invariant not @have_links_changed and @has_owners_of(old self)
+    invariant every other in @unplaced { _rest.has(other) }
+
+    @place_entries(name)
+  }
+}
+
+fn Machine.lay_out_links(edit self) {
+  claim not @have_links_changed
+
+  @links = links_of(@packages)
   var written = List<Link>()
-  for stake in @links {
+  for at, stake in @links {
+    invariant written.size == at and every done in 0..at {
+      @links[done].release.entries.get(@links[done].entry) is some(source)
+        and written[done].path == source.path
+    }
+
     entry = stake.source()
     written.push(Link { path: entry.path, target: entry.target })
   }
 
   spec before = @tree
   layout = lay_out(edit @tree, written)
+  prove every at, link in written {
+    every place: Place {
+      sits_at(@links, at, @tree, layout, place) == (layout.spot(@tree, link.path) == place)
+    }
+  }
+
+  prove is_layout_of(@links, @tree, layout)
   add_passers(edit @unplaced, @stakes, layout.differences(@layout))
   proof placements_are_kept(@packages, @unplaced, before, @layout, @tree, layout)
   @layout = layout
   @have_links_changed = false
+}
+
+fn links_of(packages: Map<Text, Package>) -> List<Stake> {
+  proved require every name, package in packages { package.release.name == name }
+  claim are_links_of(result, packages)
+
+  var links = List<Stake>()
+  for _, package in packages {
+    for entry in package.links {
+      links.push(Stake { release: package.release, arrival: package.arrival, entry, kind: :link })
+    }
+  }
+
+  links
 }
 
 // Adds the packages whose paths go through these places. Each has a directory stake there.
@@ -261,6 +383,7 @@ fn add_passers(edit names: Set<Text>, held: Map<Place, List<Stake>>, places: [Pl
 }
 
 fn Machine.place_entries(edit self, name: Str) {
+  claim @has_owners_of(old self)
   claim every other: Text {
     @unplaced.has(other) == (other != name and (old @unplaced).has(other))
   }
@@ -271,8 +394,16 @@ fn Machine.place_entries(edit self, name: Str) {
   spec packages = @packages
   stakes = place_release(edit @tree, @layout, package.release, package.arrival, package.lost)
   proof placements_are_kept(packages, @unplaced, before, @layout, @tree, @layout)
+  proof layout_is_kept(@links, @layout, before, @tree)
   package.placed = proof_only(stakes)
+  spec held = @stakes
+  spec added = stakes
+  prove every (_, stake) in added {
+    stake.release == package.release and stake.arrival == package.arrival
+  }
+
   add_stakes(edit @stakes, edit package.places, edit @unjudged, stakes)
+  proof index_after_adding(held, packages, @stakes, @packages, name, added)
   @unplaced.swap_remove(name)
 }
 
@@ -282,20 +413,8 @@ fn add_stakes(
   edit unjudged: Set<Place>,
   take added: List<(Place, Stake)>,
 ) {
-  claim every (place, stake) in old added {
-    places.has(place) and held.get(place) is some(stakes) and stakes.has(stake)
-  }
-
-  claim every place, stakes in old held {
-    held.get(place) is some(now) and every stake in stakes { now.has(stake) }
-  }
-
-  claim every place, stakes in held {
-    every stake in stakes {
-      (old added).has((place, stake)) or ((old held).get(place) is some(had) and had.has(stake))
-    }
-  }
-
+  claim has_gained(held, old held, old added)
+    and every (place, _) in old added { places.has(place) }
   claim every place: Place {
     unjudged.has(place)
       or (not (old unjudged).has(place) and held.get(place) == (old held).get(place))
@@ -311,6 +430,7 @@ fn add_stakes(
 // The package is then waiting to be placed.
 fn Machine.withdraw_stakes(edit self, name: Str) {
   claim @packages.get(name) is some(package) and package.placed.is_empty()
+  claim @has_owners_of(old self) and @packages[name].links == (old @packages)[name].links
   claim every other: Text {
     @unplaced.has(other) == (other == name or (old @unplaced).has(other))
   }
@@ -357,7 +477,40 @@ fn drop_stakes(
   }
 }
 
+spec fn Machine.may_lose(self, stake: Stake) -> Bool {
+  @owns(stake)
+    and stake.kind == stake.source().kind
+    and stake.kind != :directory
+    and any taker: Stake { @owns(taker) and may_displace(taker, stake) }
+}
+
+fn Machine.give_up_all(edit self, losers: [Stake]) {
+  proved require not losers.is_empty() and every loser in losers { @may_lose(loser) }
+  claim @has_only_yielded_since(old self) and room_to_lose(@packages) < room_to_lose(old @packages)
+
+  for at, stake in losers {
+    invariant @has_only_yielded_since(old self)
+    invariant if at == 0 {
+      @has_owners_of(old self)
+    } else {
+      room_to_lose(@packages) < room_to_lose(old @packages)
+    }
+
+    @give_up(stake)
+  }
+}
+
 fn Machine.give_up(edit self, stake: Stake) {
+  proved require @releases.get(stake.release.name) == stake.release
+  proved require stake.release.entries.get(stake.entry)?.kind == stake.kind
+  claim every other: Stake {
+    @owns(other)
+      == ((old self).owns(other)
+        and (other.release.name, other.entry) != (stake.release.name, stake.entry))
+  }
+
+  claim room_to_lose(@packages) <= room_to_lose(old @packages) - Int((old self).owns(stake))
+
   edit package = @packages[stake.release.name]
   package.lost.add(stake.entry)
   @unplaced.add(stake.release.name)
@@ -370,6 +523,13 @@ fn Machine.give_up(edit self, stake: Stake) {
 fn losers_at(held: Map<Place, List<Stake>>, places: Set<Place>) -> List<Stake> {
   claim if result.is_empty() {
     every place in places { has_no_loser(listed(held, place)) }
+  }
+
+  claim every loser in result {
+    any place in places {
+      listed(held, place).has(loser)
+        and any taker in listed(held, place) { must_yield(loser, taker) }
+    }
   }
 
   var losers = List<Stake>()

@@ -85,7 +85,7 @@ fn takes_over(taker: Stake, loser: Stake) -> Bool {
     and replaces(taker.release, loser.release)
 }
 
-spec fn may_displace(taker: Stake, held: Stake) -> Bool {
+pub spec fn may_displace(taker: Stake, held: Stake) -> Bool {
   taker.arrival > held.arrival
     and taker.release.name != held.release.name
     and is_named(held.release, taker.release.replacements)

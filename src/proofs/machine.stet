@@ -119,3 +119,100 @@ proof fn stakes_are_fresh(machine: Machine) {
     }
   }
 }
+
+// `links` has just the links that the packages still own.
+spec fn are_links_of(links: [Stake], packages: Map<Text, Package>) -> Bool {
+  (every link in links {
+    link.kind == :link
+      and packages.get(link.release.name) is some(owner)
+      and owner.release == link.release
+      and owner.arrival == link.arrival
+      and owner.links.has(link.entry)
+  })
+    and every _, package in packages {
+      every entry in package.links {
+        links.has(Stake { release: package.release, arrival: package.arrival, entry, kind: :link })
+      }
+    }
+}
+
+spec fn sits_at(links: [Stake], at: Int, tree: Tree, layout: Layout, place: Place) -> Bool {
+  links.get(at) is some(link)
+    and link.release.entries.get(link.entry) is some(entry)
+    and layout.spot(tree, entry.path) == place
+}
+
+// The layout follows only these links, each where its path leads, and forgets none of them.
+spec fn is_layout_of(links: [Stake], tree: Tree, layout: Layout) -> Bool {
+  opaque
+  (every place, redirect in layout.redirects { sits_at(links, redirect.link, tree, layout, place) })
+    and every at in 0..links.size {
+      layout.loops.has(at) or any place: Place {
+        sits_at(links, at, tree, layout, place)
+          and (layout.redirects.has(place)
+            or any top in layout.loops { sits_at(links, top, tree, layout, place) })
+      }
+    }
+}
+
+proof fn layout_is_kept(links: [Stake], layout: Layout, before: Tree, tree: Tree) {
+  require is_layout_of(links, before, layout), tree.extends(before)
+
+  claim is_layout_of(links, tree, layout)
+
+  spot_is_kept(layout, before, tree)
+  prove every at in 0..links.size {
+    every place: Place {
+      if sits_at(links, at, before, layout, place) { sits_at(links, at, tree, layout, place) }
+    }
+  }
+}
+
+// It shrinks with each entry that's taken over, since a Set holds less than 2^32 items.
+spec fn room_to_lose(packages: Map<Text, Package>) -> Int {
+  claim result >= 0
+
+  packages.values().sum(package => max((1 << 32) - package.lost.size, 0))
+}
+
+spec fn Machine.has_owners_of(self, earlier: Machine) -> Bool {
+  room_to_lose(@packages) == room_to_lose(earlier.packages)
+    and every stake: Stake { @owns(stake) == earlier.owns(stake) }
+}
+
+// The index stays right when a package that had no stakes is given some.
+proof fn index_after_adding(
+  had: Map<Place, List<Stake>>,
+  earlier: Map<Text, Package>,
+  held: Map<Place, List<Stake>>,
+  packages: Map<Text, Package>,
+  name: Str,
+  added: [(Place, Stake)],
+) {
+  require is_index(had, earlier), has_gained(held, had, added)
+  require earlier.get(name) is some(was) and was.placed.is_empty()
+  require packages.get(name) is some(now) and now.placed == added
+  require every other: Text {
+    other == name or identical(packages.get(other), earlier.get(other))
+  }
+
+  require every (_, stake) in added { stake.release.name == name }
+
+  claim is_index(held, packages)
+}
+
+spec fn has_gained(
+  held: Map<Place, List<Stake>>,
+  had: Map<Place, List<Stake>>,
+  added: [(Place, Stake)],
+) -> Bool {
+  (every (place, stake) in added { held.get(place) is some(stakes) and stakes.has(stake) })
+    and (every place, stakes in had {
+      held.get(place) is some(now) and every stake in stakes { now.has(stake) }
+    })
+    and every place, stakes in held {
+      every stake in stakes {
+        added.has((place, stake)) or (had.get(place) is some(was) and was.has(stake))
+      }
+    }
+}
