@@ -70,6 +70,20 @@ pub type Machine {
     @unjudged.has(place) or is_judged(place, listed(@stakes, place), listed(@contested, place))
   }
 
+  claim every pub method { @continues(old self) }
+
+// Whatever it owns that isn't newer than the earlier machine, that owned too.
+pub spec fn Machine.continues(self, earlier: Machine) -> Bool {
+  @arrivals >= earlier.arrivals and every stake: Stake {
+    if @owns(stake) and stake.arrival <= earlier.arrivals { earlier.owns(stake) }
+  }
+}
+
+// `collisions` lists it.
+pub spec fn Machine.collides(self, collision: Collision) -> Bool {
+  listed(@contested, collision.place).has(collision)
+}
+
 pub spec fn Machine.is_settled(self) -> Bool {
   not @have_links_changed and @unplaced.is_empty() and @unjudged.is_empty()
 }
@@ -192,6 +206,7 @@ pub fn Machine.settle(edit self) {
 
 pub fn Machine.collisions(self) -> List<Collision> {
   proved require @is_settled()
+  claim every collision: Collision { result.has(collision) == @collides(collision) }
 
   // Two files or links whose paths lead to one place collide.
   claim every place: Place {

@@ -1,6 +1,8 @@
 // Walks a plan step by step, and notes when each problem appears and when it goes away. The
 // starting installation is step 0.
-import ./machine { Collision, Machine }
+part proofs/walk
+
+import ./machine { Collision, Machine, arrivals_are_unique }
 import ./manifest { Kind, Release }
 import ./places { Place }
 import ./plans { Plan }
@@ -25,9 +27,43 @@ pub fn Outcome.has_failed(self) -> Bool {
   not @conflicts.is_empty() or @findings.any(finding => finding.problem is not :overlap(_))
 }
 
+spec fn Finding.spans(self, step: Int) -> Bool {
+  @step <= step and if @mended_at is some(end) { step < end }
+}
+
+// It names both sides, and it's a clash if they're of different packages.
+spec fn Problem.is_about(self, collision: Collision) -> Bool {
+  self is :clash(meeting) | :overlap(meeting)
+    and meeting.earlier.stake == collision.earlier
+    and meeting.later.stake == collision.later
+    and (self is :clash(_) or collision.earlier.arrival == collision.later.arrival)
+}
+
+spec fn Problem.is_real(self, machine: Machine) -> Bool {
+  if self is :link_loop(link) { return machine.loops(link) }
+  any collision: Collision { machine.collides(collision) and @is_about(collision) }
+}
+
+// Each of the machine's collisions and loops has a finding that spans the step.
+spec fn reports_all(findings: [Finding], step: Int, machine: Machine) -> Bool {
+  (every collision: Collision {
+    if machine.collides(collision) {
+      any finding in findings { finding.spans(step) and finding.problem.is_about(collision) }
+    }
+  })
+    and every link: Stake {
+      if machine.loops(link) {
+        any finding in findings { finding.spans(step) and finding.problem == :link_loop(link) }
+      }
+    }
+}
+
 pub fn walk(plan: Plan) -> Outcome {
   var machine = Machine.new(), history = History {}
-  for step in 0..=plan.steps.size {
+  for step in 0..plan.steps.size + 1 {
+    invariant history.machines.size == step
+    invariant if history.machines.last() is some(last) { machine.continues(last) }
+
     if step == 0 {
       for release in rules.arrival_order(plan.start) { machine.install(release) }
     } else {
@@ -61,49 +97,176 @@ fn id_of(stake: Stake) -> StakeId {
 type History {
   findings: List<Finding> = [],
   open: Map<Identity, Int> = Map(),  // the positions of the findings that aren't mended yet
+  machines: ProofOnly<List<Machine>> = proof_only([]),
 }
+  claim if @machines.last() is some(last) {
+    are_open(@open, @findings, last)
+  } else {
+    @open.is_empty()
+  }
+  claim every step, machine in @machines { reports_all(@findings, step, machine) }
+  claim every finding in @findings {
+    @machines.get(finding.step) is some(machine) and finding.problem.is_real(machine)
+  }
 
 fn History.observe(edit self, edit machine: Machine, step: Int) {
+  proved require machine.is_settled() and step == @machines.size
+  proved require if @machines.last() is some(last) { machine.continues(last) }
+  claim identical(@machines, old @machines + [old machine])
+  claim machine.continues(old machine) and identical(machine.releases, old machine.releases)
+
+  spec now = machine
+  spec earlier = @findings
+  (present, fresh) = survey(edit machine, @open)
+  close(edit @findings, edit @open, present, step)
+  spec closed = @findings
+  proof if @machines.last() is some(last) { arrivals_are_unique(last, now) }
+  prove are_open(@open, @findings, now)
+  add_findings(edit @findings, edit @open, fresh, step, proof_only(now))
+  proof reports_are_kept(@findings, earlier, @machines)
+  proof open_ones_report_all(@open, @findings, present, now, step)
+  @machines = proof_only(@machines + [now])
+}
+
+// Returns the identities of all the machine's problems, and explains those that aren't open yet.
+fn survey(
+  edit machine: Machine,
+  open: Map<Identity, Int>,
+) -> (Set<Identity>, List<(Identity, Problem)>) {
   proved require machine.is_settled()
+  claim machine.continues(old machine) and identical(machine.releases, old machine.releases)
+  claim has_all(result.0, old machine)
+  claim every identity in result.0 {
+    is_owned(identity, old machine)
+      and (open.has(identity) or any item in result.1 { item.0 == identity })
+  }
+
+  claim every (identity, problem) in result.1 {
+    is_current(identity, problem, old machine) and problem.is_real(old machine)
+  }
+
+  claim every collision: Collision {
+    if (old machine).collides(collision) {
+      (old machine).owns(collision.earlier) and (old machine).owns(collision.later)
+    }
+  }
+
+  claim every link: Stake {
+    if (old machine).loops(link) { (old machine).owns(link) }
+  }
 
   var present = Set<Identity>(), fresh = List<(Identity, Problem)>()
-  for collision in machine.collisions() {
-    identity = Identity.collision(
-      collision.place,
-      id_of(collision.earlier),
-      id_of(collision.later),
-      is_clash(edit machine, collision),
-    )
+  (collisions, loops) = (machine.collisions(), machine.looping_links())
+  for at, collision in collisions {
+    invariant machine.continues(old machine) and identical(machine.releases, old machine.releases)
+    invariant every done in collisions[..at] {
+      any identity in present { identifies(identity, done.earlier, done.later) }
+    }
+
+    invariant every identity in present {
+      is_owned(identity, old machine)
+        and (open.has(identity) or any item in fresh { item.0 == identity })
+    }
+
+    invariant every (identity, problem) in fresh {
+      is_current(identity, problem, old machine) and problem.is_real(old machine)
+    }
+
+    counts = is_clash(edit machine, collision)
+    identity =
+      Identity.collision(collision.place, id_of(collision.earlier), id_of(collision.later), counts)
     present.add(identity)
-    if not @open.has(identity) { fresh.push((identity, explain(edit machine, collision))) }
+    if not open.has(identity) {
+      meeting = explain(edit machine, collision)
+      fresh.push((identity, if counts { :clash(meeting) } else { :overlap(meeting) }))
+    }
   }
 
-  for link in machine.looping_links() {
+  spec met = present
+  for at, link in loops {
+    invariant every identity in met { present.has(identity) }
+    invariant every done in loops[..at] { present.has(:link_loop(id_of(done))) }
+    invariant every identity in present {
+      is_owned(identity, old machine)
+        and (open.has(identity) or any item in fresh { item.0 == identity })
+    }
+
+    invariant every (identity, problem) in fresh {
+      is_current(identity, problem, old machine) and problem.is_real(old machine)
+    }
+
     identity = Identity.link_loop(id_of(link))
     present.add(identity)
-    if not @open.has(identity) { fresh.push((identity, :link_loop(link))) }
+    if not open.has(identity) { fresh.push((identity, :link_loop(link))) }
   }
 
-  for identity, position in @open {
-    if not present.has(identity) { @findings[position].mended_at = step }
-  }
-
-  @open.retain((identity, _) => present.has(identity))
   fresh.sort_by(((_, problem)) => report_order(problem))
-  for (identity, problem) in take fresh {
-    @open[identity] = @findings.size
-    @findings.push(Finding { problem, step })
+  (present, fresh)
+}
+
+// Marks the open findings that are no longer present as mended.
+fn close(
+  edit findings: List<Finding>,
+  edit open: Map<Identity, Int>,
+  present: Set<Identity>,
+  step: Int,
+) {
+  proved require every _, position in open {
+    findings.get(position) is some(finding) and finding.mended_at is none
+  }
+
+  proved require every a, first in open {
+    every b, second in open { a == b or first != second }
+  }
+
+  claim findings.size == old findings.size and has_grown(findings, old findings, step)
+  claim every identity: Identity {
+    open.get(identity) == if present.has(identity) { (old open).get(identity) } else { none }
+  }
+
+  claim every _, position in open { findings.get(position) == (old findings).get(position) }
+
+  for identity, position in open {
+    invariant findings.size == old findings.size and has_grown(findings, old findings, step)
+    invariant every other, at in open {
+      not present.has(other) or findings.get(at) == (old findings).get(at)
+    }
+
+    if not present.has(identity) { findings[position].mended_at = step }
+  }
+
+  open.retain((identity, _) => present.has(identity))
+}
+
+fn add_findings(
+  edit findings: List<Finding>,
+  edit open: Map<Identity, Int>,
+  fresh: [(Identity, Problem)],
+  step: Int,
+  machine: ProofOnly<Machine>,
+) {
+  proved require are_open(open, findings, machine)
+  proved require every (identity, problem) in fresh { is_current(identity, problem, machine) }
+  claim are_open(open, findings, machine)
+  claim findings == old findings + fresh.map(((_, problem)) => Finding { problem, step })
+  claim every identity, _ in old open { open.has(identity) }
+  claim every (identity, _) in fresh { open.has(identity) }
+
+  for at, (identity, problem) in fresh {
+    invariant are_open(open, findings, machine)
+    invariant findings == old findings + fresh[..at].map(item => Finding { problem: item.1, step })
+
+    open[identity] = findings.size
+    findings.push(Finding { problem, step })
   }
 }
 
-fn explain(edit machine: Machine, collision: Collision) -> Problem {
-  meeting = Meeting {
+fn explain(edit machine: Machine, collision: Collision) -> Meeting {
+  Meeting {
     path: machine.path(collision.place),
     earlier: Party { stake: collision.earlier, links: machine.links_passed(collision.earlier) },
     later: Party { stake: collision.later, links: machine.links_passed(collision.later) },
   }
-
-  if is_clash(edit machine, collision) { :clash(meeting) } else { :overlap(meeting) }
 }
 
 // A clash takes two packages. The second may just have a link that stands where the first needs a

@@ -216,3 +216,14 @@ spec fn has_gained(
       }
     }
 }
+
+// An arrival stands for one release, even from step to step.
+pub proof fn arrivals_are_unique(earlier: Machine, machine: Machine) {
+  require machine.continues(earlier)
+
+  claim every a: Stake {
+    every b: Stake {
+      if earlier.owns(a) and machine.owns(b) and a.arrival == b.arrival { a.release == b.release }
+    }
+  }
+}

@@ -1,0 +1,123 @@
+part of walk
+
+// The identity is that of a collision between these stakes.
+spec fn identifies(identity: Identity, earlier: Stake, later: Stake) -> Bool {
+  identity is :collision(_, first, second, counts)
+    and first == id_of(earlier)
+    and second == id_of(later)
+    and (counts or earlier.arrival == later.arrival)
+}
+
+// The problem has this identity, and is about what the machine owns.
+spec fn is_current(identity: Identity, problem: Problem, machine: Machine) -> Bool {
+  match problem {
+    :clash(meeting) | :overlap(meeting) => {
+      identifies(identity, meeting.earlier.stake, meeting.later.stake)
+        and identity is :collision(_, _, _, counts)
+        and counts == (problem is :clash(_))
+        and machine.owns(meeting.earlier.stake)
+        and machine.owns(meeting.later.stake)
+    }
+    :link_loop(link) => identity == :link_loop(id_of(link)) and machine.owns(link)
+  }
+}
+
+// `present` has an identity for each of the machine's problems.
+spec fn has_all(present: Set<Identity>, machine: Machine) -> Bool {
+  (every collision: Collision {
+    if machine.collides(collision) {
+      any identity in present { identifies(identity, collision.earlier, collision.later) }
+    }
+  })
+    and every link: Stake {
+      if machine.loops(link) { present.has(:link_loop(id_of(link))) }
+    }
+}
+
+// The machine owns the stakes that the identity names.
+spec fn is_owned(identity: Identity, machine: Machine) -> Bool {
+  match identity {
+    :collision(_, first, second, _) => {
+      (any stake: Stake { machine.owns(stake) and id_of(stake) == first })
+        and any stake: Stake { machine.owns(stake) and id_of(stake) == second }
+    }
+    :link_loop(id) => any stake: Stake { machine.owns(stake) and id_of(stake) == id }
+  }
+}
+
+// Each open identity has a finding of its own, which isn't mended.
+spec fn are_open(open: Map<Identity, Int>, findings: [Finding], machine: Machine) -> Bool {
+  (every identity, position in open {
+    findings.get(position) is some(finding)
+      and finding.mended_at is none
+      and is_current(identity, finding.problem, machine)
+  })
+    and every a, first in open {
+      every b, second in open { a == b or first != second }
+    }
+}
+
+// Findings have only been added or mended, and only at this step.
+spec fn has_grown(findings: [Finding], earlier: [Finding], step: Int) -> Bool {
+  findings.size >= earlier.size and every at, was in earlier {
+    findings[at].problem == was.problem
+      and findings[at].step == was.step
+      and (findings[at].mended_at == was.mended_at
+        or (was.mended_at is none and findings[at].mended_at is some(end) and end == step))
+  }
+}
+
+proof fn reports_are_kept(findings: [Finding], earlier: [Finding], machines: [Machine]) {
+  require has_grown(findings, earlier, machines.size)
+  require every step, machine in machines { reports_all(earlier, step, machine) }
+
+  claim every step, machine in machines { reports_all(findings, step, machine) }
+
+  prove every step in 0..machines.size {
+    every at, was in earlier {
+      if was.spans(step) {
+        findings[at].spans(step) and findings[at].problem == was.problem
+      }
+    }
+  }
+}
+
+proof fn open_ones_report_all(
+  open: Map<Identity, Int>,
+  findings: [Finding],
+  present: Set<Identity>,
+  machine: Machine,
+  step: Int,
+) {
+  require are_open(open, findings, machine), has_all(present, machine)
+  require every identity in present { open.has(identity) }
+  require every finding in findings { finding.step <= step }
+  require every collision: Collision {
+    if machine.collides(collision) {
+      machine.owns(collision.earlier) and machine.owns(collision.later)
+    }
+  }
+
+  require every link: Stake {
+    if machine.loops(link) { machine.owns(link) }
+  }
+
+  claim reports_all(findings, step, machine)
+
+  arrivals_are_unique(machine, machine)
+  prove every collision: Collision {
+    every identity, position in open {
+      if machine.collides(collision) and identifies(identity, collision.earlier, collision.later) {
+        findings[position].spans(step) and findings[position].problem.is_about(collision)
+      }
+    }
+  }
+
+  prove every link: Stake {
+    if machine.loops(link) {
+      open.get(:link_loop(id_of(link))) is some(position)
+        and findings[position].spans(step)
+        and findings[position].problem == :link_loop(link)
+    }
+  }
+}
