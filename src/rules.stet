@@ -30,6 +30,10 @@ pub fn replaces(taker: Release, loser: Release) -> Bool {
   taker.name != loser.name and taker.replacements.any(relation => covers(relation, loser))
 }
 
+pub spec fn rules_out(declarer: Release, other: Release) -> Bool {
+  declarer.name != other.name and is_named(other, declarer.conflicts)
+}
+
 // Returns the names of each package that declares a conflict, and of the one that it rules out.
 // `wanted` has the releases by name.
 pub fn conflicts(wanted: Map<Text, Frozen<Release>>) -> List<(Text, Text)> {

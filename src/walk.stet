@@ -5,8 +5,8 @@ part proofs/walk
 import ./machine { Collision, Machine, arrivals_are_unique }
 import ./manifest { Kind, Release }
 import ./places { Place }
-import ./plans { Plan }
-import ./rules { Stake }
+import ./plans { Plan, Step }
+import ./rules { Stake, rules_out }
 
 // One side of a collision, and the links that its path goes through.
 pub data Party { stake: Stake, links: List<Stake> }
@@ -21,9 +21,20 @@ pub data Finding { problem: Problem, step: Int, mended_at: Int? = none }
 pub data Conflict { step: Int, declarer: Frozen<Release>, other: Frozen<Release> }
 
 // If there are conflicts, they're all at one step, and the walk stopped before taking it.
-pub data Outcome { findings: List<Finding>, conflicts: List<Conflict> }
+pub data Outcome {
+  findings: List<Finding>,
+  conflicts: List<Conflict>,
+  machines: ProofOnly<List<Machine>>,  // after each step that was taken
+  wanted: ProofOnly<Installed>,        // by the last step that was tried
+}
+
+type Installed = Map<Text, Frozen<Release>>
 
 pub fn Outcome.has_failed(self) -> Bool {
+  claim result
+    == (@conflicts.size > 0
+      or any finding in @findings { finding.problem is :clash(_) | :link_loop(_) })
+
   not @conflicts.is_empty() or @findings.any(finding => finding.problem is not :overlap(_))
 }
 
@@ -58,32 +69,133 @@ spec fn reports_all(findings: [Finding], step: Int, machine: Machine) -> Bool {
     }
 }
 
-pub fn walk(plan: Plan) -> Outcome {
-  var machine = Machine.new(), history = History {}
-  for step in 0..plan.steps.size + 1 {
-    invariant history.machines.size == step
-    invariant if history.machines.last() is some(last) { machine.continues(last) }
+// `installed` is what the plan asks for at this step, given the machines after the earlier ones.
+spec fn is_asked_for(installed: Installed, plan: Plan, earlier: [Machine]) -> Bool {
+  last = earlier.last()
+    else return (every release in plan.start { installed.has(release.name) })
+      and every _, release in installed { plan.start.has(release) }
+  plan.steps.get(earlier.size - 1) is some(step) and is_after(installed, step, last.releases)
+}
 
-    if step == 0 {
-      for release in rules.arrival_order(plan.start) { machine.install(release) }
-    } else {
-      match plan.steps[step - 1] {
-        :install(release) => machine.install(release)
-        :remove(name) => machine.remove(name)
+spec fn is_after(installed: Installed, step: Step, had: Installed) -> Bool {
+  every name: Text {
+    match step {
+      :install(release) => installed.get(name)
+        == if name == release.name { release } else { had.get(name) }
+      :remove(gone) => installed.get(name) == if name == gone { none } else { had.get(name) }
+    }
+  }
+}
+
+spec fn is_possible(installed: Installed) -> Bool {
+  every _, declarer in installed {
+    every _, other in installed { not rules_out(declarer, other) }
+  }
+}
+
+// Each machine is settled, and has the packages that the plan asks for, none of which conflict.
+spec fn follow_plan(machines: [Machine], plan: Plan) -> Bool {
+  every step, machine in machines {
+    machine.is_settled()
+      and is_asked_for(machine.releases, plan, machines[..step])
+      and is_possible(machine.releases)
+  }
+}
+
+// `conflicts` has each conflict among what's installed, and no other.
+spec fn are_conflicts(conflicts: [Conflict], installed: Installed, step: Int) -> Bool {
+  (every _, declarer in installed {
+    every _, other in installed {
+      if rules_out(declarer, other) {
+        any found in conflicts { found.declarer == declarer and found.other == other }
       }
     }
+  })
+    and every found in conflicts {
+      found.step == step
+        and rules_out(found.declarer, found.other)
+        and installed.get(found.declarer.name) == found.declarer
+        and installed.get(found.other.name) == found.other
+    }
+}
 
-    conflicts = rules.conflicts(machine.releases).sorted().map(((declarer, other)) => {
-      Conflict { step, declarer: machine.releases[declarer], other: machine.releases[other] }
-    })
+pub fn walk(plan: Plan) -> Outcome {
+  claim follow_plan(result.machines, plan)
 
-    if not conflicts.is_empty() { return Outcome { findings: history.findings, conflicts } }
-
-    machine.settle()
-    history.observe(edit machine, step)
+  // It takes every step, unless it stops at one that needs packages which conflict.
+  claim if result.conflicts.is_empty() {
+    result.machines.size == plan.steps.size + 1
+  } else {
+    is_asked_for(result.wanted, plan, result.machines)
+      and are_conflicts(result.conflicts, result.wanted, result.machines.size)
   }
 
-  Outcome { findings: history.findings, conflicts: [] }
+  // Each collision and loop after a step is reported, even if a later step mends it.
+  claim every step, machine in result.machines { reports_all(result.findings, step, machine) }
+
+  // Nothing else is, so there's no finding from a conflict's step on.
+  claim every finding in result.findings {
+    result.machines.get(finding.step) is some(machine) and finding.problem.is_real(machine)
+  }
+
+  var machine = Machine.new(), history = History {}
+  for step in 0..plan.steps.size + 1 {
+    invariant history.machines.size == step and follow_plan(history.machines, plan)
+    invariant if history.machines.last() is some(last) {
+      machine.continues(last) and identical(machine.releases, last.releases)
+    } else {
+      machine.releases.is_empty()
+    }
+
+    if step == 0 {
+      install_start(edit machine, plan.start)
+    } else {
+      take_step(edit machine, plan.steps[step - 1])
+    }
+
+    prove is_asked_for(machine.releases, plan, history.machines)
+    conflicts = find_conflicts(machine, step)
+    if not conflicts.is_empty() { return history.outcome(conflicts, machine) }
+
+    machine.settle()
+    spec earlier = history.machines
+    spec now = machine
+    history.observe(edit machine, step)
+    proof plan_is_followed(earlier, now, plan)
+  }
+
+  history.outcome([], machine)
+}
+
+fn install_start(edit machine: Machine, start: [Frozen<Release>]) {
+  proved require machine.releases.is_empty()
+  claim every release in start { machine.releases.has(release.name) }
+  claim every _, release in machine.releases { start.has(release) }
+
+  order = rules.arrival_order(start)
+  for at, release in order {
+    invariant every done in order[..at] { machine.releases.has(done.name) }
+    invariant every _, installed in machine.releases { start.has(installed) }
+
+    machine.install(release)
+  }
+}
+
+fn take_step(edit machine: Machine, step: Step) {
+  claim is_after(machine.releases, step, old machine.releases) and machine.continues(old machine)
+
+  match step {
+    :install(release) => machine.install(release)
+    :remove(name) => machine.remove(name)
+  }
+}
+
+fn find_conflicts(machine: Machine, step: Int) -> List<Conflict> {
+  claim are_conflicts(result, machine.releases, step)
+
+  rules.conflicts(machine.releases).sorted().map(((declarer, other)) => {
+    Conflict { step, declarer: machine.releases[declarer], other: machine.releases[other] }
+  })
 }
 
 // What makes a problem the same one from step to step.
@@ -108,6 +220,15 @@ type History {
   claim every finding in @findings {
     @machines.get(finding.step) is some(machine) and finding.problem.is_real(machine)
   }
+
+fn History.outcome(take self, take conflicts: List<Conflict>, machine: Machine) -> Outcome {
+  Outcome {
+    findings: @findings,
+    conflicts,
+    machines: @machines,
+    wanted: proof_only(machine.releases),
+  }
+}
 
 fn History.observe(edit self, edit machine: Machine, step: Int) {
   proved require machine.is_settled() and step == @machines.size

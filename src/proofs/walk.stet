@@ -121,3 +121,10 @@ proof fn open_ones_report_all(
     }
   }
 }
+
+proof fn plan_is_followed(earlier: [Machine], now: Machine, plan: Plan) {
+  require follow_plan(earlier, plan), now.is_settled()
+  require is_asked_for(now.releases, plan, earlier), is_possible(now.releases)
+
+  claim follow_plan(earlier + [now], plan)
+}
