@@ -71,10 +71,12 @@ spec fn reports_all(findings: [Finding], step: Int, machine: Machine) -> Bool {
 
 // `installed` is what the plan asks for at this step, given the machines after the earlier ones.
 spec fn is_asked_for(installed: Installed, plan: Plan, earlier: [Machine]) -> Bool {
-  last = earlier.last()
-    else return (every release in plan.start { installed.has(release.name) })
+  if earlier.last() is some(last) {
+    plan.steps.get(earlier.size - 1) is some(step) and is_after(installed, step, last.releases)
+  } else {
+    (every release in plan.start { installed.has(release.name) })
       and every _, release in installed { plan.start.has(release) }
-  plan.steps.get(earlier.size - 1) is some(step) and is_after(installed, step, last.releases)
+  }
 }
 
 spec fn is_after(installed: Installed, step: Step, had: Installed) -> Bool {
@@ -120,6 +122,7 @@ spec fn are_conflicts(conflicts: [Conflict], installed: Installed, step: Int) ->
 }
 
 pub fn walk(plan: Plan) -> Outcome {
+  claim terminates  // whatever the links are
   claim follow_plan(result.machines, plan)
 
   // It takes every step, unless it stops at one that needs packages which conflict.
