@@ -48,11 +48,14 @@ fn check_all(all: [Plan]) -> Bool {
 fn main() -> u8 {
   // Nothing is reported unless all the input was read, and no mistake was found in it.
   claim before check_all(all) {
-    last plans.load returned loaded and identical(loaded, all) and read_source never failed
+    last plans.load returned loaded
+      and identical(loaded, all)
+      and io.reader_or_stdin never failed
+      and io.Reader.read_all never failed
   }
 
-  // It exits with 0 only if every plan passed. `cli.report` is for --help.
-  claim if result == 0 { check_all returned true or cli.report called }
+  // It exits with 0 only if every plan passed. --help counts as a failure of `cli.read`.
+  claim if result == 0 { check_all returned true or cli.read failed _ }
 
   options = cli.read<Options>("clashcheck") catch e { return cli.report(e) }
   all = plans.load(options.files.map(file => read_source(file))) catch e {
