@@ -37,7 +37,12 @@ pub spec fn Layout.spot(self, tree: Tree, path: Str) -> Place? {
 }
 
 // Returns where a directory's path leads, and sets `route` to the places that it passes.
-pub fn Layout.enter(self, edit tree: Tree, directory: Str, edit route: List<Place>) -> Place {
+pub inline fn Layout.enter(
+  self,
+  edit tree: Tree,
+  directory: Str,
+  edit route: List<Place>,
+) -> Place {
   claim @leads(tree, directory.parts('/')) == result and tree.extends(old tree)
   claim every place: Place {
     route.has(place) == @passes(tree, directory.parts('/'), place)
@@ -67,7 +72,7 @@ pub fn Layout.enter(self, edit tree: Tree, directory: Str, edit route: List<Plac
 }
 
 // Like `enter`, for the path of a file or a link.
-pub fn Layout.locate(self, edit tree: Tree, path: Str, edit route: List<Place>) -> Place {
+pub inline fn Layout.locate(self, edit tree: Tree, path: Str, edit route: List<Place>) -> Place {
   claim @spot(tree, path) == result and tree.extends(old tree)
   claim every place: Place { route.has(place) == @passes(tree, names_above(path), place) }
 
@@ -209,6 +214,7 @@ fn place_in_turn(
 
   var spots = List<Place>(), passed = Set<Place>()
   var progress = List.filled(links.size, Progress.unvisited)
+  link_at.reserve(active.size)
   for done, link in active {
     invariant tree.extends(old tree) and spots.size == done and is_index(link_at, spots, active)
 
@@ -245,6 +251,7 @@ fn resolve(edit tree: Tree, links: [Link], link_at: Map<Place, Int>) -> Layout {
   claim every spot, link in link_at { result.redirects.has(spot) or result.loops.has(link) }
 
   var layout = Layout {}, progress = List.filled(links.size, Progress.unvisited)
+  layout.redirects.reserve(link_at.size)
   for spot, link in link_at {
     invariant tree.extends(old tree)
 

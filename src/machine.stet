@@ -341,6 +341,7 @@ fn Machine.lay_out_links(edit self) {
 
   @links = links_of(@packages)
   var written = List<Link>()
+  written.reserve(@links.size)
   for at, stake in @links {
     invariant written.size == at and every done in 0..at {
       @links[done].release.entries.get(@links[done].entry) is some(source)
