@@ -127,19 +127,14 @@ pub fn lay_out(edit tree: Tree, links: [Link]) -> Layout {
   var active = List.filled_by(links.size, link => link), restless = List<Int>()
   loop {
     decreases active.size
-    invariant tree.extends(old tree)
-    invariant every link in active { 0 <= link < links.size }
     invariant every link in 0..links.size { active.has(link) or restless.has(link) }
 
     spec started = active
-    spec settled = restless
     var rounds = List<List<Place>>(), link_at = Map<Place, Int>()
     var previous = place_in_turn(edit tree, links, active, edit link_at)
     loop {
       decreases active.size + spare_rounds - rounds.size
-      invariant tree.extends(old tree) and active == started and restless == settled
       invariant previous.size == active.size and is_index(link_at, previous, active)
-      invariant rounds.size <= active.size + spare_rounds
 
       var layout = resolve(edit tree, links, link_at)
       spots = place_by(edit tree, links, active, layout)
@@ -152,7 +147,6 @@ pub fn lay_out(edit tree: Tree, links: [Link]) -> Layout {
 
       if rounds.has(spots) or rounds.size >= active.size + spare_rounds {
         for at in reverse 0..active.size {
-          invariant at <= active.size <= started.size and active[..at] == started[..at]
           invariant active.size < started.size or spots[at..] == previous[at..]
           invariant every link in active { started.has(link) }
           invariant every link in 0..links.size { active.has(link) or restless.has(link) }
@@ -185,9 +179,6 @@ fn place_by(edit tree: Tree, links: [Link], active: [Int], layout: Layout) -> Li
   var spots = List<Place>(), route = List<Place>()
   for done, link in active {
     invariant tree.extends(old tree) and spots.size == done
-    invariant every at in 0..done {
-      links.get(active[at]) is some(found) and layout.spot(tree, found.path) == spots[at]
-    }
 
     spec before = tree
     spots.push(layout.locate(edit tree, links[link].path, edit route))
@@ -221,8 +212,6 @@ fn place_in_turn(
     (directory, some(last)) = links[link].path.cut_last('/') else panic("paths are absolute")
     var at = tree.root()
     for name in directory.split('/') {
-      invariant tree.extends(old tree)
-
       at = tree.step(at, name)
       if link_at.has(at) {
         at = follow(edit tree, links, link_at, edit progress, at, place => passed.add(place))
@@ -253,8 +242,6 @@ fn resolve(edit tree: Tree, links: [Link], link_at: Map<Place, Int>) -> Layout {
   var layout = Layout {}, progress = List.filled(links.size, Progress.unvisited)
   layout.redirects.reserve(link_at.size)
   for spot, link in link_at {
-    invariant tree.extends(old tree)
-
     if follow(edit tree, links, link_at, edit progress, spot, _ => {}) is some(destination) {
       layout.redirects[spot] = Redirect { link, destination }
     } else {
@@ -283,7 +270,6 @@ fn follow(
   var at = start, stack = List<Frame>()
   loop {
     decreases (progress.count(state => state is :unvisited), work_left(stack))
-    invariant tree.extends(old tree)
 
     visit(at)
     if link_at.get(at) is some(link) {

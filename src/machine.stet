@@ -505,7 +505,6 @@ fn Machine.give_up_all(edit self, losers: [Stake]) {
   claim @has_only_yielded_since(old self) and room_to_lose(@packages) < room_to_lose(old @packages)
 
   for at, stake in losers {
-    invariant @has_only_yielded_since(old self)
     invariant if at == 0 {
       @has_owners_of(old self)
     } else {

@@ -32,10 +32,7 @@ fn check_all(all: [Plan]) -> Bool {
   claim if succeeds { io.write_stdout never failed }
 
   var failed = 0
-  for at, plan in all {
-    invariant (failed == 0) == every done in all[..at] { not walk(done).has_failed() }
-    invariant failed >= 0
-
+  for plan in all {
     outcome = walk(plan)
     if outcome.has_failed() { failed += 1 }
     io.write_stdout(report(plan, outcome))

@@ -264,10 +264,4 @@ pub proof fn placement_is_kept(
   } by {
     route_is_kept(was, before, now, tree, directory_names(entry))
   }
-
-  prove every place: Place {
-    if is_above_directory(stakes, before, place) { is_above_directory(stakes, tree, place) }
-  }
-
-  prove every (place, stake) in stakes { is_justified(stakes, tree, now, place, stake) }
 }

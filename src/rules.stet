@@ -162,10 +162,7 @@ pub fn collisions(stakes: [Stake]) -> List<(Int, Int)> {
     }
 
     if first.kind == :directory { continue }
-    spec before = pairs
     for j, second in stakes {
-      invariant every pair in before { pairs.has(pair) }
-
       is_first_visit = i < j or second.kind == :directory
       if is_first_visit and collide(first.kind, second.kind) { pairs.push((min(i, j), max(i, j))) }
     }

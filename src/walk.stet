@@ -156,7 +156,6 @@ pub fn walk(plan: Plan) -> Outcome {
       take_step(edit machine, plan.steps[step - 1])
     }
 
-    prove is_asked_for(machine.releases, plan, history.machines)
     conflicts = find_conflicts(machine, step)
     if not conflicts.is_empty() { return history.outcome(conflicts, machine) }
 
@@ -176,12 +175,7 @@ fn install_start(edit machine: Machine, start: [Frozen<Release>]) {
   claim every _, release in machine.releases { start.has(release) }
 
   order = rules.arrival_order(start)
-  for at, release in order {
-    invariant every done in order[..at] { machine.releases.has(done.name) }
-    invariant every _, installed in machine.releases { start.has(installed) }
-
-    machine.install(release)
-  }
+  for release in order { machine.install(release) }
 }
 
 fn take_step(edit machine: Machine, step: Step) {
@@ -351,7 +345,6 @@ fn close(
   claim every _, position in open { findings.get(position) == (old findings).get(position) }
 
   for identity, position in open {
-    invariant findings.size == old findings.size and has_grown(findings, old findings, step)
     invariant every other, at in open {
       not present.has(other) or findings.get(at) == (old findings).get(at)
     }
@@ -376,10 +369,7 @@ fn add_findings(
   claim every identity, _ in old open { open.has(identity) }
   claim every (identity, _) in fresh { open.has(identity) }
 
-  for at, (identity, problem) in fresh {
-    invariant are_open(open, findings, machine)
-    invariant findings == old findings + fresh[..at].map(item => Finding { problem: item.1, step })
-
+  for (identity, problem) in fresh {
     open[identity] = findings.size
     findings.push(Finding { problem, step })
   }

@@ -36,8 +36,6 @@ proof fn loops_are_ignored(a: Layout, b: Layout, tree: Tree) {
 
   claim every path: Text {
     a.spot(tree, path) is none or b.spot(tree, path) == a.spot(tree, path)
-  } by {
-    if a.spot(tree, path) is not none { route_is_kept(a, tree, b, tree, names_above(path)) }
   }
 }
 

@@ -161,11 +161,6 @@ proof fn layout_is_kept(links: [Stake], layout: Layout, before: Tree, tree: Tree
   claim is_layout_of(links, tree, layout)
 
   spot_is_kept(layout, before, tree)
-  prove every at in 0..links.size {
-    every place: Place {
-      if sits_at(links, at, before, layout, place) { sits_at(links, at, tree, layout, place) }
-    }
-  }
 }
 
 // It shrinks with each entry that's taken over, since a Set holds less than 2^32 items.

@@ -72,14 +72,6 @@ proof fn reports_are_kept(findings: [Finding], earlier: [Finding], machines: [Ma
   require every step, machine in machines { reports_all(earlier, step, machine) }
 
   claim every step, machine in machines { reports_all(findings, step, machine) }
-
-  prove every step in 0..machines.size {
-    every at, was in earlier {
-      if was.spans(step) {
-        findings[at].spans(step) and findings[at].problem == was.problem
-      }
-    }
-  }
 }
 
 proof fn open_ones_report_all(
@@ -104,7 +96,6 @@ proof fn open_ones_report_all(
 
   claim reports_all(findings, step, machine)
 
-  arrivals_are_unique(machine, machine)
   prove every collision: Collision {
     every identity, position in open {
       if machine.collides(collision) and identifies(identity, collision.earlier, collision.later) {
