@@ -5,6 +5,7 @@
 - **May two packages ship the same link, with the same target?** We say no. The spec only lets them share a directory.
 - **Is it a clash when two paths of one package reach the same file?** The spec speaks of two packages, so this is only a warning.
 - **Is it a clash when one package has a link where another has a directory?** We say no: the directory follows the link, whichever came first. It's a clash if that leads to a file. If nothing is installed where it leads, we suppose that the directory is made there.
+- **May a link be taken over through another link that's taken over in the same step?** We say yes, though a file can't be. If `old` has the links `/l -> d` and `/l/x`, and `new` replaces it with the file `/l` and the link `/d/x`, both of `old`'s links go and there's no clash.
 
 ## Rules that must always hold
 1. If two installed packages claim one file after any step, I'm told, with the packages, versions, paths and step, even if a later step mends it.
@@ -22,7 +23,9 @@
 - A takeover comes before the clashes of its step, so a package doesn't clash over a file that it has just lost.
 - Links are taken over before files, so no file is lost through a link that goes in the same step.
 - Where links clash, the one that was installed last is followed.
-- A sound link that sits below a looping one is still followed.
+- A sound link that sits below a looping one is still followed, unless its target goes through that one or ends at it. A leading `./` doesn't count as going through it.
+- Links that can be installed one by one, in the order of their packages and lines, without looping, overwriting or moving each other, sit where they would on a disk. In another order, links whose paths go through each other may settle elsewhere, or be reported as loops.
 - If an installation's replacements form a ring of three or more, no order can honor them all, and one of them doesn't count. The order of the `has` lines never matters.
 - A `replaces` or `conflicts` line has no effect if it names its own package, or one that doesn't exist.
 - Reading stops at the first mistake, and then nothing is checked. Input with no installation and no sequence is a mistake.
+- Lines end with LF or CR LF. A CR with more text after it is a mistake, even in a comment.

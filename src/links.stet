@@ -114,8 +114,7 @@ pub fn lay_out(edit tree: Tree, links: [Link]) -> Layout {
     links.get(redirect.link) is some(link) and result.spot(tree, link.path) == spot
   }
 
-  // No link is forgotten. It's reported, or the link that's on top where it sits is followed or
-  // reported.
+  // No link is forgotten. It's reported, or some link in its place is followed or reported.
   claim every at, link in links {
     result.loops.has(at)
       or (result.spot(tree, link.path) is some(spot)

@@ -292,7 +292,7 @@ pub proof fn follows_the_installed_links(machine: Machine) {
         and machine.lands(link, place))
   }
 
-  // Each installed link loops, or the link that's on top where it sits is followed or loops.
+  // Each installed link loops, or some link in its place is followed or loops.
   claim every link: Stake {
     if machine.owns(link) and link.kind == :link and link.source().kind == :link {
       machine.loops(link) or any place: Place {
