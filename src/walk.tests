@@ -50,6 +50,22 @@ test "a warning doesn't hide such a clash, if the link comes later" {
   expect walked([a], [:install(b)]).spans() == [(0, 1), (1, none), (1, none)]
 }
 
+test "the other package's link may be further along a chain" {
+  (a, b) = (package("a 1", "link /m -> l\ndir /m\nfile /f"), package("b 1", "link /l -> f"))
+  expect walked([a], [:install(b)]).findings is [only] and only.problem is :clash(_)
+}
+
+test "a warning doesn't hide such a clash, whichever line comes first" {
+  a = package("a 1", each("file /f\ndir /d\ndir /f", "file /f\ndir /f\ndir /d"))
+  outcome = walked([a, package("b 1", "link /d -> f")], [])
+  expect outcome.findings is [only] and only.problem is :clash(_)
+}
+
+test "a link that only moves a package's overlap doesn't make it a clash" {
+  (a, b) = (package("a 1", "file /lib/f\ndir /lib/f"), package("b 1", "link /lib -> usr/lib"))
+  expect walked([a, b], []).findings is [only] and only.problem is :overlap(_)
+}
+
 fn in_model_words(stake: Stake) -> Text { "{stake.release.label()} {stake.source().path}" }
 
 fn Meeting.summary(self) -> Text {
