@@ -37,3 +37,31 @@ pub fn Disk.spot(self, path: Str) -> Text? {
 
 // Where the link at a real path leads.
 pub fn Disk.destination(self, spot: Str) -> Text? { @real_path(parent(spot), @targets[spot]) }
+
+// Whether making this directory takes a directory, or a link to one, at a real path.
+pub fn Disk.needs(self, directory: Str, place: Str) -> Bool {
+  if directory == "" { return false }
+  passed = [@spot(directory), @real_path("", directory)]
+  passed.any(real => real is some(path) and "{path}/".starts_with("{place}/"))
+    or @needs(parent(directory), place)
+}
+
+pub data Written { path: Text, target: Text }
+
+// Installs the links one by one. Returns none unless each can still be found by its own path
+// afterward, and leads somewhere.
+pub fn installed(written: [Written]) -> Disk? {
+  var disk = Disk {}, spots = List<Text>()
+  for link in written {
+    spot = try disk.spot(link.path)
+    if spots.has(spot) { return none }
+    spots.push(spot)
+    disk.targets[spot] = link.target
+  }
+
+  for at, spot in spots {
+    if disk.spot(written[at].path) != spot or disk.destination(spot) is none { return none }
+  }
+
+  disk
+}

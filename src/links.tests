@@ -1,5 +1,5 @@
 import random { Rng }
-import ./disk { Disk }
+import ./disk { Disk, Written, installed }
 
 // Each link is written "PATH TARGET". Returns where the file lands, and which links loop.
 fn landing(written: [Text], file: Str) -> (Text, List<Int>) {
@@ -70,8 +70,6 @@ test "a long chain is followed, even if each link goes through the next twice" {
   chain.push("/l5000 .")
   expect landing(chain, "/l0/x") == ("/x", [])
 }
-
-data Written { path: Text, target: Text }
 
 fn any_path(edit rng: Rng, names: [Str]) -> Text {
   List.filled_by(rng.between(1, 4), _ => "{names[rng.below(names.size)]}").join("/")
@@ -148,24 +146,6 @@ test "if no link is below another, the loops are just those that a kernel gives 
       expect loops.has(at) == (disk.destination(link.path) is none)
     }
   }
-}
-
-// Installs the links one by one. Returns none unless each can still be found by its own path
-// afterward, and leads somewhere.
-fn installed(written: [Written]) -> Disk? {
-  var disk = Disk {}, spots = List<Text>()
-  for link in written {
-    spot = try disk.spot(link.path)
-    if spots.has(spot) { return none }
-    spots.push(spot)
-    disk.targets[spot] = link.target
-  }
-
-  for at, spot in spots {
-    if disk.spot(written[at].path) != spot or disk.destination(spot) is none { return none }
-  }
-
-  disk
 }
 
 test "links that install cleanly, one by one, are laid out as they'd be on a disk" {

@@ -1,3 +1,5 @@
+import random { Rng }
+import ./disk { Written, installed }
 import ./helpers { package }
 import ./model { Model }
 import ./plans { Source, Step }
@@ -64,6 +66,63 @@ test "a warning doesn't hide such a clash, whichever line comes first" {
 test "a link that only moves a package's overlap doesn't make it a clash" {
   (a, b) = (package("a 1", "file /lib/f\ndir /lib/f"), package("b 1", "link /lib -> usr/lib"))
   expect walked([a, b], []).findings is [only] and only.problem is :overlap(_)
+}
+
+fn any_path(edit rng: Rng) -> Text {
+  List.filled_by(rng.between(1, 2), _ => "/{["a", "b", "c", "d"][rng.below(4)]}").join("")
+}
+
+fn any_links(edit rng: Rng) -> List<Written> {
+  List.filled_by(rng.below(3), _ => {
+    Written { path: any_path(edit rng), target: ["", ".", ".."][rng.below(3)] + any_path(edit rng) }
+  })
+}
+
+fn link_lines(links: [Written]) -> List<Text> {
+  links.map(link => "link {link.path} -> {link.target}")
+}
+
+// How the walk judges the meetings of a file with a directory.
+fn Outcome.blockages(self) -> List<Text> {
+  @findings.filter_map(finding => {
+    (:clash(meeting) | :overlap(meeting)) = finding.problem else return none
+    if meeting.earlier.stake.kind != :directory and meeting.later.stake.kind != :directory {
+      return none
+    }
+
+    if meeting.earlier.stake.arrival != meeting.later.stake.arrival { return none }
+    if finding.problem is :clash(_) { "clash" } else { "warning" }
+  })
+}
+
+test "a file blocks its own package's directory as a clash just when that's another's doing" {
+  set_time_limit(120s)
+  var rng = random.new(u64(each(0..100)))
+  for _ in 0..200 {
+    (own, others) = (any_links(edit rng), any_links(edit rng))
+    alone = installed(own) else continue
+    together = installed(others + own) else continue
+    file = any_path(edit rng)
+    listed = List.filled_by(rng.between(1, 3), _ => any_path(edit rng))
+    var lines = link_lines(own)
+    for line in listed.map(path => "dir {path}") + ["file {file}"] {
+      lines.insert(rng.below(lines.size + 1), line)
+    }
+
+    (some(home), some(spot)) = (alone.spot(file), together.spot(file)) else panic("nothing loops")
+    parents = (own.map(link => link.path) + [file]).map(path => "{path.cut_last('/').0}")
+    blocked = (listed + parents).filter(path => together.needs(path, spot))
+    expected: List<Text> = if blocked.is_empty() {
+      []
+    } else if blocked.all(path => alone.needs(path, home) or alone.needs(path, spot)) {
+      ["warning"]
+    } else {
+      ["clash"]
+    }
+
+    start = [package("a 1", link_lines(others).join("\n")), package("b 1", lines.join("\n"))]
+    expect walked(start, []).blockages() == expected
+  }
 }
 
 fn in_model_words(stake: Stake) -> Text { "{stake.release.label()} {stake.source().path}" }
