@@ -4,6 +4,7 @@
 // that go through a link that changed.
 part proofs/machine
 
+import ./diversions { find_diversions }
 import ./links { Layout, Link, lay_out, spot_is_kept }
 import ./manifest { Release }
 import ./placement { directory_names, is_placement, locate_entry, place_release, placement_is_kept }
@@ -44,6 +45,7 @@ pub type Machine {
   layout: Layout = Layout {},  // of `links`
   stakes: Map<Place, List<Stake>> = Map(),
   contested: Map<Place, List<Collision>> = Map(),
+  diversions: Map<Text, Map<Int, Int>> = Map(),  // by package, if asked for since it was placed
 
   // What `settle` has still to do.
   have_links_changed: Bool = false,
@@ -322,6 +324,56 @@ pub fn Machine.links_passed(edit self, stake: Stake) -> List<Stake> {
   route.filter_map(place => @links[(try @layout.redirects.get(place)).link])
 }
 
+// The links that decide where the stake's path leads, oldest first: those that it names, those that
+// their own paths and targets name, and so on.
+pub fn Machine.links_behind(edit self, stake: Stake) -> List<Stake> {
+  var found = Set<Int>(), route = List<Place>()
+  spec before = @tree
+  _ = locate_entry(edit @tree, @layout, stake.source(), edit route)
+  var waiting = copy route
+  while waiting.pop() is some(place) {
+    decreases ((1 << 32) - found.size, waiting.size)
+    invariant @tree.extends(before)
+
+    link = @layout.redirects.get(place)?.link else continue
+    if found.has(link) { continue }
+    found.add(link)
+    entry = @links[link].source()
+    directory = entry.path.cut_last('/').0
+    _ = @layout.enter(edit @tree, directory, edit route)
+    waiting.extend(route)
+    start = if entry.target.starts_with("/") { "" } else { directory }
+    _ = @layout.enter(edit @tree, "{start}/{entry.target}", edit route)
+    waiting.extend(route)
+  }
+
+  proof placements_are_kept(@packages, @unplaced, before, @layout, @tree, @layout)
+  proof layout_is_kept(@links, @layout, before, @tree)
+  found.keys().sorted().map(link => @links[link])
+}
+
+// If a package's file blocks a directory of its own, and that's the doing of other packages' links,
+// returns the first of its entries that they send there.
+pub fn Machine.diverted(edit self, collision: Collision) -> Stake? {
+  (earlier, later) = (collision.earlier, collision.later)
+  if earlier.arrival != later.arrival { return none }
+  file = match (earlier.kind, later.kind) {
+    (:file, :directory) => earlier
+    (:directory, :file) => later
+    else => return none
+  }
+
+  name = file.release.name
+  if not @diversions.has(name) {
+    spec before = @tree
+    @diversions[name] = find_diversions(edit @tree, @layout, file.release, @packages[name].lost)
+    proof placements_are_kept(@packages, @unplaced, before, @layout, @tree, @layout)
+    proof layout_is_kept(@links, @layout, before, @tree)
+  }
+
+  Stake { ..file, entry: try @diversions[name].get(file.entry), kind: :directory }
+}
+
 // Lays out the links and places the packages, as far as that's out of date.
 fn Machine.catch_up(edit self) {
   claim not @have_links_changed and @unplaced.is_empty() and @has_owners_of(old self)
@@ -455,6 +507,7 @@ fn Machine.withdraw_stakes(edit self, name: Str) {
   drop_stakes(edit @stakes, package.places, edit @unjudged, package.arrival)
   package.places.clear()
   package.placed = proof_only([])
+  @diversions.swap_remove(name)
   @unplaced.add(name)
 }
 

@@ -81,6 +81,23 @@ test "a warning doesn't fail the check" with scenarios {
     """)
 }
 
+test "a package that clashes with itself is told whose link is to blame" with scenarios {
+  input = """
+    package a 1; link /m -> l; dir /m; file /f; package b 1; link /l -> f
+    installation i; has a 1; has b 1
+    """
+  expect_report(input, 1, """
+    installation i: 1 clash
+      step 0 (start): clash at /f
+        a 1 has dir /m
+          through link /m -> l of a 1
+        a 1 has file /f
+        note: another package diverts dir /m
+          through link /l -> f of b 1
+    1 checked, 1 failed
+    """)
+}
+
 test "wrong or missing input exits with 2, and reports nothing" with scenarios {
   with_tool(() => {
     scenarios.write_file("good", "sequence s")

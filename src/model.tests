@@ -209,7 +209,7 @@ fn Model.take_over(edit self) {
 pub data Side { package: Package, item: Item, shape: Shape, through: List<(Package, Item)> }
 
 // A loop has one side, and a clash or an overlap has two, of which the earlier is first.
-pub data Problem { word: Text, place: Text, sides: List<Side> }
+pub data Problem { word: Text, place: Text, sides: List<Side>, diversion: Side? = none }
 
 fn Model.side(self, need: Need, links: Map<Text, Text>, sound: [Need]) -> Side {
   package = @installed[need.owner]
@@ -224,9 +224,58 @@ fn Model.side(self, need: Need, links: Map<Text, Text>, sound: [Need]) -> Side {
   Side { package, item, shape: need.shape, through }
 }
 
-// Whether it's a directory that's reached through another package's link.
-fn Side.is_diverted(self) -> Bool {
-  @shape == :directory and @through.any(((owner, _)) => owner.name != @package.name)
+// Adds the places of the links that a path names, and of those that their paths and targets do.
+fn Model.add_links_behind(
+  self,
+  path: Str,
+  links: Map<Text, Text>,
+  sound: [Need],
+  edit found: Set<Text>,
+) {
+  var at = ""
+  for name in path.split('/') {
+    if name == ".." { at = "{parent(at)}" } else if name != "" and name != "." { at += "/{name}" }
+    link = sound.last_where(other => other.place == at) else continue
+    destination = real_path(links, at, []) else continue
+    if not found.has(at) {
+      found.add(at)
+      directory = parent(@installed[link.owner].items[link.item].path)
+      target = links[at]
+      @add_links_behind(directory, links, sound, edit found)
+      @add_links_behind(
+        if target.starts_with("/") { target } else { "{directory}/{target}" },
+        links,
+        sound,
+        edit found,
+      )
+    }
+
+    at = destination
+  }
+}
+
+// The first item that needs a directory where its package has this file, and that wouldn't meet the
+// file or need that place if the package were alone. It goes through the other packages' links.
+fn Model.diversion(self, file: Need, links: Map<Text, Text>, sound: [Need]) -> Side? {
+  package = @installed[file.owner]
+  alone = Model { installed: [package] }.links([]).0
+  home = land(alone, package.items[file.item]).0
+  item = try package.items.first_where(other => {
+    land(links, other).1.has(file.place)
+      and not land(alone, other).1.any(place => place == home or place == file.place)
+  })
+
+  var places = Set<Text>()
+  directory = if item.shape == :directory { item.path[..] } else { parent(item.path) }
+  @add_links_behind(directory, links, sound, edit places)
+  through = sound
+    .filter(
+      link => link.owner != file.owner
+        and places.has(link.place)
+        and sound.last_where(other => other.place == link.place) == link
+    )
+    .map(link => (@installed[link.owner], @installed[link.owner].items[link.item]))
+  Side { package, item, shape: :directory, through }
 }
 
 // Carries out the takeovers, and lists all that's wrong after them, in order of place and then of
@@ -245,11 +294,19 @@ pub fn Model.problems(edit self) -> List<Problem> {
 
     for b in needs[at + 1..].filter(other => fight(a, other)) {
       sides: List<Side> = [@side(a, links, sound), @side(b, links, sound)]
-      is_clash = a.owner != b.owner or sides.any(side => side.is_diverted())
+      is_blocked = a.owner == b.owner and (a.shape == :directory or b.shape == :directory)
+      diversion = if is_blocked {
+        @diversion(if a.shape == :file { a } else { b }, links, sound)
+      } else {
+        none
+      }
+
+      is_clash = a.owner != b.owner or diversion is not none
       problems.push(Problem {
         word: if is_clash { "clash" } else { "overlap" },
         place: a.place,
         sides,
+        diversion,
       })
     }
   }

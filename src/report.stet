@@ -61,12 +61,21 @@ fn describe_meeting(meeting: Meeting) -> Text {
     text.add("    note: {reason}\n")
   }
 
+  if meeting.diversion is some(party) {
+    text.add("    note: another package diverts {describe_entry(party.stake.source())}\n")
+    text.add(describe_links(party.links))
+  }
+
   text
 }
 
 fn describe_party(party: Party) -> Text {
-  var text = "    {describe_stake(party.stake)}\n"
-  for link in party.links {
+  "    {describe_stake(party.stake)}\n{describe_links(party.links)}"
+}
+
+fn describe_links(links: [Stake]) -> Text {
+  var text = ""
+  for link in links {
     text.add("      through {describe_entry(link.source())} of {link.release.label()}\n")
   }
 

@@ -88,12 +88,22 @@ fn describe_episode(episode: Episode) -> Text {
     else => ("link loop", describe_side(Side { ..problem.sides[0], through: [] }))
   }
 
-  "  {episode.step_name}: {heading} at {problem.place}{until}\n{body}"
+  diversion = if problem.diversion is some(side) {
+    "    note: another package diverts {side.item.written()}\n{describe_links(side)}"
+  } else {
+    ""
+  }
+
+  "  {episode.step_name}: {heading} at {problem.place}{until}\n{body}{diversion}"
 }
 
 fn describe_side(side: Side) -> Text {
   verb = if side.shape == side.item.shape { "has" } else { "needs a directory there for" }
-  var text = "    {side.package.label()} {verb} {side.item.written()}\n"
+  "    {side.package.label()} {verb} {side.item.written()}\n{describe_links(side)}"
+}
+
+fn describe_links(side: Side) -> Text {
+  var text = ""
   for (owner, link) in side.through {
     text += "      through {link.written()} of {owner.label()}\n"
   }

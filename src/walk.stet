@@ -10,7 +10,10 @@ import ./rules { Stake, rules_out }
 
 // One side of a collision, and the links that its path goes through.
 pub data Party { stake: Stake, links: List<Stake> }
-pub data Meeting { path: Text, earlier: Party, later: Party }
+
+// If a package clashes with itself, `diversion` has the entry that's sent to its file, and the
+// other packages' links that send it.
+pub data Meeting { path: Text, earlier: Party, later: Party, diversion: Party? }
 
 pub type Problem =
   | clash(Meeting)
@@ -380,20 +383,19 @@ fn explain(edit machine: Machine, collision: Collision) -> Meeting {
     path: machine.path(collision.place),
     earlier: Party { stake: collision.earlier, links: machine.links_passed(collision.earlier) },
     later: Party { stake: collision.later, links: machine.links_passed(collision.later) },
+    diversion: explain_diversion(edit machine, collision),
   }
 }
 
-// A clash takes two packages. The second may just have a link that stands where the first needs a
-// directory, and leads to one of the first's files.
-fn is_clash(edit machine: Machine, collision: Collision) -> Bool {
-  collision.earlier.arrival != collision.later.arrival
-    or is_diverted_directory(edit machine, collision.earlier)
-    or is_diverted_directory(edit machine, collision.later)
+fn explain_diversion(edit machine: Machine, collision: Collision) -> Party? {
+  stake = try machine.diverted(collision)
+  Party { stake, links: machine.links_behind(stake).filter(link => link.arrival != stake.arrival) }
 }
 
-fn is_diverted_directory(edit machine: Machine, stake: Stake) -> Bool {
-  stake.kind == :directory
-    and machine.links_passed(stake).any(link => link.arrival != stake.arrival)
+// A clash takes two packages. The second may just have a link that sends one of the first's
+// directories to one of the first's files.
+fn is_clash(edit machine: Machine, collision: Collision) -> Bool {
+  collision.earlier.arrival != collision.later.arrival or machine.diverted(collision) is not none
 }
 
 // Within a step, problems are listed by path.

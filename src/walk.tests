@@ -48,8 +48,15 @@ test "a link that turns another package's directory into that package's file is 
 }
 
 test "a warning doesn't hide such a clash, if the link comes later" {
+  (a, b) = (package("a 1", "dir /f\nfile /f\ndir /d"), package("b 1", "link /d -> f"))
+  outcome = walked([a], [:install(b), :remove("b")])
+  expect outcome.spans() == [(0, 1), (1, 2), (2, none)] and outcome.findings[1].problem is :clash(_)
+}
+
+test "a link in the place of a package's overlap clashes with the file, and the warning stays" {
   (a, b) = (package("a 1", "dir /f\nfile /f"), package("b 1", "link /f -> ."))
-  expect walked([a], [:install(b)]).spans() == [(0, 1), (1, none), (1, none)]
+  outcome = walked([a], [:install(b)])
+  expect outcome.spans() == [(0, none), (1, none)] and outcome.findings[1].problem is :clash(_)
 }
 
 test "the other package's link may be further along a chain" {
