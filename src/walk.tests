@@ -35,6 +35,17 @@ test "of two that replace each other at the start, one keeps the file" {
   expect walked([a, b], [:install(package("c 1", "file /x"))]).spans() == [(1, none)]
 }
 
+test "a ring of replacements at the start doesn't undo the only one that takes a file" {
+  ring: List<(Text, Text)> = [("a", "b"), ("b", "c"), ("c", "a")]
+  (taker, loser) = ring[each(0..3)]
+  start = ring.map(((name, replaced)) => {
+    file = if name == taker or name == loser { "file /x" } else { "" }
+    package("{name} 1", "replaces {replaced}\n{file}")
+  })
+
+  expect walked(start, []).findings.is_empty()
+}
+
 test "a loop fails the plan, but a package that overlaps itself doesn't" {
   looped = walked([package("a 1", "link /l -> l")], [:remove("a")])
   expect looped.spans() == [(0, 1)] and looped.has_failed()
