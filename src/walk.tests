@@ -46,6 +46,37 @@ test "a ring of replacements at the start doesn't undo the only one that takes a
   expect walked(start, []).findings.is_empty()
 }
 
+// Whether the packages can be installed so that each taker comes after its loser.
+fn can_be_ordered(takeovers: [(Int, Int)]) -> Bool {
+  if takeovers.is_empty() { return true }
+  left = takeovers.filter(((_, loser)) => takeovers.any(((taker, _)) => taker == loser))
+  left.size < takeovers.size and can_be_ordered(left)
+}
+
+test "if only pairs share files, a start is clean just when some order of installing would be" {
+  var rng = random.new(u64(each(0..50)))
+  for _ in 0..40 {
+    var bodies = List<Text>.filled(rng.between(3, 6), ""), takeovers = List<(Int, Int)>()
+    for i in 0..bodies.size {
+      for j in 0..i {
+        if rng.chance(0.2) { continue }
+        (taker, loser) = if rng.chance(0.5) { (i, j) } else { (j, i) }
+        bodies[taker] += "replaces p{loser}\n"
+        if rng.chance(0.4) { continue }
+
+        // The two may meet only through a link, or as a file and a directory.
+        takeovers.push((taker, loser))
+        bodies[loser] += "file /usr/lib/{i}-{j}\n"
+        bodies[taker] += "{["file /usr/lib", "file /lib", "dir /lib"][rng.below(3)]}/{i}-{j}\n"
+      }
+    }
+
+    start = List.filled_by(bodies.size, at => package("p{at} 1", bodies[at]))
+    outcome = walked(start + [package("base 1", "link /lib -> usr/lib")], [])
+    expect outcome.has_failed() == not can_be_ordered(takeovers)
+  }
+}
+
 test "a loop fails the plan, but a package that overlaps itself doesn't" {
   looped = walked([package("a 1", "link /l -> l")], [:remove("a")])
   expect looped.spans() == [(0, 1)] and looped.has_failed()
