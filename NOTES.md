@@ -25,7 +25,7 @@
 - Where links clash, the one that was installed last is followed.
 - A sound link that sits below a looping one is still followed, unless its target goes through that one or ends at it. A leading `./` doesn't count as going through it.
 - Links that can be installed one by one, in the order of their packages and lines, without looping, overwriting or moving each other, sit where they would on a disk. In another order, links whose paths go through each other may settle elsewhere, or be reported as loops.
-- If an installation's replacements form a ring of three or more, no order can honor them all, and one of them doesn't count. The order of the `has` lines never matters.
+- If an installation's replacements form a ring of three or more, no order can honor them all, and one of them doesn't count. It's one between packages that have no file to fight over at the start, if there's such a pair. The order of the `has` lines never matters.
 - A `replaces` or `conflicts` line has no effect if it names its own package, or one that doesn't exist.
 - Reading stops at the first mistake, and then nothing is checked. Input with no installation and no sequence is a mistake.
 - Lines end with LF or CR LF. A CR with more text after it is a mistake, even in a comment.

@@ -46,22 +46,50 @@ pub fn names(declared: [Versions], other: Package) -> Bool {
 }
 
 pub fn Model.starting_with(packages: [Package]) -> Model {
+  provisional = Model.in_order(packages, []).installed
+  var bare = Model { installed: provisional.map(package => Package { ..package, replaced: [] }) }
+  fights = bare.problems().map(problem => problem.sides.map(side => side.package.name))
+  var waived = List<(Text, Text)>()
+  for taker in provisional {
+    for loser in replaced_by(taker, packages, []) {
+      are_rivals = fights.any(sides => sides.has(taker.name) and sides.has(loser.name))
+      var reached = Model {}, seen = Set<Text>()
+      reached.add_after_replaced(loser, packages, waived, edit seen)
+      if seen.has(taker.name) and not are_rivals { waived.push((taker.name, loser.name)) }
+    }
+  }
+
+  Model.in_order(packages, waived)
+}
+
+// `waived` has the names of each taker and loser whose order doesn't matter.
+fn Model.in_order(packages: [Package], waived: [(Text, Text)]) -> Model {
   var model = Model {}, seen = Set<Text>()
   for package in packages.sorted_by(member => member.name[..]) {
-    model.add_after_replaced(package, packages, edit seen)
+    model.add_after_replaced(package, packages, waived, edit seen)
   }
 
   model
 }
 
-fn Model.add_after_replaced(edit self, package: Package, all: [Package], edit seen: Set<Text>) {
+fn replaced_by(package: Package, all: [Package], waived: [(Text, Text)]) -> List<Package> {
+  package.replaced
+    .filter_map(range => all.first_where(member => member.name == range.name))
+    .filter(other => names(package.replaced, other) and not names(other.replaced, package))
+    .filter(other => not waived.has((package.name, other.name)))
+}
+
+fn Model.add_after_replaced(
+  edit self,
+  package: Package,
+  all: [Package],
+  waived: [(Text, Text)],
+  edit seen: Set<Text>,
+) {
   if seen.has(package.name) { return }
   seen.add(package.name)
-  for range in package.replaced {
-    other = all.first_where(member => member.name == range.name) else continue
-    if names(package.replaced, other) and not names(other.replaced, package) {
-      @add_after_replaced(other, all, edit seen)
-    }
+  for other in replaced_by(package, all, waived) {
+    @add_after_replaced(other, all, waived, edit seen)
   }
 
   @installed.push(package)

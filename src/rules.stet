@@ -171,9 +171,18 @@ pub fn collisions(stakes: [Stake]) -> List<(Int, Int)> {
   pairs
 }
 
+// The names of the packages that would fight over a place if neither took it over, both ways round.
+pub type Rivals = Set<(Text, Text)>
+
 // An installation doesn't say how it came about, so we suppose that each package arrived after
 // those that it replaces. Two that replace each other can come in either order.
-pub fn arrival_order(start: [Frozen<Release>]) -> List<Frozen<Release>> {
+//
+// No order can honor a longer ring, so that's broken between packages that aren't rivals, if it has
+// any. `find_rivals` is only called then, with the packages in a provisional order.
+pub fn arrival_order(
+  start: [Frozen<Release>],
+  find_rivals: fn([Frozen<Release>]) -> Rivals,
+) -> List<Frozen<Release>> {
   // No package is dropped, which would hide its clashes, and none is made up.
   claim every release in start { result.has(release) }
   claim every release in result { start.has(release) }
@@ -188,5 +197,22 @@ pub fn arrival_order(start: [Frozen<Release>]) -> List<Frozen<Release>> {
     }
   })
 
-  follows.postorder(everyone).map(at => releases[at])
+  order = follows.postorder(everyone)
+  provisional = order.map(at => releases[at])
+  rings = follows.strongly_connected_components()
+  if rings.count == releases.size { return provisional }
+
+  rivals = find_rivals(provisional)
+  var waived = Set<(Int, Int)>()
+  for taker in order {
+    for loser in follows.successors(taker) {
+      if rings.labels[taker] != rings.labels[loser] { continue }
+      if rivals.has((releases[taker].name, releases[loser].name)) { continue }
+      is_in_ring = follows.reached_along([loser], (from, to) => not waived.has((from, to)))[taker]
+      if is_in_ring { waived.add((taker, loser)) }
+    }
+  }
+
+  honored = follows.filter_edges((taker, edge) => not waived.has((taker, edge.target)))
+  honored.postorder(everyone).map(at => releases[at])
 }

@@ -39,14 +39,16 @@ test "a conflict needs another package, in range" {
   expect conflicts(Map.of(releases, release => (release.name, release))) == [("a", "b")]
 }
 
+fn ordered(start: [Frozen<Release>]) -> List<Frozen<Release>> { arrival_order(start, _ => Set()) }
+
 test "an installation's packages arrive after those that they replace" {
   start = [
     package("a 1", "replaces b"),
     package("b 1", "replaces a\nreplaces c"),
     package("c 1", "replaces a"),
   ]
-  expect arrival_order(start).map(release => release.name) == ["a", "c", "b"]
-  expect arrival_order(start.reversed()) == arrival_order(start)
+  expect ordered(start).map(release => release.name) == ["a", "c", "b"]
+  expect ordered(start.reversed()) == ordered(start)
 }
 
 // Whether one-way replacements lead from one package to another, in at most `hops`.
@@ -64,9 +66,9 @@ test "however four packages replace each other, only a ring keeps one from comin
     package("{name} 1", replaced.map(other => "replaces {other}").join("\n"))
   })
 
-  order = arrival_order(start)
+  order = ordered(start)
   expect order.map(release => release.name).sorted() == names
-  expect arrival_order(start.reversed()) == order
+  expect ordered(start.reversed()) == order
   for at, taker in order {
     for later in order[at + 1..] {
       if leads_to(start, taker, later, 1) { expect leads_to(start, later, taker, 3) }

@@ -6,7 +6,7 @@ import ./machine { Collision, Machine, arrivals_are_unique }
 import ./manifest { Kind, Release }
 import ./places { Place }
 import ./plans { Plan, Step }
-import ./rules { Stake, rules_out }
+import ./rules { Rivals, Stake, rules_out }
 
 // One side of a collision, and the links that its path goes through.
 pub data Party { stake: Stake, links: List<Stake> }
@@ -177,8 +177,26 @@ fn install_start(edit machine: Machine, start: [Frozen<Release>]) {
   claim every release in start { machine.releases.has(release.name) }
   claim every _, release in machine.releases { start.has(release) }
 
-  order = rules.arrival_order(start)
+  order = rules.arrival_order(start, find_rivals)
   for release in order { machine.install(release) }
+}
+
+// Installs the packages on a spare machine, without their replacements, to see which collide.
+fn find_rivals(releases: [Frozen<Release>]) -> Rivals {
+  var machine = Machine.new(), rivals: Rivals = Set()
+  for release in releases {
+    bare = Release { name: release.name, version: release.version, entries: copy release.entries }
+    machine.install(Frozen.of(bare))
+  }
+
+  machine.settle()
+  for collision in machine.collisions() {
+    (a, b) = (collision.earlier.release.name, collision.later.release.name)
+    rivals.add((a, b))
+    rivals.add((b, a))
+  }
+
+  rivals
 }
 
 fn take_step(edit machine: Machine, step: Step) {
