@@ -9,15 +9,58 @@ check() {
   (ulimit -t 15 && exec "$PROGRAM" input > out) || code=$?
   [ "$code" = "$1" ] && [ "$(head -n 1 out)" = "$2" ] && return
   echo "$case: expected '$2', but it exited with $code" >&2
-  exit 1
+  failed=1
 }
 
-case="links that are taken over"
-awk 'BEGIN {
-  for (p = 0; p < 2; p++) {
-    print "package p" p, "1\nreplaces p0"
-    for (n = 0; n < 300000; n++) print "link /icons/" n " -> base"
-  }
-  print "sequence s\ninstall p0 1\ninstall p1 1"
-}' > input
+failed=0
+
+# Two packages have this many entries each, where N stands for an entry's number.
+two_packages() {
+  case="$1 times '$2', $3"
+  awk -v count="$1" -v entry="$2" -v relation="$3" 'BEGIN {
+    split(entry, part, "N")
+    for (p = 0; p < 2; p++) {
+      print "package p" p, "1\n" relation
+      for (n = 0; n < count; n++) print part[1] n part[2]
+    }
+    print "sequence s\ninstall p0 1\ninstall p1 1\nremove p0"
+  }' > input
+}
+
+two_packages 300000 "link /icons/N -> base" "replaces p0"
 check 0 "sequence s: ok"
+two_packages 300000 "file /icons/N" "replaces p0"
+check 0 "sequence s: ok"
+two_packages 150000 "link /icons/N -> base" "replaces nothing"
+check 1 "sequence s: 150,000 clashes"
+two_packages 150000 "file /icons/N" "replaces nothing"
+check 1 "sequence s: 150,000 clashes"
+
+case="directories that a link sends to their package's own files"
+awk 'BEGIN {
+  print "package a 1"
+  for (n = 0; n < 50000; n++) print "file /usr/lib/" n "\ndir /lib/" n
+  print "package merge 1\nlink /lib -> usr/lib\nsequence s\ninstall a 1\ninstall merge 1"
+}' > input
+check 1 "sequence s: 50,000 clashes"
+
+case="packages that one link moves"
+awk 'BEGIN {
+  for (p = 0; p < 80000; p++) print "package p" p, "1\nfile /lib/" p
+  print "package merge 1\nlink /lib -> usr/lib\nsequence s from i\ninstall merge 1\ninstallation i"
+  for (p = 0; p < 80000; p++) print "has p" p, 1
+}' > input
+check 0 "sequence s from i: ok"
+
+case="conflicts"
+awk 'BEGIN {
+  for (p = 0; p < 450; p++) {
+    print "package p" p, 1
+    for (other = 0; other < 450; other++) print "conflicts p" other
+  }
+  print "installation i"
+  for (p = 0; p < 450; p++) print "has p" p, 1
+}' > input
+check 1 "installation i: impossible"
+
+exit "$failed"
