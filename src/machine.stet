@@ -21,7 +21,7 @@ spec fn has_pair(found: [Collision], place: Place, a: Stake, b: Stake) -> Bool {
 type Package {
   release: Frozen<Release>,
   arrival: Int,
-  links: List<Int>,            // the entries that are links, and that it still owns
+  links: List<Int>,            // the entries that are links, even if they're lost
   lost: Set<Int> = Set(),      // the entries that were taken over
   places: Set<Place> = Set(),  // where it has stakes
   placed: ProofOnly<List<(Place, Stake)>> = proof_only([]),
@@ -29,12 +29,8 @@ type Package {
   claim every (place, stake) in @placed {
     @places.has(place) and stake.release == @release and stake.arrival == @arrival
   }
-  claim every at in @links {
-    @release.entries.get(at)?.kind == :link and not @lost.has(at)
-  }
-  claim every at, entry in @release.entries {
-    entry.kind != :link or @lost.has(at) or @links.has(at)
-  }
+  claim every at in @links { @release.entries.get(at)?.kind == :link }
+  claim every at, entry in @release.entries { entry.kind != :link or @links.has(at) }
 
 pub type Machine {
   pub readonly releases: Map<Text, Frozen<Release>> = Map(),  // what's installed, by name
@@ -175,7 +171,7 @@ pub fn Machine.remove(edit self, name: Str) {
 
   if not @packages.has(name) { return }
   if not @packages[name].links.is_empty() { @have_links_changed = true }
-  @withdraw_stakes(name)
+  @withdraw_stakes(Set<Text>.of([name]))
   @releases.swap_remove(name)
   @packages.retain((other, _) => other != name)
   @unplaced.swap_remove(name)
@@ -380,7 +376,14 @@ fn Machine.catch_up(edit self) {
 
   if @have_links_changed { @lay_out_links() }
   waiting = copy @unplaced
+  @withdraw_stakes(waiting)
   for name in waiting {
+    invariant every other in waiting {
+      if _rest.has(other) {
+        @packages.get(other) is some(package) and package.placed.is_empty()
+      }
+    }
+
     invariant not @have_links_changed and @has_owners_of(old self)
     invariant every other in @unplaced { _rest.has(other) }
 
@@ -425,7 +428,28 @@ fn links_of(packages: Map<Text, Package>) -> List<Stake> {
 
   var links = List<Stake>()
   for _, package in packages {
-    for entry in package.links {
+    invariant every link in links { is_link_of(link, packages) }
+    invariant every name, done in packages {
+      _rest.has(name) or every entry in done.links {
+        done.lost.has(entry)
+          or links.has(Stake { release: done.release, arrival: done.arrival, entry, kind: :link })
+      }
+    }
+
+    spec earlier = links
+    for at, entry in package.links {
+      invariant every link in links { is_link_of(link, packages) }
+      invariant every link in earlier { links.has(link) }
+      invariant every done in package.links[..at] {
+        package.lost.has(done) or links.has(Stake {
+          release: package.release,
+          arrival: package.arrival,
+          entry: done,
+          kind: :link,
+        })
+      }
+
+      if package.lost.has(entry) { continue }
       links.push(Stake { release: package.release, arrival: package.arrival, entry, kind: :link })
     }
   }
@@ -451,12 +475,16 @@ fn add_passers(edit names: Set<Text>, held: Map<Place, List<Stake>>, places: [Pl
 }
 
 fn Machine.place_entries(edit self, name: Str) {
+  proved require @packages.get(name) is some(waiting) and waiting.placed.is_empty()
   claim @has_owners_of(old self)
   claim every other: Text {
     @unplaced.has(other) == (other != name and (old @unplaced).has(other))
   }
 
-  @withdraw_stakes(name)
+  claim every other: Text {
+    other == name or identical(@packages.get(other), (old @packages).get(other))
+  }
+
   edit package = @packages[name]
   spec before = @tree
   spec packages = @packages
@@ -495,39 +523,83 @@ fn add_stakes(
   }
 }
 
-// The package is then waiting to be placed.
-fn Machine.withdraw_stakes(edit self, name: Str) {
-  claim @packages.get(name) is some(package) and package.placed.is_empty()
-  claim @has_owners_of(old self) and @packages[name].links == (old @packages)[name].links
-  claim every other: Text {
-    @unplaced.has(other) == (other == name or (old @unplaced).has(other))
+// The packages are then waiting to be placed. They go together, so that a directory which thousands
+// of them share is searched only once.
+fn Machine.withdraw_stakes(edit self, names: Set<Text>) {
+  claim every name in names {
+    @packages.get(name) is some(package) and package.placed.is_empty()
   }
 
-  edit package = @packages[name]
-  drop_stakes(edit @stakes, package.places, edit @unjudged, package.arrival)
-  package.places.clear()
-  package.placed = proof_only([])
-  @diversions.swap_remove(name)
-  @unplaced.add(name)
+  claim @has_owners_of(old self)
+  claim every name, package in old @packages { @packages.get(name)?.links == package.links }
+  claim every name: Text {
+    @unplaced.has(name) == (names.has(name) or (old @unplaced).has(name))
+  }
+
+  var places = Set<Place>(), arrivals = Set<Int>()
+  for name in names {
+    invariant every done in names {
+      _rest.has(done)
+        or (@packages.get(done) is some(package)
+          and arrivals.has(package.arrival)
+          and every place in package.places { places.has(place) })
+    }
+
+    invariant every arrival in arrivals {
+      any done in names { @packages.get(done)?.arrival == arrival }
+    }
+
+    places.add_all(@packages[name].places)
+    arrivals.add(@packages[name].arrival)
+  }
+
+  drop_stakes(edit @stakes, places, edit @unjudged, arrivals)
+  for name in names {
+    invariant @has_owners_of(old self)
+    invariant every other: Text { @packages.has(other) == (old @packages).has(other) }
+    invariant every other, was in old @packages {
+      @packages.get(other) is some(now)
+        and if names.has(other) and not _rest.has(other) {
+          now.placed.is_empty()
+            and now.release == was.release
+            and now.arrival == was.arrival
+            and now.links == was.links
+            and identical(now.lost, was.lost)
+        } else {
+          identical(now, was)
+        }
+    }
+
+    invariant every other: Text {
+      @unplaced.has(other)
+        == ((names.has(other) and not _rest.has(other)) or (old @unplaced).has(other))
+    }
+
+    edit package = @packages[name]
+    package.places.clear()
+    package.placed = proof_only([])
+    @diversions.swap_remove(name)
+    @unplaced.add(name)
+  }
+
+  proof index_after_dropping(
+    old @stakes,
+    old @packages,
+    @stakes,
+    @packages,
+    names,
+    places,
+    arrivals,
+  )
 }
 
 fn drop_stakes(
   edit held: Map<Place, List<Stake>>,
   places: Set<Place>,
   edit unjudged: Set<Place>,
-  arrival: Int,
+  arrivals: Set<Int>,
 ) {
-  claim every place, stakes in old held {
-    held.get(place) is some(now)
-      and every stake in stakes { stake.arrival == arrival or now.has(stake) }
-  }
-
-  claim every place, stakes in held {
-    (old held).get(place) is some(had) and every stake in stakes {
-      had.has(stake) and not (stake.arrival == arrival and places.has(place))
-    }
-  }
-
+  claim has_dropped(held, old held, places, arrivals)
   claim every place: Place {
     unjudged.has(place)
       or (not (old unjudged).has(place) and held.get(place) == (old held).get(place))
@@ -537,11 +609,11 @@ fn drop_stakes(
     invariant every spot, stakes in held {
       (old held).get(spot) is some(had) and every stake in stakes {
         had.has(stake)
-          and not (stake.arrival == arrival and places.has(spot) and not _rest.has(spot))
+          and not (arrivals.has(stake.arrival) and places.has(spot) and not _rest.has(spot))
       }
     }
 
-    held[place].retain(stake => stake.arrival != arrival)
+    held[place].retain(stake => not arrivals.has(stake.arrival))
     unjudged.add(place)
   }
 }
@@ -582,10 +654,7 @@ fn Machine.give_up(edit self, stake: Stake) {
   edit package = @packages[stake.release.name]
   package.lost.add(stake.entry)
   @unplaced.add(stake.release.name)
-  if stake.kind == :link {
-    package.links.retain(entry => entry != stake.entry)
-    @have_links_changed = true
-  }
+  if stake.kind == :link { @have_links_changed = true }
 }
 
 fn losers_at(held: Map<Place, List<Stake>>, places: Set<Place>) -> List<Stake> {

@@ -34,6 +34,13 @@ pub spec fn rules_out(declarer: Release, other: Release) -> Bool {
   declarer.name != other.name and is_named(other, declarer.conflicts)
 }
 
+spec fn is_conflict(wanted: Map<Text, Frozen<Release>>, declarer: Text, other: Text) -> Bool {
+  declarer != other
+    and wanted.has(declarer)
+    and wanted.has(other)
+    and is_named(wanted[other], wanted[declarer].conflicts)
+}
+
 // Returns the names of each package that declares a conflict, and of the one that it rules out.
 // `wanted` has the releases by name.
 pub fn conflicts(wanted: Map<Text, Frozen<Release>>) -> List<(Text, Text)> {
@@ -52,17 +59,37 @@ pub fn conflicts(wanted: Map<Text, Frozen<Release>>) -> List<(Text, Text)> {
       and is_named(wanted[pair.1], wanted[pair.0].conflicts)
   }
 
-  var found = List<(Text, Text)>()
+  var found = Set<(Text, Text)>()
   for name, release in wanted {
-    for relation in release.conflicts {
-      other = wanted.get(relation.name) else continue
-      if relation.name != name and covers(relation, other) {
-        found.push_unique((name, relation.name))
+    invariant every pair in found { is_conflict(wanted, pair.0, pair.1) }
+    invariant every done, _ in wanted {
+      every other: Text {
+        if not _rest.has(done)
+            and is_conflict(wanted, done, other)
+            and wanted[other].name == other {
+          found.has((done, other))
+        }
       }
+    }
+
+    spec earlier = found
+    for at, relation in release.conflicts {
+      invariant every pair in found { is_conflict(wanted, pair.0, pair.1) }
+      invariant every pair in earlier { found.has(pair) }
+      invariant every other_name, other in wanted {
+        if other.name == other_name
+            and name != other_name
+            and is_named(other, release.conflicts[..at]) {
+          found.has((name, other_name))
+        }
+      }
+
+      other = wanted.get(relation.name) else continue
+      if relation.name != name and covers(relation, other) { found.add((name, relation.name)) }
     }
   }
 
-  found
+  found.keys()
 }
 
 // Why a package needs some place in the file system: `entry` is the position of one of its entries.

@@ -1,6 +1,6 @@
 #!/bin/sh
 # A step that does one thing very many times must not take the square of that long. Each case needs
-# a second or two of CPU, and would need over half a minute if it searched a list for every item.
+# about a second of CPU, and would need half a minute or more if it searched a list for every item.
 set -eu
 
 # Checks the file `input`, and expects this exit code and first line.

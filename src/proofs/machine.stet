@@ -120,20 +120,27 @@ proof fn stakes_are_fresh(machine: Machine) {
   }
 }
 
+spec fn is_link_of(link: Stake, packages: Map<Text, Package>) -> Bool {
+  link.kind == :link
+    and packages.get(link.release.name) is some(owner)
+    and owner.release == link.release
+    and owner.arrival == link.arrival
+    and owner.links.has(link.entry)
+    and not owner.lost.has(link.entry)
+}
+
 // `links` has just the links that the packages still own.
 spec fn are_links_of(links: [Stake], packages: Map<Text, Package>) -> Bool {
-  (every link in links {
-    link.kind == :link
-      and packages.get(link.release.name) is some(owner)
-      and owner.release == link.release
-      and owner.arrival == link.arrival
-      and owner.links.has(link.entry)
-  })
-    and every _, package in packages {
-      every entry in package.links {
-        links.has(Stake { release: package.release, arrival: package.arrival, entry, kind: :link })
-      }
+  (every link in links { is_link_of(link, packages) }) and every _, package in packages {
+    every entry in package.links {
+      package.lost.has(entry) or links.has(Stake {
+        release: package.release,
+        arrival: package.arrival,
+        entry,
+        kind: :link,
+      })
     }
+  }
 }
 
 spec fn sits_at(links: [Stake], at: Int, tree: Tree, layout: Layout, place: Place) -> Bool {
@@ -208,6 +215,51 @@ spec fn has_gained(
     and every place, stakes in held {
       every stake in stakes {
         added.has((place, stake)) or (had.get(place) is some(was) and was.has(stake))
+      }
+    }
+}
+
+// The index stays right when some packages give up all their stakes.
+proof fn index_after_dropping(
+  had: Map<Place, List<Stake>>,
+  earlier: Map<Text, Package>,
+  held: Map<Place, List<Stake>>,
+  packages: Map<Text, Package>,
+  names: Set<Text>,
+  places: Set<Place>,
+  arrivals: Set<Int>,
+) {
+  require is_index(had, earlier), has_dropped(held, had, places, arrivals)
+  require every name, was in earlier {
+    every (place, stake) in was.placed {
+      arrivals.has(stake.arrival) == names.has(name) and (places.has(place) or not names.has(name))
+    }
+  }
+
+  require every name: Text {
+    if names.has(name) {
+      packages.get(name) is some(now) and now.placed.is_empty()
+    } else {
+      identical(packages.get(name), earlier.get(name))
+    }
+  }
+
+  claim is_index(held, packages)
+}
+
+spec fn has_dropped(
+  held: Map<Place, List<Stake>>,
+  had: Map<Place, List<Stake>>,
+  places: Set<Place>,
+  arrivals: Set<Int>,
+) -> Bool {
+  (every place, stakes in had {
+    held.get(place) is some(now)
+      and every stake in stakes { arrivals.has(stake.arrival) or now.has(stake) }
+  })
+    and every place, stakes in held {
+      had.get(place) is some(was) and every stake in stakes {
+        was.has(stake) and not (arrivals.has(stake.arrival) and places.has(place))
       }
     }
 }
