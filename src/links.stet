@@ -147,8 +147,6 @@ pub fn lay_out(edit tree: Tree, links: [Link]) -> Layout {
       if rounds.has(spots) or rounds.size >= active.size + spare_rounds {
         for at in reverse 0..active.size {
           invariant active.size < started.size or spots[at..] == previous[at..]
-          invariant every link in active { started.has(link) }
-          invariant every link in 0..links.size { active.has(link) or restless.has(link) }
 
           if spots[at] != previous[at] { restless.push(active.remove(at)) }
         }

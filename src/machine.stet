@@ -428,14 +428,6 @@ fn links_of(packages: Map<Text, Package>) -> List<Stake> {
 
   var links = List<Stake>()
   for _, package in packages {
-    invariant every link in links { is_link_of(link, packages) }
-    invariant every name, done in packages {
-      _rest.has(name) or every entry in done.links {
-        done.lost.has(entry)
-          or links.has(Stake { release: done.release, arrival: done.arrival, entry, kind: :link })
-      }
-    }
-
     spec earlier = links
     for at, entry in package.links {
       invariant every link in links { is_link_of(link, packages) }

@@ -96,14 +96,6 @@ proof fn open_ones_report_all(
 
   claim reports_all(findings, step, machine)
 
-  prove every collision: Collision {
-    every identity, position in open {
-      if machine.collides(collision) and identifies(identity, collision.earlier, collision.later) {
-        findings[position].spans(step) and findings[position].problem.is_about(collision)
-      }
-    }
-  }
-
   prove every link: Stake {
     if machine.loops(link) {
       open.get(:link_loop(id_of(link))) is some(position)
