@@ -312,6 +312,8 @@ pub fn Machine.path(self, place: Place) -> Text { @tree.path(place) }
 
 // The links that the stake's own path names, in order.
 pub fn Machine.links_passed(edit self, stake: Stake) -> List<Stake> {
+  claim @has_owners_of(old self)
+
   var route = List<Place>()
   spec before = @tree
   _ = locate_entry(edit @tree, @layout, stake.source(), edit route)
@@ -323,6 +325,8 @@ pub fn Machine.links_passed(edit self, stake: Stake) -> List<Stake> {
 // The links that decide where the stake's path leads, oldest first: those that it names, those that
 // their own paths and targets name, and so on.
 pub fn Machine.links_behind(edit self, stake: Stake) -> List<Stake> {
+  claim @has_owners_of(old self)
+
   var found = Set<Int>(), route = List<Place>()
   spec before = @tree
   _ = locate_entry(edit @tree, @layout, stake.source(), edit route)
@@ -351,6 +355,8 @@ pub fn Machine.links_behind(edit self, stake: Stake) -> List<Stake> {
 // If a package's file blocks a directory of its own, and that's the doing of other packages' links,
 // returns the first of its entries that they send there.
 pub fn Machine.diverted(edit self, collision: Collision) -> Stake? {
+  claim @has_owners_of(old self)
+
   (earlier, later) = (collision.earlier, collision.later)
   if earlier.arrival != later.arrival { return none }
   file = match (earlier.kind, later.kind) {
