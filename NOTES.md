@@ -3,9 +3,14 @@
 ## Open questions about the spec
 - **Does a replacement's direction include the order of installing?** We say yes. If `new` replaces `old`, installing `old` over `new` is a clash, though dpkg would let it pass.
 - **May two packages ship the same link, with the same target?** We say no. The spec only lets them share a directory.
-- **Is it a clash when two paths of one package reach the same file?** The spec speaks of two packages, so this is only a warning.
+- **Is it a clash when two paths of one package reach the same file?** The spec speaks of two packages, so this is only a warning, even where another package's link joins them, as `/bin -> usr/bin` does `/bin/x` and `/usr/bin/x`. README.md has the one exception, for a directory that's sent to a file. A file that's sent to a directory is a warning.
 - **Is it a clash when one package has a link where another has a directory?** We say no: the directory follows the link, whichever came first. It's a clash if that leads to a file. If nothing is installed where it leads, we suppose that the directory is made there.
 - **May a link be taken over through another link that's taken over in the same step?** We say yes, though a file can't be. If `old` has the links `/l -> d` and `/l/x`, and `new` replaces it with the file `/l` and the link `/d/x`, both of `old`'s links go and there's no clash.
+- **In what order did a starting installation's packages come, where their replacements don't say?** We go by their names, so renaming one can change the verdict. Say `a` and `b` replace each other, `c` replaces only `a`, and all have `/x`. Then `b` is taken to hold it, and clashes with `c`. So too, a ring in which each package takes a file from the next may give a clash. The `has` lines could give the order instead.
+- **May a replacement take a file at a later step, when a third package's link first joins the two paths?** We say yes, and for good. If that link then goes, the loser no longer holds its old path, and another package may ship it with no clash.
+- **Does a link need the directories that its target leaves by `..`?** We say no. With `/l -> f/../d`, the path `/l/x` leads to `/d/x`, even if `/f` is another package's file. A kernel would refuse it.
+- **Is it a mistake for `replaces` or `conflicts` to name a package that isn't in the input?** We say no, since real manifests name packages that are long gone. So a misspelled conflict passes unnoticed.
+- **Should links stay where they were first installed?** We say no: each step places them all afresh, in the order of their packages and lines. Links that can be installed one by one in that order, without looping, overwriting or moving each other, sit where they would on a disk. In another order, links whose paths go through each other may settle elsewhere, or be reported as loops. So reinstalling a package can change the verdict.
 
 ## Rules that must always hold
 1. If two installed packages claim one file after any step, I'm told, with the packages, versions, paths and step, even if a later step mends it.
@@ -18,14 +23,14 @@
 
 ## Other rules
 - Installations that no sequence uses are reported first, and then the sequences, each in the input's order. Within a step, problems are listed by path, with the earlier package first.
-- A clash is reported anew when either of its packages is installed again, and `until step N` then points to that step.
+- A clash is reported anew when either of its packages is installed again, when a link moves it, or when another entry has to be named for its directory. `until step N` then points to that step.
+- The `through` lines of an entry give the links that its own path names, and not those that their targets go through.
 - When a file blocks a directory, there's one clash for each package that needs it, which names the first entry that does.
 - A takeover comes before the clashes of its step, so a package doesn't clash over a file that it has just lost.
 - Links are taken over before files, so no file is lost through a link that goes in the same step.
 - Where links clash, the one that was installed last is followed.
 - A sound link that sits below a looping one is still followed, unless its target goes through that one or ends at it. A leading `./` doesn't count as going through it.
-- Links that can be installed one by one, in the order of their packages and lines, without looping, overwriting or moving each other, sit where they would on a disk. In another order, links whose paths go through each other may settle elsewhere, or be reported as loops.
 - If an installation's replacements form a ring of three or more, no order can honor them all, and one of them doesn't count. It's one between packages that have no file to fight over at the start, if there's such a pair. The order of the `has` lines never matters.
-- A `replaces` or `conflicts` line has no effect if it names its own package, or one that doesn't exist.
+- A `replaces` or `conflicts` line has no effect if it names its own package.
 - Reading stops at the first mistake, and then nothing is checked. Input with no installation and no sequence is a mistake.
 - Lines end with LF or CR LF. A CR with more text after it is a mistake, even in a comment.
