@@ -282,28 +282,42 @@ fn Model.add_links_behind(
   }
 }
 
-// The first item that needs a directory where its package has this file, and that wouldn't meet the
-// file or need that place if the package were alone. It goes through the other packages' links.
-fn Model.diversion(self, file: Need, links: Map<Text, Text>, sound: [Need]) -> Side? {
-  package = @installed[file.owner]
+// If two needs of one package meet, and wouldn't if it were alone, returns the item that was moved,
+// and what it needs there. Of a file and a directory, that's the directory if both were.
+fn Model.diverted(self, a: Need, b: Need, links: Map<Text, Text>) -> (Item, Shape)? {
+  package = @installed[a.owner]
   alone = Model { installed: [package] }.links([]).0
-  home = land(alone, package.items[file.item]).0
-  item = try package.items.first_where(other => {
-    land(links, other).1.has(file.place)
-      and not land(alone, other).1.any(place => place == home or place == file.place)
+  (first, second) = (package.items[a.item], package.items[b.item])
+  if a.shape != :directory and b.shape != :directory {
+    if land(alone, first).0 == land(alone, second).0 { return none }
+    return if land(alone, first).0 != a.place { (first, a.shape) } else { (second, b.shape) }
+  }
+
+  file = if a.shape == :file { first } else { second }
+  blocked = package.items.filter(other => {
+    land(links, other).1.has(a.place) and not land(alone, other).1.has(land(alone, file).0)
   })
 
+  if blocked.is_empty() { return none }
+  sent = blocked.first_where(other => not land(alone, other).1.has(a.place))
+  if sent is some(item) { (item, :directory) } else { (file, :file) }
+}
+
+// That item goes through the other packages' links that move it.
+fn Model.diversion(self, a: Need, b: Need, links: Map<Text, Text>, sound: [Need]) -> Side? {
+  package = @installed[a.owner]
+  (item, shape) = try @diverted(a, b, links)
   var places = Set<Text>()
   directory = if item.shape == :directory { item.path[..] } else { parent(item.path) }
   @add_links_behind(directory, links, sound, edit places)
   through = sound
     .filter(
-      link => link.owner != file.owner
+      link => link.owner != a.owner
         and places.has(link.place)
         and sound.last_where(other => other.place == link.place) == link
     )
     .map(link => (@installed[link.owner], @installed[link.owner].items[link.item]))
-  Side { package, item, shape: :directory, through }
+  Side { package, item, shape, through }
 }
 
 // Carries out the takeovers, and lists all that's wrong after them, in order of place and then of
@@ -322,13 +336,7 @@ pub fn Model.problems(edit self) -> List<Problem> {
 
     for b in needs[at + 1..].filter(other => fight(a, other)) {
       sides: List<Side> = [@side(a, links, sound), @side(b, links, sound)]
-      is_blocked = a.owner == b.owner and (a.shape == :directory or b.shape == :directory)
-      diversion = if is_blocked {
-        @diversion(if a.shape == :file { a } else { b }, links, sound)
-      } else {
-        none
-      }
-
+      diversion = if a.owner == b.owner { @diversion(a, b, links, sound) } else { none }
       is_clash = a.owner != b.owner or diversion is not none
       problems.push(Problem {
         word: if is_clash { "clash" } else { "overlap" },

@@ -68,6 +68,7 @@ const nouns: List<(Text, Text, Text)> = [
 fn is_same(a: Problem, b: Problem) -> Bool {
   a.word == b.word
     and a.place == b.place
+    and (a.diversion?.shape == :directory) == (b.diversion?.shape == :directory)
     and a.sides.map(side => (side.package.name, side.item, side.shape))
       == b.sides.map(side => (side.package.name, side.item, side.shape))
 }

@@ -163,7 +163,7 @@ test "a file blocks its own package's directory as a clash just when that's anot
     blocked = (listed + parents).filter(path => together.needs(path, spot))
     expected: List<Text> = if blocked.is_empty() {
       []
-    } else if blocked.all(path => alone.needs(path, home) or alone.needs(path, spot)) {
+    } else if blocked.all(path => alone.needs(path, home)) {
       ["warning"]
     } else {
       ["clash"]
@@ -171,6 +171,53 @@ test "a file blocks its own package's directory as a clash just when that's anot
 
     start = [package("a 1", link_lines(others).join("\n")), package("b 1", lines.join("\n"))]
     expect walked(start, []).blockages() == expected
+  }
+}
+
+// Each finding's verdict, its two paths, and the path that its note names.
+fn Outcome.verdicts(self) -> List<(Text, Text, Text, Text?)> {
+  @findings.map(finding => {
+    (:clash(meeting) | :overlap(meeting)) = finding.problem else panic("nothing loops")
+    (
+      if finding.problem is :clash(_) { "clash" } else { "warning" },
+      meeting.earlier.stake.source().path,
+      meeting.later.stake.source().path,
+      meeting.diversion?.stake.source().path,
+    )
+  })
+}
+
+test "two files or links of a package clash just when they meet, and wouldn't if it were alone" {
+  set_time_limit(120s)
+  var rng = random.new(u64(each(0..100)))
+  for _ in 0..400 {
+    (own, others) = (any_links(edit rng), any_links(edit rng))
+    alone = installed(own) else continue
+    together = installed(others + own) else continue
+
+    // No path goes through an x, so the disks needn't know which of these are links.
+    paths = List.filled_by(rng.between(2, 5), _ => "{any_path(edit rng)}/x")
+    lines = paths.map(path => if rng.chance(0.3) { "link {path} -> /t" } else { "file {path}" })
+    var expected = List<(Text, Text, Text, Text?)>()
+    for at, first in paths {
+      for second in paths[at + 1..] {
+        if together.spot(first) != together.spot(second) { continue }
+        moved = if together.spot(first) != alone.spot(first) { first } else { second }
+        expected.push(
+          if alone.spot(first) == alone.spot(second) {
+            ("warning", first, second, none)
+          } else {
+            ("clash", first, second, moved)
+          }
+        )
+      }
+    }
+
+    base = package("a 1", link_lines(others).join("\n"))
+    outcome = walked([base], [:install(package("b 1", (link_lines(own) + lines).join("\n")))])
+    expect outcome.verdicts().sorted_by(row => (row.1[..], row.2[..]))
+      == expected.sorted_by(row => (row.1[..], row.2[..]))
+    expect outcome.has_failed() == expected.any(row => row.0 == "clash")
   }
 }
 
