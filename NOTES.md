@@ -3,7 +3,6 @@
 ## Open questions about the spec
 - **Does a replacement's direction include the order of installing?** We say yes. If `new` replaces `old`, installing `old` over `new` is a clash, though dpkg would let it pass.
 - **May two packages ship the same link, with the same target?** We say no. The spec only lets them share a directory.
-- **Is it a clash when two paths of one package reach the same file?** The spec speaks of two packages, so this is only a warning, even where another package's link joins them, as `/bin -> usr/bin` does `/bin/x` and `/usr/bin/x`. README.md has the one exception, for a directory that's sent to a file. A file that's sent to a directory is a warning.
 - **Is it a clash when one package has a link where another has a directory?** We say no: the directory follows the link, whichever came first. It's a clash if that leads to a file. If nothing is installed where it leads, we suppose that the directory is made there.
 - **May a link be taken over through another link that's taken over in the same step?** We say yes, though a file can't be. If `old` has the links `/l -> d` and `/l/x`, and `new` replaces it with the file `/l` and the link `/d/x`, both of `old`'s links go and there's no clash.
 - **In what order did a starting installation's packages come, where their replacements don't say?** We go by their names, so renaming one can change the verdict. Say `a` and `b` replace each other, `c` replaces only `a`, and all have `/x`. Then `b` is taken to hold it, and clashes with `c`. So too, a ring in which each package takes a file from the next may give a clash. The `has` lines could give the order instead.
@@ -20,12 +19,16 @@
 5. Packages that conflict are never said to clash. A sequence that needs both is reported as impossible.
 6. A link loop is reported, and never hangs the check.
 7. A mistake in the input is never taken for a clean result.
+8. If another package's link makes two entries of one package land on the same file at any step, the check fails and names that link.
+9. Entries that would overlap with their package installed alone get only a warning.
 
 ## Other rules
 - Installations that no sequence uses are reported first, and then the sequences, each in the input's order. Within a step, problems are listed by path, with the earlier package first.
-- A clash is reported anew when either of its packages is installed again, when a link moves it, or when another entry has to be named for its directory. `until step N` then points to that step.
+- A clash is reported anew when either of its packages is installed again, when a link moves it, when another entry has to be named for its directory, or when its note changes between a diverted file and a diverted directory. `until step N` then points to that step.
 - The `through` lines of an entry give the links that its own path names, and not those that their targets go through.
-- When a file blocks a directory, there's one clash for each package that needs it, which names the first entry that does.
+- When a file blocks a directory, there's one clash for each package that needs it, which names the first entry that does. In the file's own package, it's a clash if any entry that needs the directory wouldn't meet the file alone, even if the one that's named would.
+- When a package clashes with itself, the note names the file or link that was moved, or the earlier line if both were. But if a directory was sent to the file, it names the first entry that needs that directory and wouldn't have alone. Under it come the other packages' links that move it, oldest first.
+- Two entries of one package stay a warning only if they'd meet in the same way alone. Two files that land in one place are a clash even if, alone, one would block the other's directory.
 - A takeover comes before the clashes of its step, so a package doesn't clash over a file that it has just lost.
 - Links are taken over before files, so no file is lost through a link that goes in the same step.
 - Where links clash, the one that was installed last is followed.

@@ -1,18 +1,46 @@
-// Finds where other packages' links turn a package against itself, by sending one of its
-// directories to one of its files. It compares the package with how it would be if it were alone.
+// Finds where other packages' links turn a package against itself, by making two of its entries
+// meet. It compares the package with how it would be if it were alone.
 import ./links { Layout, Link, lay_out }
 import ./manifest { Entry, Release }
 import ./placement { locate_entry }
 import ./places { Place, Tree }
+import ./rules { Stake }
 
-// Maps each such file to the first entry that's sent there, by their positions. That entry needs a
-// directory in the file's place. Alone, it would need neither that place nor the file's.
+// What other packages' links do to one package. Its entries are known by their positions.
+pub type Diversions {
+  // Where each file or link that they move would land if the package were alone.
+  homes: Map<Int, Place> = Map(),
+
+  // The files that they send to a place where the package needs a directory anyway.
+  intruders: Set<Int> = Set(),
+
+  // For each file that they send a directory to, the first entry that needs it. Alone, that entry
+  // would need neither this place nor the file's home.
+  directories: Map<Int, Int> = Map(),
+}
+
+// Given two of the package's stakes that collide, returns what was moved to make them, or none if
+// they would meet anyway.
+pub fn Diversions.to_blame(self, earlier: Stake, later: Stake) -> Stake? {
+  if earlier.kind == :directory or later.kind == :directory {
+    file = if earlier.kind == :directory { later } else { earlier }
+    if @directories.get(file.entry) is some(entry) {
+      return Stake { ..file, entry, kind: :directory }
+    }
+
+    return if @intruders.has(file.entry) { file } else { none }
+  }
+
+  if @homes.get(earlier.entry) == @homes.get(later.entry) { return none }
+  if @homes.has(earlier.entry) { earlier } else { later }
+}
+
 pub fn find_diversions(
   edit tree: Tree,
   layout: Layout,
   release: Release,
   lost: Set<Int>,
-) -> Map<Int, Int> {
+) -> Diversions {
   claim tree.extends(old tree)
 
   var own = List<Link>()
@@ -23,27 +51,33 @@ pub fn find_diversions(
   }
 
   alone = lay_out(edit tree, own)
-  var files = Map<Place, List<(Int, Place)>>(), route = List<Place>()
+  var found = Diversions {}, files = Map<Place, List<(Int, Place)>>(), route = List<Place>()
   for at, entry in release.entries {
-    if entry.kind != :file or lost.has(at) { continue }
+    if entry.kind == :directory or lost.has(at) { continue }
     spot = layout.locate(edit tree, entry.path, edit route)
     home = alone.locate(edit tree, entry.path, edit route)
-    files.get_or_insert(spot, []).push((at, home))
+    if home != spot { found.homes[at] = home }
+    if entry.kind == :file { files.get_or_insert(spot, []).push((at, home)) }
   }
 
-  var diversions = Map<Int, Int>()
   for at, entry in release.entries {
     if lost.has(at) { continue }
     needed = directories(edit tree, layout, entry)
+    if not needed.any(place => files.has(place)) { continue }
     needed_alone = directories(edit tree, alone, entry)
-    for place in needed.difference(needed_alone) {
+    for place in needed {
       for (file, home) in files.get(place) else [] {
-        if not needed_alone.has(home) and not diversions.has(file) { diversions[file] = at }
+        if needed_alone.has(home) { continue }
+        if needed_alone.has(place) {
+          found.intruders.add(file)
+        } else if not found.directories.has(file) {
+          found.directories[file] = at
+        }
       }
     }
   }
 
-  diversions
+  found
 }
 
 // The places that the entry's path passes, and those above them.

@@ -4,7 +4,7 @@
 // that go through a link that changed.
 part proofs/machine
 
-import ./diversions { find_diversions }
+import ./diversions { Diversions, find_diversions }
 import ./links { Layout, Link, lay_out, spot_is_kept }
 import ./manifest { Release }
 import ./placement { directory_names, is_placement, locate_entry, place_release, placement_is_kept }
@@ -41,7 +41,7 @@ pub type Machine {
   layout: Layout = Layout {},  // of `links`
   stakes: Map<Place, List<Stake>> = Map(),
   contested: Map<Place, List<Collision>> = Map(),
-  diversions: Map<Text, Map<Int, Int>> = Map(),  // by package, if asked for since it was placed
+  diversions: Map<Text, Diversions> = Map(),  // by package, if asked for since it was placed
 
   // What `settle` has still to do.
   have_links_changed: Bool = false,
@@ -352,28 +352,22 @@ pub fn Machine.links_behind(edit self, stake: Stake) -> List<Stake> {
   found.keys().sorted().map(link => @links[link])
 }
 
-// If a package's file blocks a directory of its own, and that's the doing of other packages' links,
-// returns the first of its entries that they send there.
+// If a package collides with itself, and that's the doing of other packages' links, returns what
+// they send there.
 pub fn Machine.diverted(edit self, collision: Collision) -> Stake? {
   claim @has_owners_of(old self)
 
   (earlier, later) = (collision.earlier, collision.later)
   if earlier.arrival != later.arrival { return none }
-  file = match (earlier.kind, later.kind) {
-    (:file, :directory) => earlier
-    (:directory, :file) => later
-    else => return none
-  }
-
-  name = file.release.name
+  name = earlier.release.name
   if not @diversions.has(name) {
     spec before = @tree
-    @diversions[name] = find_diversions(edit @tree, @layout, file.release, @packages[name].lost)
+    @diversions[name] = find_diversions(edit @tree, @layout, earlier.release, @packages[name].lost)
     proof placements_are_kept(@packages, @unplaced, before, @layout, @tree, @layout)
     proof layout_is_kept(@links, @layout, before, @tree)
   }
 
-  Stake { ..file, entry: try @diversions[name].get(file.entry), kind: :directory }
+  @diversions[name].to_blame(earlier, later)
 }
 
 // Lays out the links and places the packages, as far as that's out of date.

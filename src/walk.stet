@@ -11,8 +11,8 @@ import ./rules { Rivals, Stake, rules_out }
 // One side of a collision, and the links that its path goes through.
 pub data Party { stake: Stake, links: List<Stake> }
 
-// If a package clashes with itself, `diversion` has the entry that's sent to its file, and the
-// other packages' links that send it.
+// If a package clashes with itself, `diversion` has the entry that's sent there, and the other
+// packages' links that send it.
 pub data Meeting { path: Text, earlier: Party, later: Party, diversion: Party? }
 
 pub type Problem =
@@ -217,7 +217,7 @@ fn find_conflicts(machine: Machine, step: Int) -> List<Conflict> {
 }
 
 // What makes a problem the same one from step to step.
-type Identity = collision(Place, StakeId, StakeId, is_clash: Bool) | link_loop(StakeId)
+type Identity = collision(Place, StakeId, StakeId, Cause) | link_loop(StakeId)
 data StakeId { arrival: Int, entry: Int, kind: Kind }
 
 fn id_of(stake: Stake) -> StakeId {
@@ -311,13 +311,13 @@ fn survey(
       is_current(identity, problem, old machine) and problem.is_real(old machine)
     }
 
-    counts = is_clash(edit machine, collision)
+    cause = find_cause(edit machine, collision)
     identity =
-      Identity.collision(collision.place, id_of(collision.earlier), id_of(collision.later), counts)
+      Identity.collision(collision.place, id_of(collision.earlier), id_of(collision.later), cause)
     present.add(identity)
     if not open.has(identity) {
       meeting = explain(edit machine, collision)
-      fresh.push((identity, if counts { :clash(meeting) } else { :overlap(meeting) }))
+      fresh.push((identity, if cause == :own_doing { :overlap(meeting) } else { :clash(meeting) }))
     }
   }
 
@@ -410,10 +410,14 @@ fn explain_diversion(edit machine: Machine, collision: Collision) -> Party? {
   Party { stake, links: machine.links_behind(stake).filter(link => link.arrival != stake.arrival) }
 }
 
-// A clash takes two packages. The second may just have a link that sends one of the first's
-// directories to one of the first's files.
-fn is_clash(edit machine: Machine, collision: Collision) -> Bool {
-  collision.earlier.arrival != collision.later.arrival or machine.diverted(collision) is not none
+// A clash takes two packages. The second may just have a link that diverts one of the first's
+// entries to another.
+type Cause = two_packages | diverted_file_or_link | diverted_directory | own_doing
+
+fn find_cause(edit machine: Machine, collision: Collision) -> Cause {
+  if collision.earlier.arrival != collision.later.arrival { return :two_packages }
+  stake = machine.diverted(collision) else return :own_doing
+  if stake.kind == :directory { :diverted_directory } else { :diverted_file_or_link }
 }
 
 // Within a step, problems are listed by path.

@@ -44,6 +44,14 @@ awk 'BEGIN {
 }' > input
 check 1 "sequence s: 50,000 clashes"
 
+case="files that a link sends to their package's own files"
+awk 'BEGIN {
+  print "package a 1"
+  for (n = 0; n < 150000; n++) print "file /usr/bin/" n "\nfile /bin/" n
+  print "package merge 1\nlink /bin -> usr/bin\nsequence s\ninstall a 1\ninstall merge 1"
+}' > input
+check 1 "sequence s: 150,000 clashes"
+
 case="packages that one link moves"
 awk 'BEGIN {
   for (p = 0; p < 80000; p++) print "package p" p, "1\nfile /lib/" p

@@ -2,10 +2,10 @@ part of walk
 
 // The identity is that of a collision between these stakes.
 spec fn identifies(identity: Identity, earlier: Stake, later: Stake) -> Bool {
-  identity is :collision(_, first, second, counts)
+  identity is :collision(_, first, second, cause)
     and first == id_of(earlier)
     and second == id_of(later)
-    and (counts or earlier.arrival == later.arrival)
+    and (cause != :own_doing or earlier.arrival == later.arrival)
 }
 
 // The problem has this identity, and is about what the machine owns.
@@ -13,8 +13,8 @@ spec fn is_current(identity: Identity, problem: Problem, machine: Machine) -> Bo
   match problem {
     :clash(meeting) | :overlap(meeting) => {
       identifies(identity, meeting.earlier.stake, meeting.later.stake)
-        and identity is :collision(_, _, _, counts)
-        and counts == (problem is :clash(_))
+        and identity is :collision(_, _, _, cause)
+        and (cause == :own_doing) == (problem is :overlap(_))
         and machine.owns(meeting.earlier.stake)
         and machine.owns(meeting.later.stake)
     }
