@@ -27,7 +27,8 @@
 - A clash is reported anew when either of its packages is installed again, when a link moves it, when another entry has to be named for its directory, or when its note changes between a diverted file and a diverted directory. `until step N` then points to that step.
 - The `through` lines of an entry give the links that its own path names, and not those that their targets go through.
 - When a file blocks a directory, there's one clash for each package that needs it, which names the first entry that does. In the file's own package, it's a clash if any entry that needs the directory wouldn't meet the file alone, even if the one that's named would.
-- When a package clashes with itself, the note names the file or link that was moved, or the earlier line if both were. But if a directory was sent to the file, it names the first entry that needs that directory and wouldn't have alone. Under it come the other packages' links that move it, oldest first.
+- When a package clashes with itself, the note names the file or link that was moved, or the earlier line if both were. But if a directory was sent to the file, it names the first entry that needs that directory and wouldn't have alone.
+- Under that note come the other packages' links that the entry goes through, however indirectly, oldest first. A file or a link may go through none, if they only moved or broke one of its package's own links. The note then gives those that it takes to send it there.
 - Two entries of one package stay a warning only if they'd meet in the same way alone. Two files that land in one place are a clash even if, alone, one would block the other's directory.
 - A takeover comes before the clashes of its step, so a package doesn't clash over a file that it has just lost.
 - Links are taken over before files, so no file is lost through a link that goes in the same step.

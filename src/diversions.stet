@@ -45,9 +45,7 @@ pub fn find_diversions(
 
   var own = List<Link>()
   for at, entry in release.entries {
-    if entry.kind == :link and not lost.has(at) {
-      own.push(Link { path: entry.path, target: entry.target })
-    }
+    if entry.kind == :link and not lost.has(at) { own.push(as_link(entry)) }
   }
 
   alone = lay_out(edit tree, own)
@@ -96,3 +94,33 @@ fn directories(edit tree: Tree, layout: Layout, entry: Entry) -> Set<Place> {
 
   found
 }
+
+// Finds the other packages' links that send a file or a link where it lands, by laying out fewer of
+// them. That's slow, but it needs no trace of them on the path. `links` are all that are installed.
+pub fn links_that_send(moved: Stake, links: [Stake]) -> List<Stake> {
+  own = links.filter(link => link.arrival == moved.arrival)
+  others = links.filter(link => link.arrival != moved.arrival)
+  narrow(moved, landing(moved, links), own, others)
+}
+
+// Given that `kept` and `suspects` together send it to `path`, leaves out the suspects that it can.
+fn narrow(moved: Stake, path: Str, kept: [Stake], suspects: [Stake]) -> List<Stake> {
+  decreases suspects.size
+
+  if landing(moved, kept) == path { return [] }
+  if suspects.size <= 1 { return copy suspects }
+  (older, newer) = (suspects[..suspects.size / 2], suspects[suspects.size / 2..])
+  needed = narrow(moved, path, kept + older, newer)
+  narrow(moved, path, kept + needed, older) + needed
+}
+
+// Where a file or a link would land if there were only these links.
+fn landing(stake: Stake, links: [Stake]) -> Text {
+  in_order = links.sorted_by(link => link.seniority())
+  var tree = Tree.new(), route = List<Place>()
+  layout = lay_out(edit tree, in_order.map(link => as_link(link.source())))
+  spot = layout.locate(edit tree, stake.source().path, edit route)
+  tree.path(spot)
+}
+
+fn as_link(entry: Entry) -> Link { Link { path: entry.path, target: entry.target } }

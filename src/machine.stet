@@ -4,7 +4,7 @@
 // that go through a link that changed.
 part proofs/machine
 
-import ./diversions { Diversions, find_diversions }
+import ./diversions { Diversions, find_diversions, links_that_send }
 import ./links { Layout, Link, lay_out, spot_is_kept }
 import ./manifest { Release }
 import ./placement { directory_names, is_placement, locate_entry, place_release, placement_is_kept }
@@ -322,8 +322,8 @@ pub fn Machine.links_passed(edit self, stake: Stake) -> List<Stake> {
   route.filter_map(place => @links[(try @layout.redirects.get(place)).link])
 }
 
-// The links that decide where the stake's path leads, oldest first: those that it names, those that
-// their own paths and targets name, and so on.
+// The other packages' links that decide where a diverted stake's path leads, oldest first: those
+// that it names, those that their own paths and targets name, and so on.
 pub fn Machine.links_behind(edit self, stake: Stake) -> List<Stake> {
   claim @has_owners_of(old self)
 
@@ -349,7 +349,11 @@ pub fn Machine.links_behind(edit self, stake: Stake) -> List<Stake> {
 
   proof placements_are_kept(@packages, @unplaced, before, @layout, @tree, @layout)
   proof layout_is_kept(@links, @layout, before, @tree)
-  found.keys().sorted().map(link => @links[link])
+  behind = found.keys().sorted().map(at => @links[at]).filter(link => link.arrival != stake.arrival)
+
+  // There are none if they only moved or broke one of the package's own links.
+  if behind.is_empty() and stake.kind != :directory { return links_that_send(stake, @links) }
+  behind
 }
 
 // If a package collides with itself, and that's the doing of other packages' links, returns what

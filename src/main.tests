@@ -300,6 +300,58 @@ test "a diverted file's clash doesn't hide that of a directory that's sent there
     """)
 }
 
+test "the note names a link that only a link which was overwritten leads to" with scenarios {
+  input = """
+    package a 1; link /c -> b; link /c/c -> /; package b 1; link /b -> .
+    installation i; has a 1; has b 1
+    """
+  expect_report(input, 1, """
+    installation i: 1 clash
+      step 0 (start): clash at /c
+        a 1 has link /c -> b
+        a 1 has link /c/c -> /
+          through link /c/c -> / of a 1
+        note: another package diverts link /c/c -> /
+          through link /b -> . of b 1
+    1 checked, 1 failed
+    """)
+}
+
+test "the note names a link that moves one of the package's own out of the way" with scenarios {
+  input = """
+    package a 1; link /lib/u -> ../v; link /lib/u/l -> /t; file /v/l/x; file /z/x
+    package b 1; link /lib -> usr/lib; link /z -> v/l
+    installation i; has a 1; has b 1
+    """
+  expect_report(input, 1, """
+    installation i: 1 clash
+      step 0 (start): clash at /v/l/x
+        a 1 has file /v/l/x
+        a 1 has file /z/x
+          through link /z -> v/l of b 1
+        note: another package diverts file /v/l/x
+          through link /lib -> usr/lib of b 1
+    1 checked, 1 failed
+    """)
+}
+
+test "the note names a link that has itself been moved away by those that it moved" with scenarios {
+  input = """
+    package a 1; link /a/d -> /; package b 1; link /a -> /; link /d/d -> /; link /d/a -> b
+    installation i; has a 1; has b 1
+    """
+  expect_report(input, 1, """
+    installation i: 1 clash
+      step 0 (start): clash at /a
+        b 1 has link /a -> /
+        b 1 has link /d/a -> b
+          through link /d/d -> / of b 1
+        note: another package diverts link /d/a -> b
+          through link /a/d -> / of a 1
+    1 checked, 1 failed
+    """)
+}
+
 test "wrong or missing input exits with 2, and reports nothing" with scenarios {
   with_tool(() => {
     scenarios.write_file("good", "sequence s")

@@ -303,6 +303,28 @@ fn Model.diverted(self, a: Need, b: Need, links: Map<Text, Text>) -> (Item, Shap
   if sent is some(item) { (item, :directory) } else { (file, :file) }
 }
 
+// Where the item would land if its package had no company but these links.
+fn Model.landing(self, owner: Int, item: Item, company: [Need]) -> Text {
+  var fewer = Model {}
+  for at, package in @installed {
+    lines = company.filter(link => link.owner == at).map(link => package.items[link.item].line)
+    items = package.items.filter(other => at == owner or lines.has(other.line))
+    fewer.installed.push(Package { ..package, items })
+  }
+
+  land(fewer.links([]).0, item).0
+}
+
+// The suspects that it takes, along with `kept`, to send the item to where `to` is. There can be
+// several answers, so it halves them just as the program does.
+fn Model.senders(self, item: Item, to: Need, kept: [Need], suspects: [Need]) -> List<Need> {
+  if @landing(to.owner, item, kept) == to.place { return [] }
+  if suspects.size == 1 { return copy suspects }
+  half = suspects.size / 2
+  newer = @senders(item, to, kept + suspects[..half], suspects[half..])
+  @senders(item, to, kept + newer, suspects[..half]) + newer
+}
+
 // That item goes through the other packages' links that move it.
 fn Model.diversion(self, a: Need, b: Need, links: Map<Text, Text>, sound: [Need]) -> Side? {
   package = @installed[a.owner]
@@ -310,13 +332,13 @@ fn Model.diversion(self, a: Need, b: Need, links: Map<Text, Text>, sound: [Need]
   var places = Set<Text>()
   directory = if item.shape == :directory { item.path[..] } else { parent(item.path) }
   @add_links_behind(directory, links, sound, edit places)
-  through = sound
-    .filter(
-      link => link.owner != a.owner
-        and places.has(link.place)
-        and sound.last_where(other => other.place == link.place) == link
-    )
-    .map(link => (@installed[link.owner], @installed[link.owner].items[link.item]))
+  others = @needs(links).filter(need => need.shape is :link(_) and need.owner != a.owner)
+  var movers = others.filter(link => {
+    places.has(link.place) and sound.last_where(other => other.place == link.place) == link
+  })
+
+  if movers.is_empty() and shape != :directory { movers = @senders(item, a, [], others) }
+  through = movers.map(link => (@installed[link.owner], @installed[link.owner].items[link.item]))
   Side { package, item, shape, through }
 }
 

@@ -407,7 +407,7 @@ fn explain(edit machine: Machine, collision: Collision) -> Meeting {
 
 fn explain_diversion(edit machine: Machine, collision: Collision) -> Party? {
   stake = try machine.diverted(collision)
-  Party { stake, links: machine.links_behind(stake).filter(link => link.arrival != stake.arrival) }
+  Party { stake, links: machine.links_behind(stake) }
 }
 
 // A clash takes two packages. The second may just have a link that diverts one of the first's

@@ -221,6 +221,28 @@ test "two files or links of a package clash just when they meet, and wouldn't if
   }
 }
 
+test "if another package's link makes two files or links meet, the note names it, and no other" {
+  set_time_limit(120s)
+  var rng = random.new(u64(each(0..100)))
+  idle = package("idle 1", "link /y -> z\nlink /z -> a")
+  for _ in 0..400 {
+    // Short targets make links loop, and land on the links that led them there.
+    links = List.filled_by(4, _ => {
+      "link {any_path(edit rng)} -> {["/", "..", "a", "b", "../c", "/d"][rng.below(6)]}"
+    })
+
+    lines = links[1..] + List.filled_by(3, _ => "file {any_path(edit rng)}/x")
+    base = package("base 1", links[0])
+    var order: List<Frozen<Release>> = [base, package("tool 1", lines.join("\n")), idle]
+    rng.shuffle(edit order)
+    for finding in walked([], order.map(release => Step.install(release))).findings {
+      :clash(meeting) = finding.problem else continue
+      party = meeting.diversion else continue
+      if party.stake.kind != :directory { expect party.links.map(link => link.release) == [base] }
+    }
+  }
+}
+
 fn in_model_words(stake: Stake) -> Text { "{stake.release.label()} {stake.source().path}" }
 
 fn Meeting.summary(self) -> Text {
