@@ -1,15 +1,7 @@
 # Notes
 
 ## Open questions about the spec
-- **Does a replacement's direction include the order of installing?** We say yes. If `new` replaces `old`, installing `old` over `new` is a clash, though dpkg would let it pass.
-- **May two packages ship the same link, with the same target?** We say no. The spec only lets them share a directory.
-- **Is it a clash when one package has a link where another has a directory?** We say no: the directory follows the link, whichever came first. It's a clash if that leads to a file. If nothing is installed where it leads, we suppose that the directory is made there.
-- **May a link be taken over through another link that's taken over in the same step?** We say yes, though a file can't be. If `old` has the links `/l -> d` and `/l/x`, and `new` replaces it with the file `/l` and the link `/d/x`, both of `old`'s links go and there's no clash.
-- **In what order did a starting installation's packages come, where their replacements don't say?** We go by their names, so renaming one can change the verdict. Say `a` and `b` replace each other, `c` replaces only `a`, and all have `/x`. Then `b` is taken to hold it, and clashes with `c`. So too, a ring in which each package takes a file from the next may give a clash. The `has` lines could give the order instead.
-- **May a replacement take a file at a later step, when a third package's link first joins the two paths?** We say yes, and for good. If that link then goes, the loser no longer holds its old path, and another package may ship it with no clash.
-- **Does a link need the directories that its target leaves by `..`?** We say no. With `/l -> f/../d`, the path `/l/x` leads to `/d/x`, even if `/f` is another package's file. A kernel would refuse it.
-- **Is it a mistake for `replaces` or `conflicts` to name a package that isn't in the input?** We say no, since real manifests name packages that are long gone. So a misspelled conflict passes unnoticed.
-- **Should links stay where they were first installed?** We say no: each step places them all afresh, in the order of their packages and lines. Links that can be installed one by one in that order, without looping, overwriting or moving each other, sit where they would on a disk. In another order, links whose paths go through each other may settle elsewhere, or be reported as loops. So reinstalling a package can change the verdict.
+None.
 
 ## Rules that must always hold
 1. If two installed packages claim one file after any step, I'm told, with the packages, versions, paths and step, even if a later step mends it.
@@ -30,6 +22,15 @@
 - When a package clashes with itself, the note names the file or link that was moved, or the earlier line if both were. But if a directory was sent to the file, it names the first entry that needs that directory and wouldn't have alone.
 - Under that note come the other packages' links that the entry goes through, however indirectly, oldest first. A file or a link may go through none, if they only moved or broke one of its package's own links. The note then gives those that it takes to send it there.
 - Two entries of one package stay a warning only if they'd meet in the same way alone. Two files that land in one place are a clash even if, alone, one would block the other's directory.
+- Installing a package over the one that replaces it is a clash, though dpkg would let it pass.
+- The same link in two packages is a clash, even with the same target.
+- A directory follows another package's link, whichever came first. It's a clash if that leads to a file. If nothing is installed where it leads, we suppose that the directory is made there.
+- A link may be taken over through another that's taken over in the same step, though a file can't be. If `old` has the links `/l -> d` and `/l/x`, and `new` replaces it with the file `/l` and the link `/d/x`, both of `old`'s links go and there's no clash.
+- A starting installation's order goes by name, where its replacements don't say. So a ring in which each package takes a file from the next may give a clash.
+- A replacement may take a file at a later step, when a third package's link joins the paths, and takes it for good. If that link then goes, the loser no longer holds its old path, and another package may ship it with no clash.
+- A link doesn't need the directories that its target leaves by `..`. With `/l -> f/../d`, the path `/l/x` leads to `/d/x`, even if `/f` is another package's file.
+- It's no mistake for `replaces` or `conflicts` to name a package that isn't in the input.
+- Each step places the links afresh, in the order of their packages and lines. Links that can be installed one by one in that order, without looping, overwriting or moving each other, sit where they would on a disk. In another order, links whose paths go through each other may settle elsewhere, or be reported as loops.
 - A takeover comes before the clashes of its step, so a package doesn't clash over a file that it has just lost.
 - Links are taken over before files, so no file is lost through a link that goes in the same step.
 - Where links clash, the one that was installed last is followed.
