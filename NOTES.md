@@ -1,7 +1,9 @@
 # Notes
 
 ## Open questions about the spec
-None.
+Both are cases where the check fails as rule 8 says, but the wording that the owner gave for the note can leave a link unnamed.
+- **If both entries were moved, should the later one get a note too?** We say no: the note is for the earlier line. Say `tool` has `file /lib/v1/x`, `link /lib/tool -> current` and `file /lib/tool/x`, and others have `/lib -> usr/lib` and `/lib/current -> v1`. Only `/lib` is named, though it's `/lib/current` that joins the files.
+- **Should a diverted directory's note name a link that's no longer on its path,** as a file's or a link's does? We say no, since those clashes were to keep their text. So its note has no link under it if another package only moved or broke one of the package's own links.
 
 ## Rules that must always hold
 1. If two installed packages claim one file after any step, I'm told, with the packages, versions, paths and step, even if a later step mends it.
