@@ -1,9 +1,9 @@
 # Notes
 
 ## Open questions about the spec
-Both are cases where the check fails as rule 8 says, but the wording that the owner gave for the note can leave a link unnamed.
-- **If both entries were moved, should the later one get a note too?** We say no: the note is for the earlier line. Say `tool` has `file /lib/v1/x`, `link /lib/tool -> current` and `file /lib/tool/x`, and others have `/lib -> usr/lib` and `/lib/current -> v1`. Only `/lib` is named, though it's `/lib/current` that joins the files.
-- **Should a diverted directory's note name a link that's no longer on its path,** as a file's or a link's does? We say no, since those clashes were to keep their text. So its note has no link under it if another package only moved or broke one of the package's own links.
+- **May a clash have a second note?** We say yes, where rule 8 needs it. If both entries were moved, the note is for the earlier line, but the link that joins them may be behind the later one, and be named nowhere else. Only then does the later one get a note too.
+- **Should a diverted directory's note name more links?** We say no, since those clashes were to keep their text. So it leaves out a link that's no longer on the directory's path, and one that moves only the file and isn't in its `through` lines. The check still fails.
+- **Is it worth a slower check to name every link that's no longer on the path?** We say no. Such a link is searched for only if the note would have none, so it goes unnamed if the entry also passes another. That takes a package whose own link is overwritten, made to loop or moved out of the way. The check still fails.
 
 ## Rules that must always hold
 1. If two installed packages claim one file after any step, I'm told, with the packages, versions, paths and step, even if a later step mends it.

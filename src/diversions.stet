@@ -19,20 +19,20 @@ pub type Diversions {
   directories: Map<Int, Int> = Map(),
 }
 
-// Given two of the package's stakes that collide, returns what was moved to make them, or none if
-// they would meet anyway.
-pub fn Diversions.to_blame(self, earlier: Stake, later: Stake) -> Stake? {
+// Given two of the package's stakes that collide, returns those that were moved to make them. It's
+// empty if they would meet anyway.
+pub fn Diversions.to_blame(self, earlier: Stake, later: Stake) -> List<Stake> {
   if earlier.kind == :directory or later.kind == :directory {
     file = if earlier.kind == :directory { later } else { earlier }
     if @directories.get(file.entry) is some(entry) {
-      return Stake { ..file, entry, kind: :directory }
+      return [Stake { ..file, entry, kind: :directory }]
     }
 
-    return if @intruders.has(file.entry) { file } else { none }
+    return if @intruders.has(file.entry) { [file] } else { [] }
   }
 
-  if @homes.get(earlier.entry) == @homes.get(later.entry) { return none }
-  if @homes.has(earlier.entry) { earlier } else { later }
+  if @homes.get(earlier.entry) == @homes.get(later.entry) { return [] }
+  [earlier, later].filter(stake => @homes.has(stake.entry))
 }
 
 pub fn find_diversions(

@@ -358,11 +358,11 @@ pub fn Machine.links_behind(edit self, stake: Stake) -> List<Stake> {
 
 // If a package collides with itself, and that's the doing of other packages' links, returns what
 // they send there.
-pub fn Machine.diverted(edit self, collision: Collision) -> Stake? {
+pub fn Machine.diverted(edit self, collision: Collision) -> List<Stake> {
   claim @has_owners_of(old self)
 
   (earlier, later) = (collision.earlier, collision.later)
-  if earlier.arrival != later.arrival { return none }
+  if earlier.arrival != later.arrival { return [] }
   name = earlier.release.name
   if not @diversions.has(name) {
     spec before = @tree

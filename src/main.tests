@@ -211,6 +211,29 @@ test "the note names a link that's further along a chain" with scenarios {
     """)
 }
 
+test "the later moved file has a note too, if a link would go unnamed" with scenarios {
+  input = """
+    package tool 1; file /lib/v1/x; link /lib/tool -> current; file /lib/tool/x
+    package base 1; link /lib -> usr/lib; package switch 1; link /lib/current -> v1
+    sequence s; install base 1; install tool 1; install switch 1
+    """
+  expect_report(input, 1, """
+    sequence s: 1 clash
+      step 3 (install switch 1): clash at /usr/lib/v1/x
+        tool 1 has file /lib/v1/x
+          through link /lib -> usr/lib of base 1
+        tool 1 has file /lib/tool/x
+          through link /lib -> usr/lib of base 1
+          through link /lib/tool -> current of tool 1
+        note: another package diverts file /lib/v1/x
+          through link /lib -> usr/lib of base 1
+        note: another package diverts file /lib/tool/x
+          through link /lib -> usr/lib of base 1
+          through link /lib/current -> v1 of switch 1
+    1 checked, 1 failed
+    """)
+}
+
 test "files that would meet anyway stay a warning, even if a link moves both" with scenarios {
   input = """
     package base 2; link /bin -> usr/bin

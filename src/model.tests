@@ -237,7 +237,7 @@ fn Model.take_over(edit self) {
 pub data Side { package: Package, item: Item, shape: Shape, through: List<(Package, Item)> }
 
 // A loop has one side, and a clash or an overlap has two, of which the earlier is first.
-pub data Problem { word: Text, place: Text, sides: List<Side>, diversion: Side? = none }
+pub data Problem { word: Text, place: Text, sides: List<Side>, diversions: List<Side> = [] }
 
 fn Model.side(self, need: Need, links: Map<Text, Text>, sound: [Need]) -> Side {
   package = @installed[need.owner]
@@ -282,15 +282,17 @@ fn Model.add_links_behind(
   }
 }
 
-// If two needs of one package meet, and wouldn't if it were alone, returns the item that was moved,
-// and what it needs there. Of a file and a directory, that's the directory if both were.
-fn Model.diverted(self, a: Need, b: Need, links: Map<Text, Text>) -> (Item, Shape)? {
+// If two needs of one package meet, and wouldn't if it were alone, returns each item that was
+// moved, and what it needs there. Of a file and a directory, that's just the directory if both
+// were.
+fn Model.diverted(self, a: Need, b: Need, links: Map<Text, Text>) -> List<(Item, Shape)> {
   package = @installed[a.owner]
   alone = Model { installed: [package] }.links([]).0
   (first, second) = (package.items[a.item], package.items[b.item])
   if a.shape != :directory and b.shape != :directory {
-    if land(alone, first).0 == land(alone, second).0 { return none }
-    return if land(alone, first).0 != a.place { (first, a.shape) } else { (second, b.shape) }
+    if land(alone, first).0 == land(alone, second).0 { return [] }
+    both: List<(Item, Shape)> = [(first, a.shape), (second, b.shape)]
+    return both.filter(((item, _)) => land(alone, item).0 != a.place)
   }
 
   file = if a.shape == :file { first } else { second }
@@ -298,9 +300,9 @@ fn Model.diverted(self, a: Need, b: Need, links: Map<Text, Text>) -> (Item, Shap
     land(links, other).1.has(a.place) and not land(alone, other).1.has(land(alone, file).0)
   })
 
-  if blocked.is_empty() { return none }
+  if blocked.is_empty() { return [] }
   sent = blocked.first_where(other => not land(alone, other).1.has(a.place))
-  if sent is some(item) { (item, :directory) } else { (file, :file) }
+  if sent is some(item) { [(item, :directory)] } else { [(file, :file)] }
 }
 
 // Where the item would land if its package had no company but these links.
@@ -325,10 +327,17 @@ fn Model.senders(self, item: Item, to: Need, kept: [Need], suspects: [Need]) -> 
   @senders(item, to, kept + newer, suspects[..half]) + newer
 }
 
-// That item goes through the other packages' links that move it.
-fn Model.diversion(self, a: Need, b: Need, links: Map<Text, Text>, sound: [Need]) -> Side? {
+// An item that was moved to where `a` is, which goes through the other packages' links that move
+// it.
+fn Model.diversion(
+  self,
+  item: Item,
+  shape: Shape,
+  a: Need,
+  links: Map<Text, Text>,
+  sound: [Need],
+) -> Side {
   package = @installed[a.owner]
-  (item, shape) = try @diverted(a, b, links)
   var places = Set<Text>()
   directory = if item.shape == :directory { item.path[..] } else { parent(item.path) }
   @add_links_behind(directory, links, sound, edit places)
@@ -358,13 +367,19 @@ pub fn Model.problems(edit self) -> List<Problem> {
 
     for b in needs[at + 1..].filter(other => fight(a, other)) {
       sides: List<Side> = [@side(a, links, sound), @side(b, links, sound)]
-      diversion = if a.owner == b.owner { @diversion(a, b, links, sound) } else { none }
-      is_clash = a.owner != b.owner or diversion is not none
+      moved = if a.owner == b.owner { @diverted(a, b, links) } else { [] }
+      var diversions = moved.map(((item, shape)) => @diversion(item, shape, a, links, sound))
+      if diversions.size == 2 {
+        named = (sides + diversions[..1]).flat_map(side => side.through)
+        if diversions[1].through.all(link => named.has(link)) { diversions.truncate(1) }
+      }
+
+      is_clash = a.owner != b.owner or not moved.is_empty()
       problems.push(Problem {
         word: if is_clash { "clash" } else { "overlap" },
         place: a.place,
         sides,
-        diversion,
+        diversions,
       })
     }
   }

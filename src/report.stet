@@ -61,7 +61,7 @@ fn describe_meeting(meeting: Meeting) -> Text {
     text.add("    note: {reason}\n")
   }
 
-  if meeting.diversion is some(party) {
+  for party in meeting.diversions {
     text.add("    note: another package diverts {describe_entry(party.stake.source())}\n")
     text.add(describe_links(party.links))
   }

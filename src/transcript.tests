@@ -68,7 +68,7 @@ const nouns: List<(Text, Text, Text)> = [
 fn is_same(a: Problem, b: Problem) -> Bool {
   a.word == b.word
     and a.place == b.place
-    and (a.diversion?.shape == :directory) == (b.diversion?.shape == :directory)
+    and (a.diversions.first()?.shape == :directory) == (b.diversions.first()?.shape == :directory)
     and a.sides.map(side => (side.package.name, side.item, side.shape))
       == b.sides.map(side => (side.package.name, side.item, side.shape))
 }
@@ -89,13 +89,11 @@ fn describe_episode(episode: Episode) -> Text {
     else => ("link loop", describe_side(Side { ..problem.sides[0], through: [] }))
   }
 
-  diversion = if problem.diversion is some(side) {
+  notes = problem.diversions.map(side => {
     "    note: another package diverts {side.item.written()}\n{describe_links(side)}"
-  } else {
-    ""
-  }
+  })
 
-  "  {episode.step_name}: {heading} at {problem.place}{until}\n{body}{diversion}"
+  "  {episode.step_name}: {heading} at {problem.place}{until}\n{body}{notes.join("")}"
 }
 
 fn describe_side(side: Side) -> Text {

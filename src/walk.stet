@@ -11,9 +11,9 @@ import ./rules { Rivals, Stake, rules_out }
 // One side of a collision, and the links that its path goes through.
 pub data Party { stake: Stake, links: List<Stake> }
 
-// If a package clashes with itself, `diversion` has the entry that's sent there, and the other
-// packages' links that send it.
-pub data Meeting { path: Text, earlier: Party, later: Party, diversion: Party? }
+// If a package clashes with itself, `diversions` has the entry that's sent there, and the other
+// packages' links that send it. If both entries are, it has the later one only to name more links.
+pub data Meeting { path: Text, earlier: Party, later: Party, diversions: List<Party> }
 
 pub type Problem =
   | clash(Meeting)
@@ -397,17 +397,16 @@ fn add_findings(
 }
 
 fn explain(edit machine: Machine, collision: Collision) -> Meeting {
-  Meeting {
-    path: machine.path(collision.place),
-    earlier: Party { stake: collision.earlier, links: machine.links_passed(collision.earlier) },
-    later: Party { stake: collision.later, links: machine.links_passed(collision.later) },
-    diversion: explain_diversion(edit machine, collision),
+  earlier = Party { stake: collision.earlier, links: machine.links_passed(collision.earlier) }
+  later = Party { stake: collision.later, links: machine.links_passed(collision.later) }
+  var diversions =
+    machine.diverted(collision).map(stake => Party { stake, links: machine.links_behind(stake) })
+  if diversions is [first, second] {
+    named = Set.of((earlier.links + later.links + first.links).map(link => id_of(link)))
+    if second.links.all(link => named.has(id_of(link))) { diversions.truncate(1) }
   }
-}
 
-fn explain_diversion(edit machine: Machine, collision: Collision) -> Party? {
-  stake = try machine.diverted(collision)
-  Party { stake, links: machine.links_behind(stake) }
+  Meeting { path: machine.path(collision.place), earlier, later, diversions }
 }
 
 // A clash takes two packages. The second may just have a link that diverts one of the first's
@@ -416,8 +415,11 @@ type Cause = two_packages | diverted_file_or_link | diverted_directory | own_doi
 
 fn find_cause(edit machine: Machine, collision: Collision) -> Cause {
   if collision.earlier.arrival != collision.later.arrival { return :two_packages }
-  stake = machine.diverted(collision) else return :own_doing
-  if stake.kind == :directory { :diverted_directory } else { :diverted_file_or_link }
+  match machine.diverted(collision).first()?.kind {
+    none => :own_doing
+    some(:directory) => :diverted_directory
+    some(_) => :diverted_file_or_link
+  }
 }
 
 // Within a step, problems are listed by path.

@@ -182,7 +182,7 @@ fn Outcome.verdicts(self) -> List<(Text, Text, Text, Text?)> {
       if finding.problem is :clash(_) { "clash" } else { "warning" },
       meeting.earlier.stake.source().path,
       meeting.later.stake.source().path,
-      meeting.diversion?.stake.source().path,
+      meeting.diversions.first()?.stake.source().path,
     )
   })
 }
@@ -218,6 +218,18 @@ test "two files or links of a package clash just when they meet, and wouldn't if
     expect outcome.verdicts().sorted_by(row => (row.1[..], row.2[..]))
       == expected.sorted_by(row => (row.1[..], row.2[..]))
     expect outcome.has_failed() == expected.any(row => row.0 == "clash")
+
+    // The links that a clash names are enough to bring it about.
+    for finding in outcome.findings {
+      :clash(meeting) = finding.problem else continue
+      named = (meeting.diversions + [meeting.earlier, meeting.later]).flat_map(party => {
+        party.links.filter(link => link.release == base).map(link => link.entry)
+      })
+
+      fewer = installed(Set.of(named).keys().sorted().map(at => others[at]) + own) else continue
+      expect fewer.spot(meeting.earlier.stake.source().path) == meeting.path
+      expect fewer.spot(meeting.later.stake.source().path) == meeting.path
+    }
   }
 }
 
@@ -237,8 +249,9 @@ test "if another package's link makes two files or links meet, the note names it
     rng.shuffle(edit order)
     for finding in walked([], order.map(release => Step.install(release))).findings {
       :clash(meeting) = finding.problem else continue
-      party = meeting.diversion else continue
-      if party.stake.kind != :directory { expect party.links.map(link => link.release) == [base] }
+      for party in meeting.diversions {
+        if party.stake.kind != :directory { expect party.links.map(link => link.release) == [base] }
+      }
     }
   }
 }
