@@ -1,9 +1,7 @@
 # Notes
 
 ## Open questions about the spec
-- **May a clash have a second note?** We say yes, where rule 8 needs it. If both entries were moved, the note is for the earlier line, but the link that joins them may be behind the later one, and be named nowhere else. Only then does the later one get a note too.
-- **Should a diverted directory's note name more links?** We say no, since those clashes were to keep their text. So it leaves out a link that's no longer on the directory's path, and one that moves only the file and isn't in its `through` lines. The check still fails.
-- **Is it worth a slower check to name every link that's no longer on the path?** We say no. Such a link is searched for only if the note would have none, so it goes unnamed if the entry also passes another. That takes a package whose own link is overwritten, made to loop or moved out of the way. The check still fails.
+None.
 
 ## Rules that must always hold
 1. If two installed packages claim one file after any step, I'm told, with the packages, versions, paths and step, even if a later step mends it.
@@ -13,16 +11,22 @@
 5. Packages that conflict are never said to clash. A sequence that needs both is reported as impossible.
 6. A link loop is reported, and never hangs the check.
 7. A mistake in the input is never taken for a clean result.
-8. If another package's link makes two entries of one package land on the same file at any step, the check fails and names that link.
+8. If another package's link makes two entries of one package land on the same file at any step, the check fails and names that link, but for the two gaps in the notes that are given below.
 9. Entries that would overlap with their package installed alone get only a warning.
+10. An upgrade is `ok` only if some order is possible, and every possible order would pass as a sequence.
+11. The steps given for an upgrade's problem bring it about as a sequence, and can be continued to a possible order, if there's one.
+12. An upgrade is never sampled or guessed at. Whether it's decided depends on the input alone, and one of up to seven steps always is.
 
 ## Other rules
-- Installations that no sequence uses are reported first, and then the sequences, each in the input's order. Within a step, problems are listed by path, with the earlier package first.
+- Installations that no sequence or upgrade uses are reported first, then the sequences and then the upgrades, each in the input's order. Within a step, problems are listed by path, with the earlier package first.
 - A clash is reported anew when either of its packages is installed again, when a link moves it, when another entry has to be named for its directory, or when its note changes between a diverted file and a diverted directory. `until step N` then points to that step.
 - The `through` lines of an entry give the links that its own path names, and not those that their targets go through.
 - When a file blocks a directory, there's one clash for each package that needs it, which names the first entry that does. In the file's own package, it's a clash if any entry that needs the directory wouldn't meet the file alone, even if the one that's named would.
 - When a package clashes with itself, the note names the file or link that was moved, or the earlier line if both were. But if a directory was sent to the file, it names the first entry that needs that directory and wouldn't have alone.
 - Under that note come the other packages' links that the entry goes through, however indirectly, oldest first. A file or a link may go through none, if they only moved or broke one of its package's own links. The note then gives those that it takes to send it there.
+- Such a link is searched for only if the note would have none, so it goes unnamed if the entry also passes another. The check still fails.
+- If both entries were moved, and a link behind the later one is named nowhere else, the later one gets a second note.
+- A diverted directory's note leaves out a link that's no longer on the directory's path, and one that moves only the file and isn't in its `through` lines. The check still fails.
 - Two entries of one package stay a warning only if they'd meet in the same way alone. Two files that land in one place are a clash even if, alone, one would block the other's directory.
 - Installing a package over the one that replaces it is a clash, though dpkg would let it pass.
 - The same link in two packages is a clash, even with the same target.
@@ -39,5 +43,9 @@
 - A sound link that sits below a looping one is still followed, unless its target goes through that one or ends at it. A leading `./` doesn't count as going through it.
 - If an installation's replacements form a ring of three or more, no order can honor them all, and one of them doesn't count. It's one between packages that have no file to fight over at the start, if there's such a pair. The order of the `has` lines never matters.
 - A `replaces` or `conflicts` line has no effect if it names its own package.
-- Reading stops at the first mistake, and then nothing is checked. Input with no installation and no sequence is a mistake.
+- Reading stops at the first mistake, and then nothing is checked. Input with no installation, sequence or upgrade is a mistake.
 - Lines end with LF or CR LF. A CR with more text after it is a mistake, even in a comment.
+- An upgrade may have the same name as a sequence.
+- A ring of `order` lines is reported at the first line that closes one.
+- In an upgrade, two lines of a manifest are different entries even if they read alike. So is each entry that has to be named for a directory in some order.
+- A problem of an undecided upgrade is reported only if its steps are known to be the best. The start's problems always are.
