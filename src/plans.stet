@@ -8,6 +8,18 @@ import ./version { Version }
 pub data Plan { title: Text, start: List<Frozen<Release>>, steps: List<Step> }
 pub type Step = install(Frozen<Release>) | remove(name: Text)
 
+// Steps that a machine may take in any order, at most one for each package. A step is known by its
+// position in `steps`. The waits are those of the `order` lines, and form no ring.
+pub data Upgrade { title: Text, start: List<Frozen<Release>>, steps: List<Step>, waits: List<Wait> }
+pub data Wait { earlier: Int, later: Int }
+
+pub fn Step.name(self) -> Str {
+  match self {
+    :install(release) => release.name
+    :remove(name) => name
+  }
+}
+
 pub data Source { name: Text, contents: List<u8> }
 pub data InvalidInput { message: Text }
 

@@ -19,7 +19,7 @@ spec fn is_named(release: Release, declared: [Relation]) -> Bool {
   }
 }
 
-fn covers(relation: Relation, release: Release) -> Bool {
+pub fn covers(relation: Relation, release: Release) -> Bool {
   relation.name == release.name and relation.bounds.all(bound => bound.admits(release.version))
 }
 
