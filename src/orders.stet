@@ -107,6 +107,23 @@ pub fn Schedule.next_steps(self, taken: [Int]) -> List<Int> {
   })
 }
 
+// The greatest length such that at most `limit` beginnings are that long or shorter, counting the
+// empty one. It's none if there are no more than that in all.
+pub fn Schedule.cutoff(self, limit: Int) -> Int? {
+  var beginnings: List<List<Int>> = [[]], count = 1
+  while not beginnings.is_empty() {
+    for taken in replace(edit beginnings, []) {
+      for step in @next_steps(taken) {
+        count += 1
+        if count > limit { return taken.size }
+        beginnings.push(taken + [step])
+      }
+    }
+  }
+
+  none
+}
+
 // The shortest beginning of a possible order that takes these steps in this order, which has to be
 // one that the waits allow. Among equals, it's the one whose first differing step is written
 // earlier.

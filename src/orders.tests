@@ -64,3 +64,9 @@ test "a beginning has just the steps that it needs, each as early as it's writte
   expect schedule.beginning_with([3, 1]) == [0, 3, 4, 1]
   expect schedule.beginning_with([1, 3]) == [0, 4, 1, 3]
 }
+
+test "three free steps have 1 + 3 + 6 + 6 beginnings" {
+  schedule = Schedule { awaited: [[], [], []] }
+  expect schedule.cutoff(3) == 0 and schedule.cutoff(4) == 1 and schedule.cutoff(15) == 2
+  expect schedule.cutoff(16) is none
+}

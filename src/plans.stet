@@ -13,6 +13,10 @@ pub type Step = install(Frozen<Release>) | remove(name: Text)
 pub data Upgrade { title: Text, start: List<Frozen<Release>>, steps: List<Step>, waits: List<Wait> }
 pub data Wait { earlier: Int, later: Int }
 
+pub fn Upgrade.sequence(self, steps: [Int]) -> Plan {
+  Plan { title: @title, start: @start, steps: steps.map(step => @steps[step]) }
+}
+
 pub fn Step.name(self) -> Str {
   match self {
     :install(release) => release.name

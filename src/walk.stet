@@ -177,8 +177,13 @@ fn install_start(edit machine: Machine, start: [Frozen<Release>]) {
   claim every release in start { machine.releases.has(release.name) }
   claim every _, release in machine.releases { start.has(release) }
 
-  order = rules.arrival_order(start, find_rivals)
+  order = start_order(start)
   for release in order { machine.install(release) }
+}
+
+// The order in which a starting installation's packages are taken to have come.
+pub fn start_order(start: [Frozen<Release>]) -> List<Frozen<Release>> {
+  rules.arrival_order(start, find_rivals)
 }
 
 // Installs the packages on a spare machine, without their replacements, to see which collide.
@@ -214,6 +219,31 @@ fn find_conflicts(machine: Machine, step: Int) -> List<Conflict> {
   rules.conflicts(machine.releases).sorted().map(((declarer, other)) => {
     Conflict { step, declarer: machine.releases[declarer], other: machine.releases[other] }
   })
+}
+
+// A walk that's given one step at a time, and can be copied to try several. It keeps no history,
+// and leaves it to the caller to avoid conflicts.
+pub type Trial { machine: Machine, open: Map<Identity, Int> = Map() }
+
+// `start` is in order of arrival.
+pub fn Trial.new(start: [Frozen<Release>]) -> Trial {
+  var trial = Trial { machine: Machine.new() }
+  for release in start { trial.machine.install(release) }
+  _ = trial.settle()
+  trial
+}
+
+// Returns the problems that a sequence would report at this step.
+pub fn Trial.advance(edit self, step: Step) -> List<Problem> {
+  take_step(edit @machine, step)
+  @settle()
+}
+
+fn Trial.settle(edit self) -> List<Problem> {
+  @machine.settle()
+  (present, fresh) = survey(edit @machine, @open)
+  @open = Map.of(present.keys(), identity => (identity, 0))
+  fresh.map(((_, problem)) => problem)
 }
 
 // What makes a problem the same one from step to step.
@@ -423,7 +453,7 @@ fn find_cause(edit machine: Machine, collision: Collision) -> Cause {
 }
 
 // Within a step, problems are listed by path.
-fn report_order(problem: Problem) -> (Str, (Int, Int, Int), (Int, Int, Int)) {
+pub fn report_order(problem: Problem) -> (Str, (Int, Int, Int), (Int, Int, Int)) {
   match problem {
     :clash(meeting) | :overlap(meeting) => {
       (meeting.path, meeting.earlier.stake.seniority(), meeting.later.stake.seniority())
