@@ -423,3 +423,20 @@ test "a report that can't be written exits with 3" with scenarios {
     expect tool.stderr().starts_with("clashcheck: output was lost: ")
   })
 }
+
+test "an upgrade is reported after the sequences, and fails in an order that wasn't written"
+    with scenarios {
+  input = """
+    package a 1; file /x; package b 1; file /x; installation i; has a 1
+    upgrade u from i; remove a; install b 1
+    sequence s from i; remove a; install b 1
+    """
+  expect_report(input, 1, """
+    sequence s from i: ok
+    upgrade u from i: 1 clash
+      after install b 1: clash at /x
+        a 1 has file /x
+        b 1 has file /x
+    2 checked, 1 failed
+    """)
+}

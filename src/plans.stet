@@ -1,4 +1,5 @@
 // Puts the lines of all the input files together, and checks what they say about each other.
+import graph
 import ./manifest { Release }
 import ./syntax { Line, mistake, parse_line }
 import ./version { Version }
@@ -24,19 +25,23 @@ pub fn Step.name(self) -> Str {
   }
 }
 
+// All that the input asks for, in the order of the report.
+pub data Checks { plans: List<Plan>, upgrades: List<Upgrade> }
+
 pub data Source { name: Text, contents: List<u8> }
 pub data InvalidInput { message: Text }
 
 // A line may refer to something that's defined later, or in another source.
-pub fn load(sources: [Source]) -> List<Plan> {
+pub fn load(sources: [Source]) -> Checks {
   var draft = Draft {}
   for source in sources { draft.add_source(source) }
   plans = draft.plans()
-  if plans.is_empty() {
+  upgrades = draft.upgrades.map((name, upgrade) => draft.plan_upgrade(name, upgrade))
+  if plans.is_empty() and upgrades.is_empty() {
     fail InvalidInput { message: "nothing to check: the input has no installation or sequence" }
   }
 
-  plans
+  Checks { plans, upgrades }
 }
 
 data Location { source: Text, line_number: Int }
@@ -49,15 +54,58 @@ fn Location.invalid(self, message: Str) -> InvalidInput {
 data Mention { name: Text, version: Version, location: Location }
 type DraftStep = install(Mention) | remove(name: Text, location: Location)
 data DraftSequence { start: Text?, location: Location, steps: List<DraftStep> = [] }
+data DraftOrder { earlier: Text, later: Text, location: Location }
+
+data DraftUpgrade {
+  as_written: DraftSequence,
+  positions: Map<Text, Int> = Map(),  // of each package's step
+  orders: List<DraftOrder> = [],
+}
+
+fn DraftUpgrade.add_step(edit self, package: Str, take step: DraftStep) {
+  if @positions.has(package) { fail mistake("{package} already has a step in this upgrade") }
+  @positions[package] = @as_written.steps.size
+  @as_written.steps.push(step)
+}
+
+fn DraftUpgrade.position(self, package: Str, location: Location) -> Int {
+  @positions.get(package) else fail location.invalid("{package} has no step in this upgrade")
+}
+
+fn DraftUpgrade.waits(self) -> List<Wait> {
+  waits = @orders.map(order => Wait {
+    earlier: @position(order.earlier, order.location),
+    later: @position(order.later, order.location),
+  })
+
+  closing = List
+    .filled_by(waits.size, at => at)
+    .partition_point(at => not has_ring(@positions.values(), waits[..=at]))
+  if @orders.get(closing) is some(order) {
+    fail order.location.invalid("this closes a ring of order lines")
+  }
+
+  waits
+}
+
+fn has_ring(steps: [Int], waits: [Wait]) -> Bool {
+  graph.dependency_order(steps, waits.map(wait => (wait.later, wait.earlier))) is :cycle(_)
+}
 
 // The block that the next line belongs to.
-type Block = outside | package(position: Int) | installation(name: Text) | sequence(name: Text)
+type Block =
+  | outside
+  | package(position: Int)
+  | installation(name: Text)
+  | sequence(name: Text)
+  | upgrade(name: Text)
 
 type Draft {
   block: Block = :outside,
   releases: Map<(Text, List<Int>), Frozen<Release>> = Map(),  // by name and version key
   installations: Map<Text, Map<Text, Mention>> = Map(),
   sequences: Map<Text, DraftSequence> = Map(),
+  upgrades: Map<Text, DraftUpgrade> = Map(),
 }
 
 fn Draft.add_source(edit self, source: Source) {
@@ -108,7 +156,21 @@ fn Draft.add_line(edit self, line: Line, location: Location) {
       @sequences[current].steps.push(:install(Mention { name, version, location }))
     }
     (:remove(name), :sequence(current)) => @sequences[current].steps.push(:remove(name, location))
+
+    (:upgrade(name, start), _) => {
+      if @upgrades.has(name) { fail mistake("upgrade {name} is defined twice") }
+      @upgrades[name] = DraftUpgrade { as_written: DraftSequence { start, location } }
+      @block = :upgrade(name)
+    }
+    (:install(name, version), :upgrade(current)) => {
+      @upgrades[current].add_step(name, :install(Mention { name, version, location }))
+    }
+    (:remove(name), :upgrade(current)) => @upgrades[current].add_step(name, :remove(name, location))
+    (:order(earlier, later), :upgrade(current)) => {
+      @upgrades[current].orders.push(DraftOrder { earlier, later, location })
+    }
     (:install(_, _) | :remove(_), _) => fail mistake("this line belongs in a sequence")
+    (:order(_, _), _) => fail mistake("this line belongs in an upgrade")
   }
 }
 
@@ -121,18 +183,24 @@ fn Draft.begin_package(edit self, take release: Release) {
 
 fn Draft.plans(self) -> List<Plan> {
   var plans = List<Plan>()
-  used = Set.of(@sequences.filter_map((_, sequence) => sequence.start))
+  var used = Set.of(@sequences.filter_map((_, sequence) => sequence.start))
+  used.extend(@upgrades.filter_map((_, upgrade) => upgrade.as_written.start))
   for name, members in @installations {
     if used.has(name) { continue }
     plans.push(Plan { title: "installation {name}", start: @find_all(members), steps: [] })
   }
 
-  for name, sequence in @sequences { plans.push(@plan_sequence(name, sequence)) }
+  for name, sequence in @sequences { plans.push(@plan_sequence("sequence {name}", sequence)) }
   plans
 }
 
-fn Draft.plan_sequence(self, name: Str, sequence: DraftSequence) -> Plan {
-  var plan = Plan { title: "sequence {name}", start: [], steps: [] }, installed = Set<Text>()
+fn Draft.plan_upgrade(self, name: Str, upgrade: DraftUpgrade) -> Upgrade {
+  Plan { title, start, steps } = @plan_sequence("upgrade {name}", upgrade.as_written)
+  Upgrade { title, start, steps, waits: upgrade.waits() }
+}
+
+fn Draft.plan_sequence(self, title: Str, sequence: DraftSequence) -> Plan {
+  var plan = Plan { title, start: [], steps: [] }, installed = Set<Text>()
   if sequence.start is some(start) {
     members = @installations.get(start)
       else fail sequence.location.invalid("there's no installation {start}")

@@ -1,4 +1,4 @@
-fn load_texts(texts: [Str]) -> List<Plan> {
+fn load_texts(texts: [Str]) -> Checks {
   load(List.filled_by(texts.size, at => Source { name: "f{at}", contents: copy texts[at].bytes }))
 }
 
@@ -11,7 +11,7 @@ test "a sequence may come before what it names, and spell a version another way"
   plans = load_texts([
     "sequence s from i\ninstall a 02\nremove a\ninstallation i\nhas a 1\ninstallation spare",
     "\u{feff}package a 1\r\nfile /x\r\n\r\npackage a 2\r\nreplaces b\r\nconflicts c\r\n",
-  ])
+  ]).plans
   expect plans.map(plan => plan.title) == ["installation spare", "sequence s from i"]
   expect plans[1].start is [first]
     and first.label() == "a 1"
@@ -51,4 +51,36 @@ test "whatever is named has to exist" {
 
 test "input with nothing to check doesn't pass" {
   expect complaint([each("", "package a 1")]).starts_with("nothing to check")
+}
+
+test "an upgrade uses its installation, may share a sequence's name and may order steps early" {
+  checks = load_texts([
+    "upgrade u from i\norder b before a\nremove a\ninstall b 1\nsequence u",
+    "package a 1\npackage b 1\ninstallation i\nhas a 1",
+  ])
+  expect checks.plans.map(plan => plan.title) == ["sequence u"]
+  expect checks.upgrades is [upgrade]
+    and upgrade.title == "upgrade u from i"
+    and upgrade.steps is [:remove("a"), :install(_)]
+    and upgrade.waits == [Wait { earlier: 1, later: 0 }]
+}
+
+test "a mistake in an upgrade is reported with its line" {
+  (lines, message) = each(
+    ("remove a", "f0:4: a already has a step in this upgrade"),
+    ("install b 1", "f0:4: b already has a step in this upgrade"),
+    ("remove c", "f0:4: c isn't installed here"),
+    ("order a before c", "f0:4: c has no step in this upgrade"),
+    ("order c before a", "f0:4: c has no step in this upgrade"),
+    ("order a before a", "f0:4: this closes a ring of order lines"),
+    (
+      "order a before b\norder b before a\norder a before b",
+      "f0:5: this closes a ring of order lines",
+    ),
+    ("upgrade u", "f0:4: upgrade u is defined twice"),
+    ("upgrade v from i", "f0:4: there's no installation i"),
+    ("sequence s\norder a before b", "f0:5: this line belongs in an upgrade"),
+  )
+  expect complaint(["upgrade u\ninstall a 1\ninstall b 1\n{lines}", "package a 1\npackage b 1"])
+    == message
 }

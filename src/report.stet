@@ -1,49 +1,102 @@
-// Words the outcome of a walk.
+// Words the outcome of a walk, or the review of an upgrade.
 import shlex
-import ./manifest { Entry, Relation }
-import ./plans { Plan }
+import ./manifest { Entry, Relation, Release }
+import ./orders { Stage }
+import ./plans { Plan, Step, Upgrade }
+import ./review { Review }
 import ./rules { Stake }
-import ./walk { Finding, Meeting, Outcome, Party }
+import ./walk { Meeting, Outcome, Party, Problem }
 
 pub fn report(plan: Plan, outcome: Outcome) -> Text {
-  var text = "{plan.title}: {verdict(outcome)}\n"
+  var verdict = List<Text>()
+  if not outcome.conflicts.is_empty() { verdict.push("impossible") }
+  if not outcome.has_failed() { verdict.push("ok") }
+  verdict.append(tally(outcome.findings.map(finding => noun_for(finding.problem))))
+
+  var text = "{plan.title}: {verdict.join(", ")}\n"
   for finding in outcome.findings {
-    text.add("  {step_name(plan, finding.step)}: {describe_finding(finding)}")
+    until = if finding.mended_at is some(step) { ", until step {step}" } else { "" }
+    text.add("  {step_name(plan, finding.step)}: {describe_problem(finding.problem, until)}")
   }
 
   for conflict in outcome.conflicts {
-    text.add("  {step_name(plan, conflict.step)}: impossible, ")
-    text.add("{conflict.declarer.label()} conflicts with {conflict.other.label()}\n")
+    text.add(describe_conflict(step_name(plan, conflict.step), conflict.declarer, conflict.other))
   }
 
   text
 }
 
-fn verdict(outcome: Outcome) -> Text {
-  clashes = outcome.findings.count(finding => finding.problem is :clash(_))
-  loops = outcome.findings.count(finding => finding.problem is :link_loop(_))
-  warnings = outcome.findings.count(finding => finding.problem is :overlap(_))
+pub fn report_upgrade(upgrade: Upgrade, found: Review) -> Text {
+  var verdict = List<Text>()
+  if found.coverage is :impossible(_) { verdict.push("impossible") }
+  if found.coverage is :undecided(_) { verdict.push("undecided") }
+  if not found.has_failed() { verdict.push("ok") }
+  verdict.append(tally(found.sightings.map(sighting => noun_for(sighting.problem))))
 
-  var parts = List<Text>()
-  if not outcome.conflicts.is_empty() { parts.push("impossible") }
-  if not outcome.has_failed() { parts.push("ok") }
-  if clashes > 0 { parts.push(clashes.with_noun("clash", "clashes")) }
-  if loops > 0 { parts.push(loops.with_noun("looping link", "looping links")) }
-  if warnings > 0 { parts.push(warnings.with_noun("warning", "warnings")) }
-  parts.join(", ")
+  var text = "{upgrade.title}: {verdict.join(", ")}\n"
+  for sighting in found.sightings {
+    text.add("  {beginning_name(upgrade, sighting.steps)}: {describe_problem(sighting.problem)}")
+  }
+
+  match found.coverage {
+    :complete => {}
+    :impossible(impasse) => for conflict in impasse.conflicts {
+      text.add(describe_conflict(stage_name(impasse.stage), conflict.declarer, conflict.other))
+    }
+    :undecided(names) => text.add("  undecided: too many orders of {names.join(", ")}\n")
+  }
+
+  text
 }
 
-fn step_name(plan: Plan, step: Int) -> Text {
-  if step == 0 { return "step 0 (start)" }
-  match plan.steps[step - 1] {
-    :install(release) => "step {step} (install {release.label()})"
-    :remove(name) => "step {step} (remove {name})"
+table Noun  | one: Str       | many: Str {
+  clash     | "clash"        | "clashes"
+  link_loop | "looping link" | "looping links"
+  overlap   | "warning"      | "warnings"
+}
+
+fn noun_for(problem: Problem) -> Noun {
+  match problem {
+    :clash(_) => :clash
+    :link_loop(_) => :link_loop
+    :overlap(_) => :overlap
   }
 }
 
-fn describe_finding(finding: Finding) -> Text {
-  until = if finding.mended_at is some(step) { ", until step {step}" } else { "" }
-  match finding.problem {
+fn tally(nouns: [Noun]) -> List<Text> {
+  Noun.all
+    .filter(noun => nouns.has(noun))
+    .map(noun => nouns.count(other => other == noun).with_noun(noun.one, noun.many))
+}
+
+fn step_name(plan: Plan, step: Int) -> Text {
+  if step == 0 { "step 0 (start)" } else { "step {step} ({describe_step(plan.steps[step - 1])})" }
+}
+
+fn beginning_name(upgrade: Upgrade, steps: [Int]) -> Text {
+  if steps.is_empty() { return stage_name(:start) }
+  "after {steps.map(step => describe_step(upgrade.steps[step])).join(", ")}"
+}
+
+table stage_name(stage: Stage) -> Str {
+  :start => "at the start"
+  :end   => "at the end"
+  :ring  => "in a ring"
+}
+
+fn describe_step(step: Step) -> Text {
+  match step {
+    :install(release) => "install {release.label()}"
+    :remove(name) => "remove {name}"
+  }
+}
+
+fn describe_conflict(heading: Str, declarer: Release, other: Release) -> Text {
+  "  {heading}: impossible, {declarer.label()} conflicts with {other.label()}\n"
+}
+
+fn describe_problem(problem: Problem, until: Str = "") -> Text {
+  match problem {
     :clash(meeting) => "clash at {shlex.quote(meeting.path)}{until}\n{describe_meeting(meeting)}"
     :overlap(meeting) => {
       heading = "warning, a package overlaps itself at {shlex.quote(meeting.path)}"

@@ -11,8 +11,10 @@ pub type Line =
   | installation(name: Text)
   | has(name: Text, version: Version)
   | sequence(name: Text, start: Text?)
+  | upgrade(name: Text, start: Text?)
   | install(name: Text, version: Version)
   | remove(name: Text)
+  | order(earlier: Text, later: Text)
 
 // What's wrong with a line. Whoever knows where the line is adds that.
 pub data Mistake { message: Text }
@@ -29,8 +31,10 @@ table Keyword  | operands: Str {
   installation | "NAME"
   has          | "NAME VERSION"
   sequence     | "NAME [from INSTALLATION]"
+  upgrade      | "NAME [from INSTALLATION]"
   install      | "NAME VERSION"
   remove       | "NAME"
+  order        | "NAME before NAME"
 }
 
 // Returns none for a blank line or a comment.
@@ -49,8 +53,11 @@ pub fn parse_line(bytes: [u8]) -> Line? {
     (:has, [name, number]) => :has(parse_name(name), parse_version(number))
     (:sequence, [name]) => :sequence(name, none)
     (:sequence, [name, "from", start]) => :sequence(name, start)
+    (:upgrade, [name]) => :upgrade(name, none)
+    (:upgrade, [name, "from", start]) => :upgrade(name, start)
     (:install, [name, number]) => :install(parse_name(name), parse_version(number))
     (:remove, [name]) => :remove(parse_name(name))
+    (:order, [earlier, "before", later]) => :order(parse_name(earlier), parse_name(later))
     else => fail mistake("expected '{keyword.name} {keyword.operands}'")
   }
 }

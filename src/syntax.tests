@@ -34,6 +34,7 @@ test "a sequence may name its start" {
 test "each mistake is explained" {
   expect complaint("flie /a") == "unknown keyword 'flie'"
   expect complaint("file /a b") == "expected 'file PATH'"
+  expect complaint("order a after b") == "expected 'order NAME before NAME'"
   expect complaint("link /a /b") == "expected 'link PATH -> TARGET'"
   expect complaint("link /a -> ''") == "a word is empty"
   expect complaint("file a") == "the path 'a' doesn't begin with /"

@@ -280,7 +280,7 @@ fn summary(problem: model.Problem) -> Text {
 
 fn compare_with_model(seed: u64) {
   world = World.from_seed(seed)
-  outcome = walk(plans.load([Source { name: "world", contents: copy world.text.bytes }])[0])
+  outcome = walk(plans.load([Source { name: "world", contents: copy world.text.bytes }]).plans[0])
   var expected = Model.starting_with(world.start)
   moves = world.sequences[0]
   for step in 0..=moves.size {
@@ -311,5 +311,5 @@ test "damaged input is refused or checked, without a crash" (seed: u64, at: u16,
   position = Int(at) % contents.size
   if byte is some(damage) { contents[position] = damage } else { contents.truncate(position) }
   all = plans.load([Source { name: "world", contents }]) catch _ { return }
-  for plan in all { expect report(plan, walk(plan)).starts_with(plan.title) }
+  for plan in all.plans { expect report(plan, walk(plan)).starts_with(plan.title) }
 }
