@@ -393,11 +393,19 @@ const shapes: List<List<Int>> = [[12], [12], [2, 1, 0], [0, 1, 2], []]
 test "the report and the exit code are those that the model gives" with scenarios {
   set_time_limit(120s)
   seed = each(0..1000)
-  world = World.from_seed(u64(seed), shapes[seed % shapes.size])
+  expect_models_report(World.from_seed(u64(seed), shapes[seed % shapes.size]))
+}
+
+fn expect_models_report(world: World) {
   (stdout, exit_code) = transcript.expected(world)
   with_tool(() => {
     expect run_command("-", input: world.text) == CommandResult { exit_code, stdout }
   })
+}
+
+test "an upgrade's report is what the model gives by trying every order" with scenarios {
+  set_time_limit(120s)
+  expect_models_report(World.with_upgrade(u64(each(0..1000))))
 }
 
 test "a line that's wrong is reported wherever it is, and nothing passes" with scenarios {
@@ -439,4 +447,162 @@ test "an upgrade is reported after the sequences, and fails in an order that was
         b 1 has file /x
     2 checked, 1 failed
     """)
+}
+
+test "a file that moves needs a replacement, a conflict or an order line" with scenarios {
+  input = """
+    package doc 2; file /help
+    package doc 3; file /help; replaces editor < 2
+    package doc 4; file /help; conflicts editor < 2
+    package editor 1; file /edit; file /help
+    package editor 2; file /edit
+    installation old; has editor 1
+    upgrade split from old; install editor 2; install doc 2
+    upgrade replacing from old; install editor 2; install doc 3
+    upgrade conflicting from old; install doc 4; install editor 2
+    upgrade ordered from old; install doc 2; install editor 2; order editor before doc
+    sequence lucky from old; install editor 2; install doc 2
+    """
+  expect_report(input, 1, """
+    sequence lucky from old: ok
+    upgrade split from old: 1 clash
+      after install doc 2: clash at /help
+        editor 1 has file /help
+        doc 2 has file /help
+    upgrade replacing from old: ok
+    upgrade conflicting from old: ok
+    upgrade ordered from old: ok
+    5 checked, 1 failed
+    """)
+}
+
+test "a problem's steps include those that they wait for" with scenarios {
+  input = """
+    package base 1; dir /bin
+    package base 2; link /bin -> usr/bin
+    package editor 2; file /usr/bin/edit
+    package libc 1; file /lib/c
+    package libc 2; file /lib/c
+    package tiny 1; file /bin/edit
+    package tool 1; file /bin/x; file /usr/bin/x
+    package tool 2; file /usr/bin/x
+    installation old; has base 1; has libc 1; has tiny 1; has tool 1
+    upgrade merge from old; remove tiny; install tool 2; install editor 2; install base 2
+      install libc 2; order libc before base
+    upgrade careful from old; remove tiny; install tool 2; install editor 2; install base 2
+      install libc 2; order tiny before editor; order tool before base
+    """
+  expect_report(input, 1, """
+    upgrade merge from old: 2 clashes
+      after install libc 2, install base 2: clash at /usr/bin/x
+        tool 1 has file /bin/x
+          through link /bin -> usr/bin of base 2
+        tool 1 has file /usr/bin/x
+        note: another package diverts file /bin/x
+          through link /bin -> usr/bin of base 2
+      after install editor 2, install libc 2, install base 2: clash at /usr/bin/edit
+        tiny 1 has file /bin/edit
+          through link /bin -> usr/bin of base 2
+        editor 2 has file /usr/bin/edit
+    upgrade careful from old: ok
+    2 checked, 1 failed
+    """)
+}
+
+test "of two orders with the same clash, the one that's written earlier is given" with scenarios {
+  input = """
+    package a 1; file /x; replaces whole
+    package b 1; file /x; replaces whole
+    package b 2; file /x; replaces whole; replaces a
+    package whole 1; file /x
+    installation old; has whole 1
+    upgrade both from old; remove whole; install b 1; install a 1
+    upgrade one-way from old; install a 1; install b 2
+    """
+  expect_report(input, 1, """
+    upgrade both from old: 1 clash
+      after install b 1, install a 1: clash at /x
+        b 1 has file /x
+        a 1 has file /x
+    upgrade one-way from old: 1 clash
+      after install b 2, install a 1: clash at /x
+        b 2 has file /x
+        a 1 has file /x
+        note: b 2 replaces a 1, but not the other way round
+    2 checked, 2 failed
+    """)
+}
+
+test "an upgrade's loops and warnings are reported once" with scenarios {
+  input = """
+    package a 1; link /p -> q
+    package a 2; dir /p
+    package b 1; dir /q
+    package b 2; link /q -> p
+    package twice 1; file /z; file /z
+    installation old; has a 1; has b 1; has twice 1
+    upgrade flip from old; install a 2; install b 2; install twice 1
+    upgrade safe from old; install a 2; install b 2; install twice 1; order a before b
+    """
+  expect_report(input, 1, """
+    upgrade flip from old: 2 looping links, 1 warning
+      at the start: warning, a package overlaps itself at /z
+        twice 1 has file /z
+        twice 1 has file /z
+      after install b 2: link loop at /p
+        a 1 has link /p -> q
+      after install b 2: link loop at /q
+        b 2 has link /q -> p
+    upgrade safe from old: ok, 1 warning
+      at the start: warning, a package overlaps itself at /z
+        twice 1 has file /z
+        twice 1 has file /z
+    2 checked, 1 failed
+    """)
+}
+
+test "an impossible upgrade has the start's problems, and then its conflicts" with scenarios {
+  input = """
+    package a 1; file /x
+    package a 2; conflicts b < 2
+    package b 1; file /x
+    package b 2; conflicts a < 2
+    package c 1; conflicts a
+    package d 1; file /x; conflicts a < 2
+    installation old; has a 1; has b 1
+    upgrade ring from old; install b 2; install a 2; install d 1
+    upgrade backwards from old; install a 2; remove b; order a before b
+    upgrade end from old; install a 2; install b 2; install c 1
+    """
+  expect_report(input, 1, """
+    upgrade ring from old: impossible, 1 clash
+      at the start: clash at /x
+        a 1 has file /x
+        b 1 has file /x
+      in a ring: impossible, a 2 conflicts with b 1
+      in a ring: impossible, b 2 conflicts with a 1
+    upgrade backwards from old: impossible, 1 clash
+      at the start: clash at /x
+        a 1 has file /x
+        b 1 has file /x
+      in a ring: impossible, a 2 conflicts with b 1
+    upgrade end from old: impossible, 1 clash
+      at the start: clash at /x
+        a 1 has file /x
+        b 1 has file /x
+      at the end: impossible, c 1 conflicts with a 2
+    3 checked, 3 failed
+    """)
+}
+
+test "a mistake in an upgrade exits with 2, and reports nothing" with scenarios {
+  (input, message) = each(
+    ("package a 1; package a 2; upgrade u; install a 1; install a 2", "5: a already has a step"),
+    ("package a 1; package b 1; upgrade u; order a before b; install a 1", "4: b has no step"),
+  )
+  with_tool(() => {
+    scenarios.write_file("plan.txt", input.replace(";", "\n"))
+    expect run_command("plan.txt")
+      == CommandResult { exit_code: 2, stderr: "clashcheck: plan.txt:{message} in this upgrade\n" }
+  })
 }

@@ -2,7 +2,15 @@
 import random { Rng }
 import ./model { Item, Limit, Move, Package, Shape, Version, Versions }
 
-pub data World { text: Text = "", start: List<Package> = [], sequences: List<List<Move>> = [] }
+pub data World {
+  text: Text = "",
+  start: List<Package> = [],
+  sequences: List<List<Move>> = [],
+  upgrade: Upgrade? = none,
+}
+
+// `orders` has the names in each `order` line.
+pub data Upgrade { moves: List<Move> = [], orders: List<(Text, Text)> = [] }
 
 const package_names: List<Text> = ["p", "q", "r", "s"]
 
@@ -63,6 +71,66 @@ fn World.add_sequence(edit self, edit rng: Rng, all: [Package], length: Int) {
   }
 
   @sequences.push(moves)
+}
+
+// It has one installation, and an upgrade from there.
+pub fn World.with_upgrade(seed: u64) -> World {
+  var rng = random.new(seed), pairs = List<(Package, Package)>()
+  is_hostile = rng.chance(0.3)
+  for name in package_names {
+    var former = any_package(edit rng, name, 1), latter = any_package(edit rng, name, 3)
+    if is_hostile and rng.chance(0.5) { former.excluded.push(any_rival(edit rng, 3)) }
+    if is_hostile and rng.chance(0.5) { latter.excluded.push(any_rival(edit rng, 1)) }
+    pairs.push((former, latter))
+  }
+
+  World.upgrading(edit rng, pairs)
+}
+
+fn any_rival(edit rng: Rng, rank: Int) -> Versions {
+  Versions {
+    ..any_versions(edit rng),
+    limits: [Limit { symbol: "=", version: spelled(edit rng, rank) }],
+  }
+}
+
+// Each pair is two versions of a package, which may be upgraded, added, reinstalled, removed or
+// left.
+fn World.upgrading(edit rng: Rng, pairs: [(Package, Package)]) -> World {
+  var world = World {}, upgrade = Upgrade {}
+  for (former, latter) in pairs {
+    world.text += manifest(former) + manifest(latter)
+    is_installed = rng.chance(0.7)
+    if is_installed { world.start.push(former) }
+    match rng.below(10) {
+      0 => {}
+      1 => upgrade.moves.push(Move { name: former.name, package: former })
+      2 if is_installed => upgrade.moves.push(Move { name: former.name, package: none })
+      else => upgrade.moves.push(Move { name: latter.name, package: latter })
+    }
+  }
+
+  rng.shuffle(edit upgrade.moves)
+  for at, later in upgrade.moves {
+    for earlier in upgrade.moves[..at] {
+      if rng.chance(0.15) { upgrade.orders.push((earlier.name, later.name)) }
+    }
+  }
+
+  rng.shuffle(edit upgrade.moves)
+  world.text += "installation i\n"
+  for package in world.start { world.text += "has {mention(edit rng, package)}\n" }
+  world.text += "upgrade u from i\n"
+  for (earlier, later) in upgrade.orders { world.text += "order {earlier} before {later}\n" }
+  for move in upgrade.moves {
+    world.text += if move.package is some(package) {
+      "install {mention(edit rng, package)}\n"
+    } else {
+      "remove {move.name}\n"
+    }
+  }
+
+  World { ..world, upgrade }
 }
 
 fn any_package(edit rng: Rng, name: Str, rank: Int) -> Package {
