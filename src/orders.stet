@@ -31,10 +31,9 @@ pub fn Schedule.of(upgrade: Upgrade) -> Schedule {
   refuse_conflicts(:start, before)
   refuse_conflicts(:end, after)
 
+  positions = upgrade.positions()
+
   // Old declarers come first, and the sort below keeps them so.
-  positions = Map<Text, Int>.of_pairs(
-    List.filled_by(upgrade.steps.size, at => ("{upgrade.steps[at].name()}", at))
-  )
   forced = exclusions(before, after).map(pair => {
     (pair, Wait { earlier: positions[pair.declarer.name], later: positions[pair.other.name] })
   })

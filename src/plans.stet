@@ -14,6 +14,11 @@ pub type Step = install(Frozen<Release>) | remove(name: Text)
 pub data Upgrade { title: Text, start: List<Frozen<Release>>, steps: List<Step>, waits: List<Wait> }
 pub data Wait { earlier: Int, later: Int }
 
+// The position of each package's step.
+pub fn Upgrade.positions(self) -> Map<Text, Int> {
+  Map.of_pairs(List.filled_by(@steps.size, at => ("{@steps[at].name()}", at)))
+}
+
 pub fn Upgrade.sequence(self, steps: [Int]) -> Plan {
   Plan { title: @title, start: @start, steps: steps.map(step => @steps[step]) }
 }

@@ -1,0 +1,55 @@
+import ./helpers { package }
+import ./plans { Step }
+
+// Of an upgrade that installs p0, p1 and so on, which have these manifests.
+fn tangles_of(bodies: [Text]) -> List<Tangle> {
+  steps = List.filled_by(
+    bodies.size,
+    at => Step.install(package("p{at} 1", bodies[at].replace(";", "\n"))),
+  )
+  find_tangles(Upgrade { title: "test", start: [], steps, waits: [] })
+}
+
+fn steps_of(bodies: [Text]) -> List<List<Int>> {
+  tangles_of(bodies).map(tangle => tangle.steps).sorted()
+}
+
+test "sharing a directory, or a link's target, tangles nothing" {
+  expect steps_of(["file /d/a", "file /d/b; link /d/l -> a", "dir /d; link /d/m -> l"]).is_empty()
+}
+
+test "packages that share a file are tried in pairs, with just that file" {
+  tangles = tangles_of(["file /a; file /x", "file /x", "file /x"])
+  expect tangles.map(tangle => tangle.steps) == [[0, 1], [0, 2], [1, 2]]
+  expect tangles[0].pieces.map(piece => piece.entries) == [[1], [0]]
+}
+
+test "a package that may take the file over joins the pair" {
+  expect steps_of(["file /x", "file /x", "file /x; replaces p0"]) == [[0, 1, 2], [0, 2], [1, 2]]
+}
+
+test "a link that everyone follows doesn't tangle them with each other" {
+  bodies: List<Text> = [
+    "link /lib -> usr/lib",
+    "file /lib/x",
+    "file /usr/lib/x",
+    "file /lib/y",
+    "file /lib/y",
+  ]
+  expect steps_of(bodies) == [[0, 1, 2], [0, 3, 4]]
+}
+
+test "each link that may lead into a loop is tried with that loop" {
+  expect steps_of(["link /p -> q", "link /q -> p", "link /a -> p", "link /b -> q/x"])
+    == [[0, 1], [0, 1, 2], [0, 1, 3]]
+}
+
+test "a link that may move itself is tried with all the others" {
+  expect steps_of(["link /a -> .", "link /a/a -> b", "link /far -> away", "file /f"]) == [[0, 1, 2]]
+}
+
+test "a maze leaves the upgrade in one piece" {
+  forks = List.filled_by(10, at => "link /l{at} -> l{at + 1}/x; link /l{at} -> l{at + 1}/y")
+  expect tangles_of([forks.join(";"), "file /f"])
+    is [Tangle { scope: :everything, steps: [0, 1], .. }]
+}
