@@ -349,12 +349,12 @@ pub fn Machine.links_behind(edit self, stake: Stake) -> List<Stake> {
 
   proof placements_are_kept(@packages, @unplaced, before, @layout, @tree, @layout)
   proof layout_is_kept(@links, @layout, before, @tree)
-  behind = found.keys().sorted().map(at => @links[at]).filter(link => link.arrival != stake.arrival)
-
-  // There are none if they only moved or broke one of the package's own links.
-  if behind.is_empty() and stake.kind != :directory { return links_that_send(stake, @links) }
-  behind
+  found.keys().sorted().map(at => @links[at]).filter(link => link.arrival != stake.arrival)
 }
+
+// For a diverted file or link that has none behind it, because they only moved or broke one of its
+// package's own links.
+pub fn Machine.search_links(self, stake: Stake) -> List<Stake> { links_that_send(stake, @links) }
 
 // If a package collides with itself, and that's the doing of other packages' links, returns what
 // they send there.

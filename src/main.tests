@@ -606,3 +606,23 @@ test "a mistake in an upgrade exits with 2, and reports nothing" with scenarios 
       == CommandResult { exit_code: 2, stderr: "clashcheck: plan.txt:{message} in this upgrade\n" }
   })
 }
+
+test "a package that's split among 30 others is decided" with scenarios {
+  var big = "package big 1", parts = "", steps = "install big 2"
+  for part in 1..=30 {
+    big += "; file /f{part}"
+    parts += "package part{part} 2; file /f{part}; replaces big < {if part == 17 { 1 } else { 2 }};"
+    steps += "; install part{part} 2"
+  }
+
+  input =
+    "{big}; package big 2; {parts} installation old; has big 1; upgrade split from old; {steps}"
+  expect_report(input, 1, """
+    upgrade split from old: 1 clash
+      after install part17 2: clash at /f17
+        big 1 has file /f17
+        part17 2 has file /f17
+        note: part17 2 only replaces big < 1
+    1 checked, 1 failed
+    """)
+}

@@ -1,8 +1,10 @@
 // Finds the problems that any possible order of an upgrade has, and the best steps to show each by.
+import ./excerpt { Excerpt }
 import ./orders { Impasse, Schedule }
 import ./plans { Upgrade }
 import ./rules { Stake }
-import ./walk { Problem, Trial, report_order, start_order, walk }
+import ./tangles { Tangle, find_tangles }
+import ./walk { Problem, Trial, report_order, walk }
 
 // Seven steps that may come in any order have this many beginnings, counting the empty one.
 const max_beginnings = 13_700
@@ -29,26 +31,59 @@ pub fn review(upgrade: Upgrade) -> Review {
   var best = Best {}
   for finding in walk(upgrade.sequence([])).findings { best.offer([], finding.problem) }
   coverage = search(upgrade, edit best) catch impasse { Coverage.impossible(impasse) }
+  redo_searches(upgrade, edit best)
   Review { sightings: best.ranked(), coverage }
 }
 
 fn search(upgrade: Upgrade, edit best: Best) -> Coverage {
   schedule = Schedule.of(upgrade)
-  if schedule.cutoff(max_beginnings) is not none {
-    return :undecided(upgrade.steps.map(step => "{step.name()}").sorted())
+  var unsettled = Set<Int>()
+  for tangle in find_tangles(upgrade) {
+    if not try_orders(upgrade, schedule, tangle, edit best) { unsettled.extend(tangle.steps) }
   }
 
-  var waiting: List<(Trial, List<Int>)> = [(Trial.new(start_order(upgrade.start)), [])]
+  if unsettled.is_empty() { return :complete }
+  :undecided(unsettled.map(step => "{upgrade.steps[step].name()}").sorted())
+}
+
+// Tries each beginning of the tangle's steps. Returns false if there are too many.
+fn try_orders(upgrade: Upgrade, schedule: Schedule, tangle: Tangle, edit best: Best) -> Bool {
+  own = schedule.among(tangle.steps)
+  if own.cutoff(max_beginnings) is not none { return false }
+
+  excerpt = Excerpt.of(upgrade, tangle.pieces)
+  var waiting: List<(Trial, List<Int>)> = [(excerpt.begin(), [])]
   while waiting.pop() is some((before, taken)) {
-    for step in schedule.next_steps(taken) {
+    for next in own.next_steps(taken) {
       var trial = copy before
-      steps = taken + [step]
-      for problem in trial.advance(upgrade.steps[step]) { best.offer(steps, problem) }
-      waiting.push((trial, steps))
+      now = taken + [next]
+      var problems = trial.advance(excerpt.step(tangle.steps[next]))
+      problems.retain(problem => tangle.scope.covers(problem))
+      if not problems.is_empty() {
+        steps = schedule.beginning_with(now.map(at => tangle.steps[at]))
+        for problem in problems { best.offer(steps, excerpt.restore(problem, steps)) }
+      }
+
+      waiting.push((trial, now))
     }
   }
 
-  :complete
+  true
+}
+
+// A search for links can end differently when it has more to choose from, so such a problem is
+// explained again with the whole upgrade.
+fn redo_searches(upgrade: Upgrade, edit best: Best) {
+  searched = best.sightings.filter_map((_, sighting) => {
+    if sighting.problem is :clash(met) and met.needed_search { copy sighting.steps } else { none }
+  })
+
+  for steps in Set.of(searched) {
+    for finding in reverse walk(upgrade.sequence(steps)).findings {
+      edit sighting = best.sightings.get(identify(finding.problem)) else continue
+      if sighting.steps == steps { sighting.problem = finding.problem }
+    }
+  }
 }
 
 // The best sighting so far of each problem.

@@ -51,3 +51,8 @@ test "eight may be undecided, which fails, until order lines are added" {
   expect ordered.coverage is :complete
   expect ordered.beginnings() == List<List<Int>>.filled(8, [4, 3, 2, 1, 0, 5, 6, 7])
 }
+
+test "a link that keeps moving itself is found to loop, though its target doesn't" {
+  found = installing(["link /b -> /", "link /b/b -> a"])
+  expect found.sightings.any(sighting => sighting.problem is :link_loop(_))
+}

@@ -138,7 +138,7 @@ fn Chart.subjects(edit self) -> Map<Subject, Set<Item>> {
 
   // Whether a link loops depends on the others in its place, and on all that it may lead through.
   onward = Map.of(@links.keys(), spot => (spot, @reach.links_after(spot)))
-  for spot in leading_to_rings(onward) {
+  for spot in leading_to_rings(onward).union(@restless) {
     ahead = graph.reachable([spot], place => copy onward[place])
     for link in @links[spot] {
       edit parties = found.get_or_insert(:link(@entry(link).path, @name(link)), Set())
@@ -152,18 +152,20 @@ fn Chart.subjects(edit self) -> Map<Subject, Set<Item>> {
 // A meeting has all that its two packages may have in the place, since any of that can decide which
 // entry is named for a directory.
 fn Chart.add_meetings(self, place: Place, edit found: Map<Subject, Set<Item>>) {
-  (files, links) = (listed(@files, place), listed(@links, place))
-  (occupants, passers) = (files + links, listed(@passers, place))
+  files = listed(@files, place)
+  occupants = files + listed(@links, place)
+  everything = occupants + listed(@passers, place)
   var pairs = Set<(Int, Int)>()
   for at, item in occupants {
-    for other in occupants[at + 1..] + (if at < files.size { passers } else { [] }) {
+    rivals = if at < files.size { everything[at + 1..] } else { occupants[at + 1..] }
+    for other in rivals {
       is_other_version = other.member != item.member and @name(other) == @name(item)
       if not is_other_version { pairs.add((item.member, other.member)) }
     }
   }
 
   if pairs.is_empty() { return }
-  by_member = (occupants + passers).group_by(item => item.member)
+  by_member = everything.group_by(item => item.member)
   for (a, b) in pairs {
     subject = meeting(@reach.path(place), @members[a].release.name, @members[b].release.name)
     found.get_or_insert(subject, Set()).extend(by_member[a] + by_member[b])

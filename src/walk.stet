@@ -13,7 +13,13 @@ pub data Party { stake: Stake, links: List<Stake> }
 
 // If a package clashes with itself, `diversions` has the entry that's sent there, and the other
 // packages' links that send it. If both entries are, it has the later one only to name more links.
-pub data Meeting { path: Text, earlier: Party, later: Party, diversions: List<Party> }
+pub data Meeting {
+  path: Text,
+  earlier: Party,
+  later: Party,
+  diversions: List<Party>,
+  needed_search: Bool,  // for links that aren't on a diverted entry's path
+}
 
 pub type Problem =
   | clash(Meeting)
@@ -431,12 +437,20 @@ fn explain(edit machine: Machine, collision: Collision) -> Meeting {
   later = Party { stake: collision.later, links: machine.links_passed(collision.later) }
   var diversions =
     machine.diverted(collision).map(stake => Party { stake, links: machine.links_behind(stake) })
+  var needed_search = false
+  for edit party in diversions {
+    if party.links.is_empty() and party.stake.kind != :directory {
+      party.links = machine.search_links(party.stake)
+      needed_search = true
+    }
+  }
+
   if diversions is [first, second] {
     named = Set.of((earlier.links + later.links + first.links).map(link => id_of(link)))
     if second.links.all(link => named.has(id_of(link))) { diversions.truncate(1) }
   }
 
-  Meeting { path: machine.path(collision.place), earlier, later, diversions }
+  Meeting { path: machine.path(collision.place), earlier, later, diversions, needed_search }
 }
 
 // A clash takes two packages. The second may just have a link that diverts one of the first's
