@@ -138,12 +138,16 @@ fn Chart.subjects(edit self) -> Map<Subject, Set<Item>> {
 
   // Whether a link loops depends on the others in its place, and on all that it may lead through.
   onward = Map.of(@links.keys(), spot => (spot, @reach.links_after(spot)))
+  var suspects = Map<Subject, List<Place>>()
   for spot in leading_to_rings(onward).union(@restless) {
-    ahead = graph.reachable([spot], place => copy onward[place])
     for link in @links[spot] {
-      edit parties = found.get_or_insert(:link(@entry(link).path, @name(link)), Set())
-      for place in ahead { parties.extend(@links[place]) }
+      suspects.get_or_insert(:link(@entry(link).path, @name(link)), []).push(spot)
     }
+  }
+
+  for subject, spots in suspects {
+    ahead = graph.reachable(spots, place => copy onward[place])
+    found[subject] = Set.of(ahead.keys().flat_map(place => copy @links[place]))
   }
 
   found
@@ -188,7 +192,8 @@ fn Chart.influences(edit self, item: Item) -> List<Item> {
   if @known_influences.get(item) is some(known) { return known }
 
   course = @course(item)
-  var found = course.passed.keys().flat_map(place => copy listed(@links, place))
+  var found = Set<Item>()
+  for place in course.passed { found.extend(listed(@links, place)) }
   for spot in course.spots {
     var rivals = listed(@files, spot) + listed(@links, spot)
     if @entry(item).kind == :file { rivals.extend(listed(@passers, spot)) }
@@ -205,8 +210,8 @@ fn Chart.influences(edit self, item: Item) -> List<Item> {
     }
   }
 
-  @known_influences[item] = found
-  found
+  @known_influences[item] = found.keys()
+  found.keys()
 }
 
 fn listed(items: Map<Place, List<Item>>, place: Place) -> [Item] { items.get(place) else [] }
