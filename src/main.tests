@@ -626,3 +626,41 @@ test "a package that's split among 30 others is decided" with scenarios {
     1 checked, 1 failed
     """)
 }
+
+test "an undecided upgrade has what was settled, and names just the entangled packages"
+    with scenarios {
+  var input = "package a 1; file /l0/x; package b 1; file /l1/x; file /y; package c 1; file /y;"
+  var steps = "install c 1"
+  for at in 0..8 {
+    input += "package p{at} 1; link /l{at} -> l{at + 1};"
+    steps += "; install p{at} 1"
+  }
+
+  expect_report("{input} installation i; has a 1; has b 1; upgrade u from i; {steps}", 1, """
+    upgrade u from i: undecided, 5 clashes
+      after install c 1: clash at /y
+        b 1 has file /y
+        c 1 has file /y
+      after install p0 1: clash at /l1/x
+        a 1 has file /l0/x
+          through link /l0 -> l1 of p0 1
+        b 1 has file /l1/x
+      after install p0 1, install p1 1: clash at /l2/x
+        a 1 has file /l0/x
+          through link /l0 -> l1 of p0 1
+        b 1 has file /l1/x
+          through link /l1 -> l2 of p1 1
+      after install p0 1, install p1 1, install p2 1: clash at /l3/x
+        a 1 has file /l0/x
+          through link /l0 -> l1 of p0 1
+        b 1 has file /l1/x
+          through link /l1 -> l2 of p1 1
+      after install p0 1, install p1 1, install p2 1, install p3 1: clash at /l4/x
+        a 1 has file /l0/x
+          through link /l0 -> l1 of p0 1
+        b 1 has file /l1/x
+          through link /l1 -> l2 of p1 1
+      undecided: too many orders of p0, p1, p2, p3, p4, p5, p6, p7
+    1 checked, 1 failed
+    """)
+}

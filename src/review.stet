@@ -9,6 +9,10 @@ import ./walk { Problem, Trial, report_order, walk }
 // Seven steps that may come in any order have this many beginnings, counting the empty one.
 const max_beginnings = 13_700
 
+// A tangle with more is undecided, and is only worth this much: its entries, times the beginnings
+// tried.
+const max_undecided_work = 50_000
+
 // A sequence of these steps reports the problem at its last one.
 pub data Sighting { steps: List<Int>, problem: Problem }
 
@@ -46,29 +50,52 @@ fn search(upgrade: Upgrade, edit best: Best) -> Coverage {
   :undecided(unsettled.map(step => "{upgrade.steps[step].name()}").sorted())
 }
 
-// Tries each beginning of the tangle's steps. Returns false if there are too many.
+// Tries each beginning of the tangle's steps. If there are too many, it tries the shortest, keeps
+// what those settle, and returns false.
 fn try_orders(upgrade: Upgrade, schedule: Schedule, tangle: Tangle, edit best: Best) -> Bool {
   own = schedule.among(tangle.steps)
-  if own.cutoff(max_beginnings) is not none { return false }
-
+  cutoff = find_cutoff(own, tangle)
   excerpt = Excerpt.of(upgrade, tangle.pieces)
-  var waiting: List<(Trial, List<Int>)> = [(excerpt.begin(), [])]
+
+  // In the whole upgrade, any beginning that isn't tried is longer than this.
+  var horizon = upgrade.steps.size
+  var found = Best {}, waiting: List<(Trial, List<Int>)> = [(excerpt.begin(), [])]
   while waiting.pop() is some((before, taken)) {
+    if taken.size == cutoff {
+      horizon = min(horizon, whole_beginning(schedule, tangle, taken).size)
+      continue
+    }
+
     for next in own.next_steps(taken) {
       var trial = copy before
-      now = taken + [next]
       var problems = trial.advance(excerpt.step(tangle.steps[next]))
       problems.retain(problem => tangle.scope.covers(problem))
       if not problems.is_empty() {
-        steps = schedule.beginning_with(now.map(at => tangle.steps[at]))
-        for problem in problems { best.offer(steps, excerpt.restore(problem, steps)) }
+        steps = whole_beginning(schedule, tangle, taken + [next])
+        for problem in problems { found.offer(steps, excerpt.restore(problem, steps)) }
       }
 
-      waiting.push((trial, now))
+      waiting.push((trial, taken + [next]))
     }
   }
 
-  true
+  for _, sighting in found.sightings {
+    if sighting.steps.size <= horizon { best.offer(sighting.steps, sighting.problem) }
+  }
+
+  cutoff is none
+}
+
+// The length of the longest beginnings to try, unless they all can be.
+fn find_cutoff(own: Schedule, tangle: Tangle) -> Int? {
+  if own.cutoff(max_beginnings) is none { return none }
+  entries = tangle.pieces.sum(piece => piece.entries.size)
+  own.cutoff(min(max_beginnings, max_undecided_work / entries))
+    else panic("it has too many for a higher limit")
+}
+
+fn whole_beginning(schedule: Schedule, tangle: Tangle, taken: [Int]) -> List<Int> {
+  schedule.beginning_with(taken.map(at => tangle.steps[at]))
 }
 
 // A search for links can end differently when it has more to choose from, so such a problem is

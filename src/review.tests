@@ -56,3 +56,13 @@ test "a link that keeps moving itself is found to loop, though its target doesn'
   found = installing(["link /b -> /", "link /b/b -> a"])
   expect found.sightings.any(sighting => sighting.problem is :link_loop(_))
 }
+
+test "an undecided tangle holds back a clash that a beginning which wasn't tried shows better" {
+  // p0 meets p1 by way of p2, which waits for nine other steps, or by way of p3 to p9.
+  var bodies: List<Text> = ["file /l3/x", "file /l10/x", "link /l3 -> l10"]
+  for at in 3..10 { bodies.push("link /l{at} -> l{at + 1}") }
+  bodies.grow_by(9, "")
+  found = installing(bodies, List.filled_by(9, at => Wait { earlier: 10 + at, later: 2 }))
+  expect found.coverage is :undecided(_)
+  expect found.sightings is [Sighting { problem: :clash(met), .. }] and met.path == "/l3"
+}
