@@ -408,6 +408,11 @@ test "an upgrade's report is what the model gives by trying every order" with sc
   expect_models_report(World.with_upgrade(u64(each(0..1000))))
 }
 
+test "so is that of a longer upgrade, which falls into many tangles" with scenarios {
+  set_time_limit(120s)
+  expect_models_report(World.with_sparse_upgrade(u64(each(0..200))))
+}
+
 test "a line that's wrong is reported wherever it is, and nothing passes" with scenarios {
   lines = World.from_seed(1, [2]).text.lines().map(line => "{line}")
   wrong =

@@ -31,19 +31,22 @@ pub fn Review.has_failed(self) -> Bool {
   @coverage is not :complete or @sightings.any(sighting => sighting.problem is not :overlap(_))
 }
 
-pub fn review(upgrade: Upgrade) -> Review {
+// A tangle with more than `limit` beginnings is undecided.
+pub fn review(upgrade: Upgrade, limit: Int = max_beginnings) -> Review {
   var best = Best {}
   for finding in walk(upgrade.sequence([])).findings { best.offer([], finding.problem) }
-  coverage = search(upgrade, edit best) catch impasse { Coverage.impossible(impasse) }
+  coverage = search(upgrade, limit, edit best) catch impasse { Coverage.impossible(impasse) }
   redo_searches(upgrade, edit best)
   Review { sightings: best.ranked(), coverage }
 }
 
-fn search(upgrade: Upgrade, edit best: Best) -> Coverage {
+fn search(upgrade: Upgrade, limit: Int, edit best: Best) -> Coverage {
   schedule = Schedule.of(upgrade)
   var unsettled = Set<Int>()
   for tangle in find_tangles(upgrade) {
-    if not try_orders(upgrade, schedule, tangle, edit best) { unsettled.extend(tangle.steps) }
+    if not try_orders(upgrade, schedule, tangle, limit, edit best) {
+      unsettled.extend(tangle.steps)
+    }
   }
 
   if unsettled.is_empty() { return :complete }
@@ -52,9 +55,15 @@ fn search(upgrade: Upgrade, edit best: Best) -> Coverage {
 
 // Tries each beginning of the tangle's steps. If there are too many, it tries the shortest, keeps
 // what those settle, and returns false.
-fn try_orders(upgrade: Upgrade, schedule: Schedule, tangle: Tangle, edit best: Best) -> Bool {
+fn try_orders(
+  upgrade: Upgrade,
+  schedule: Schedule,
+  tangle: Tangle,
+  limit: Int,
+  edit best: Best,
+) -> Bool {
   own = schedule.among(tangle.steps)
-  cutoff = find_cutoff(own, tangle)
+  cutoff = find_cutoff(own, tangle, limit)
   excerpt = Excerpt.of(upgrade, tangle.pieces)
 
   // In the whole upgrade, any beginning that isn't tried is longer than this.
@@ -67,15 +76,16 @@ fn try_orders(upgrade: Upgrade, schedule: Schedule, tangle: Tangle, edit best: B
     }
 
     for next in own.next_steps(taken) {
+      longer = (copy taken) + [next]
       var trial = copy before
       var problems = trial.advance(excerpt.step(tangle.steps[next]))
       problems.retain(problem => tangle.scope.covers(problem))
       if not problems.is_empty() {
-        steps = whole_beginning(schedule, tangle, taken + [next])
+        steps = whole_beginning(schedule, tangle, longer)
         for problem in problems { found.offer(steps, excerpt.restore(problem, steps)) }
       }
 
-      waiting.push((trial, taken + [next]))
+      waiting.push((trial, longer))
     }
   }
 
@@ -87,10 +97,10 @@ fn try_orders(upgrade: Upgrade, schedule: Schedule, tangle: Tangle, edit best: B
 }
 
 // The length of the longest beginnings to try, unless they all can be.
-fn find_cutoff(own: Schedule, tangle: Tangle) -> Int? {
-  if own.cutoff(max_beginnings) is none { return none }
+fn find_cutoff(own: Schedule, tangle: Tangle, limit: Int) -> Int? {
+  if own.cutoff(limit) is none { return none }
   entries = tangle.pieces.sum(piece => piece.entries.size)
-  own.cutoff(min(max_beginnings, max_undecided_work / entries))
+  own.cutoff(min(limit, max_undecided_work / entries))
     else panic("it has too many for a higher limit")
 }
 

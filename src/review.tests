@@ -1,5 +1,6 @@
 import ./helpers { package }
-import ./plans { Step, Wait }
+import ./plans { Source, Step, Wait }
+import ./worlds { World }
 
 // Installs p0, p1 and so on, which have these manifests.
 fn installing(bodies: [Text], take waits: List<Wait> = []) -> Review {
@@ -65,4 +66,69 @@ test "an undecided tangle holds back a clash that a beginning which wasn't tried
   found = installing(bodies, List.filled_by(9, at => Wait { earlier: 10 + at, later: 2 }))
   expect found.coverage is :undecided(_)
   expect found.sightings is [Sighting { problem: :clash(met), .. }] and met.path == "/l3"
+}
+
+fn drawn_upgrade(seed: u64) -> Upgrade {
+  world = if seed % 2 == 0 { World.with_upgrade(seed) } else { World.with_sparse_upgrade(seed) }
+  written_upgrade(world.text)
+}
+
+// Each `;` ends a line.
+fn written_upgrade(text: Str) -> Upgrade {
+  plans.load([Source { name: "test", contents: text.replace(";", "\n").into_bytes() }]).upgrades[0]
+}
+
+test "a sequence of a problem's steps reports that very problem at its last step" {
+  set_time_limit(120s)
+  expect_sequences_agree(drawn_upgrade(u64(each(1000..1300))))
+}
+
+fn expect_sequences_agree(upgrade: Upgrade) {
+  for sighting in review(upgrade).sightings {
+    expect walk(upgrade.sequence(sighting.steps)).findings.any(finding => {
+      finding.step == sighting.steps.size and finding.problem == sighting.problem
+    })
+  }
+}
+
+test "a lower limit may leave problems out, but it then fails, and changes none that it gives" {
+  set_time_limit(120s)
+  upgrade = drawn_upgrade(u64(each(2000..2200)))
+  exact = review(upgrade)
+  for limit in [1, 5, 20] {
+    found = review(upgrade, limit)
+    if found.coverage is :undecided(_) {
+      expect found.has_failed()
+      expect found.sightings == exact.sightings.filter(
+        sighting => sighting.steps.is_empty() or found.sightings.has(sighting)
+      )
+    } else {
+      expect found == exact
+    }
+  }
+}
+
+test "a small upgrade is decided even if its links are a maze" {
+  forks = List.filled_by(10, at => "link /l{at} -> l{at + 1}/x\nlink /l{at} -> l{at + 1}/y")
+  found = installing([forks.join("\n"), "file /f", "file /f"])
+  expect found.coverage is :complete and found.beginnings().has([1, 2])
+}
+
+test "a search names the link that a sequence would, though /i and /j sway it from afar" {
+  expect_sequences_agree(written_upgrade("""
+    package a 1; link /lib/u -> ../v; link /lib/u/l -> /t; file /v/l/x; file /z/x
+    package b 1; link /z -> v/l; link /lib -> usr/lib; link /lib -> lib; link /lib -> /usr/lib
+      link /i -> k; link /j -> k
+    upgrade u; install a 1; install b 1
+    """))
+}
+
+test "a clash is found where a link changes which of some others settle" {
+  upgrade = written_upgrade("""
+    package a 1; link /d -> /../.; link /b/d -> d/a; link /d/b -> ..
+    package b 1; link /b/c -> /a
+    installation i; has a 1; upgrade u from i; install b 1
+    """)
+  expect review(upgrade).sightings.any(seen => seen.problem is :clash(met) and met.path == "/d")
+  expect_sequences_agree(upgrade)
 }

@@ -87,6 +87,21 @@ pub fn World.with_upgrade(seed: u64) -> World {
   World.upgrading(edit rng, pairs)
 }
 
+// Like `with_upgrade`, but with six packages whose paths meet less often, so that a problem depends
+// on only some of the steps.
+pub fn World.with_sparse_upgrade(seed: u64) -> World {
+  var rng = random.new(seed)
+  names: List<Text> = ["p", "q", "r", "s", "t", "u"]
+  pairs = names.map(name => (sparse_package(edit rng, name, 1), sparse_package(edit rng, name, 3)))
+  World.upgrading(edit rng, pairs)
+}
+
+fn sparse_package(edit rng: Rng, name: Str, rank: Int) -> Package {
+  var package = any_package(edit rng, name, rank)
+  for edit item in package.items { item.path = "/{["a", "x", "y"][rng.below(3)]}{item.path}" }
+  package
+}
+
 fn any_rival(edit rng: Rng, rank: Int) -> Versions {
   Versions {
     ..any_versions(edit rng),
