@@ -100,6 +100,11 @@ pub fn Schedule.among(self, steps: [Int]) -> Schedule {
 
 // The steps that can come after these.
 pub fn Schedule.next_steps(self, taken: [Int]) -> List<Int> {
+  // None is left out, which would hide the orders that it begins.
+  claim every step, awaited in @awaited {
+    result.has(step) == (not taken.has(step) and every other in awaited { taken.has(other) })
+  }
+
   done = Set.of(taken)
   List.filled_by(@awaited.size, step => step).filter(step => {
     not done.has(step) and @awaited[step].all(other => done.has(other))
@@ -127,6 +132,9 @@ pub fn Schedule.cutoff(self, limit: Int) -> Int? {
 // one that the waits allow. Among equals, it's the one whose first differing step is written
 // earlier.
 pub fn Schedule.beginning_with(self, steps: [Int]) -> List<Int> {
+  // No step is given twice, or before one that it waits for.
+  claim @is_beginning(result)
+
   needed = graph.reachable(steps, step => copy @awaited[step])
   var waits =
     needed.keys().flat_map(later => @awaited[later].map(earlier => Wait { earlier, later }))
@@ -147,6 +155,31 @@ pub fn Schedule.beginning_with(self, steps: [Int]) -> List<Int> {
     }
   }
 
-  if beginning.size != needed.size { panic("the waits allow these steps in this order") }
+  if beginning.size != needed.size or not @allows(beginning) {
+    panic("the waits allow these steps in this order")
+  }
+
   beginning
+}
+
+pub spec fn Schedule.is_beginning(self, steps: [Int]) -> Bool {
+  every at, step in steps {
+    not steps[..at].has(step)
+      and @awaited.get(step) is some(awaited)
+      and every other in awaited { steps[..at].has(other) }
+  }
+}
+
+fn Schedule.allows(self, steps: [Int]) -> Bool {
+  claim if result { @is_beginning(steps) }
+
+  var done = Set<Int>()
+  for at, step in steps {
+    invariant every other: Int { done.has(other) == steps[..at].has(other) }
+
+    if done.has(step) or not @awaited[step].all(other => done.has(other)) { return false }
+    done.add(step)
+  }
+
+  true
 }
