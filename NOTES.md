@@ -16,6 +16,7 @@ None.
 10. An upgrade is `ok` only if some order is possible, and every possible order would pass as a sequence.
 11. The steps given for an upgrade's problem bring it about as a sequence, and can be continued to a possible order, if there's one.
 12. An upgrade is never sampled or guessed at. Whether it's decided depends on the input alone, and one of up to seven steps always is.
+13. Two packages' links that agree never fail a check just by being in one place, and I'm still told of them.
 
 ## Other rules
 - Installations that no sequence or upgrade uses are reported first, then the sequences and then the upgrades, each in the input's order. Within a step, problems are listed by path, with the earlier package first.
@@ -29,7 +30,9 @@ None.
 - A diverted directory's note leaves out a link that's no longer on the directory's path, and one that moves only the file and isn't in its `through` lines. The check still fails.
 - Two entries of one package stay a warning only if they'd meet in the same way alone. Two files that land in one place are a clash even if, alone, one would block the other's directory.
 - Installing a package over the one that replaces it is a clash, though dpkg would let it pass.
-- The same link in two packages is a clash, even with the same target.
+- To see whether two packages' links agree, each is followed to its end as if it had come last, through the other links that are installed at that step. One that would then loop, or is reported as a loop, agrees with none, even if the targets are spelt alike.
+- When another link makes two links agree or stop agreeing, their clash or warning ends at that step, and the other begins. An upgrade may report both for one pair.
+- Two links of one package that another package's link brings together are a clash, even if they agree.
 - A directory follows another package's link, whichever came first. It's a clash if that leads to a file. If nothing is installed where it leads, we suppose that the directory is made there.
 - A link may be taken over through another that's taken over in the same step, though a file can't be. If `old` has the links `/l -> d` and `/l/x`, and `new` replaces it with the file `/l` and the link `/d/x`, both of `old`'s links go and there's no clash.
 - A starting installation's order goes by name, where its replacements don't say. So a ring in which each package takes a file from the next may give a clash.
@@ -39,9 +42,9 @@ None.
 - Each step places the links afresh, in the order of their packages and lines. Links that can be installed one by one in that order, without looping, overwriting or moving each other, sit where they would on a disk. In another order, links whose paths go through each other may settle elsewhere, or be reported as loops.
 - A takeover comes before the clashes of its step, so a package doesn't clash over a file that it has just lost.
 - Links are taken over before files, so no file is lost through a link that goes in the same step.
-- Where links clash, the one that was installed last is followed.
+- Where links share a place, whether or not they agree, the one that was installed last is followed.
 - A sound link that sits below a looping one is still followed, unless its target goes through that one or ends at it. A leading `./` doesn't count as going through it.
-- If an installation's replacements form a ring of three or more, no order can honor them all, and one of them doesn't count. It's one between packages that have no file to fight over at the start, if there's such a pair. The order of the `has` lines never matters.
+- If an installation's replacements form a ring of three or more, no order can honor them all, and one of them doesn't count. It's one between packages that have no file or link in one place at the start, if there's such a pair, or else between two that only share links which agree. The order of the `has` lines never matters.
 - A `replaces` or `conflicts` line has no effect if it names its own package.
 - Reading stops at the first mistake, and then nothing is checked. Input with no installation, sequence or upgrade is a mistake.
 - Lines end with LF or CR LF. A CR with more text after it is a mistake, even in a comment.
