@@ -9,8 +9,13 @@ pub data Link { path: Str, target: Str }
 pub data Redirect { link: Int, destination: Place }
 
 // `redirects` is keyed by where each link sits. The links in `loops` lead nowhere, so they have no
-// redirect, and a path through one is taken as it's written.
-pub data Layout { redirects: Map<Place, Redirect> = Map(), loops: List<Int> = [] }
+// redirect, and a path through one is taken as it's written. But a link whose target meets one of
+// the `dead_ends` is a loop too.
+pub data Layout {
+  redirects: Map<Place, Redirect> = Map(),
+  loops: List<Int> = [],
+  dead_ends: Set<Place> = Set(),
+}
 
 // What it means to follow a path's names from the root. These are none, or false, where the tree
 // hasn't yet numbered a place.
@@ -243,6 +248,7 @@ fn resolve(edit tree: Tree, links: [Link], link_at: Map<Place, Int>) -> Layout {
       layout.redirects[spot] = Redirect { link, destination }
     } else {
       layout.loops.push(link)
+      layout.dead_ends.add(spot)
     }
   }
 
