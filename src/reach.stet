@@ -37,6 +37,12 @@ pub fn Reach.of(links: [Entry]) -> Reach {
 
 pub fn Reach.path(self, place: Place) -> Text { @tree.path(place) }
 
+pub fn Reach.place(edit self, path: Str) -> Place {
+  var at = @tree.root()
+  for name in path.split('/') { at = @tree.step(at, name) }
+  at
+}
+
 // A directory has no spots, since it passes its last name too.
 pub fn Reach.course(edit self, entry: Entry) -> Course {
   var trip = Trip {}
@@ -52,13 +58,54 @@ pub fn Reach.course(edit self, entry: Entry) -> Course {
 // The places of the links that may be met next, in following one that sits here.
 pub fn Reach.links_after(edit self, spot: Place) -> List<Place> {
   var met = Set<Place>()
-  for target in @targets[spot].keys() {
-    var trip = Trip {}
-    met.extend(@hop(spot, target, edit trip))
-    met.add_all(trip.passed)
+  for target in @targets[spot].keys() { met.extend(@links_named(spot, target)) }
+  met.keys()
+}
+
+// The same, for one target.
+pub fn Reach.links_named(edit self, spot: Place, target: Str) -> List<Place> {
+  var trip = Trip {}
+  spots = @hop(spot, target, edit trip)
+  (spots + trip.passed.keys()).filter(place => @targets.has(place))
+}
+
+// If this is true, two links that sit here with these targets agree unless they loop.
+pub fn Reach.go_alike(edit self, spot: Place, a: Str, b: Str) -> Bool {
+  first = @up_to_link(spot, a)
+  first == @up_to_link(spot, b)
+}
+
+// If this is false, they never agree.
+pub fn Reach.may_agree(edit self, spot: Place, a: Str, b: Str) -> Bool {
+  first = @ends(spot, a) catch Maze(_) { return true }
+  second = @ends(spot, b) catch Maze(_) { return true }
+  first.any(place => second.has(place))
+}
+
+// Follows a target to its end, or to the first place that may have a link. Returns that place, and
+// the names that are left. A link that sits at `spot` has none above it that's followed.
+fn Reach.up_to_link(edit self, spot: Place, target: Str) -> (Place, Text) {
+  names = target.split('/').filter(name => name != "" and name != ".")
+  var at = @origin(spot, target)
+  for done, name in names {
+    at = @tree.step(at, name)
+    if @targets.has(at) and not @path(spot).starts_with("{@path(at)}/") {
+      return (at, names[done + 1..].join("/"))
+    }
   }
 
-  met.keys().filter(place => @targets.has(place))
+  (at, "")
+}
+
+fn Reach.ends(edit self, spot: Place, target: Str) -> Set<Place> {
+  var trip = Trip {}
+  @enter(@origin(spot, target), target, edit trip)
+}
+
+// Where the target of a link that sits here starts.
+fn Reach.origin(self, spot: Place, target: Str) -> Place {
+  if target.starts_with("/") { return @tree.root() }
+  @tree.parent(spot) else panic("the root is never a link")
 }
 
 // `following` has the links whose targets we're partway through. To meet one again is a loop.
@@ -91,9 +138,8 @@ fn Reach.hop(edit self, spot: Place, target: Str, edit trip: Trip) -> List<Place
   trip.hops += 1
   if trip.hops > max_hops { fail Maze {} }
 
-  directory = @tree.parent(spot) else panic("the root is never a link")
   trip.following.add(spot)
-  spots = @locate(if target.starts_with("/") { @tree.root() } else { directory }, target, edit trip)
+  spots = @locate(@origin(spot, target), target, edit trip)
   trip.following.swap_remove(spot)
   spots
 }

@@ -3,7 +3,7 @@ import ./excerpt { Excerpt }
 import ./orders { Impasse, Schedule }
 import ./plans { Upgrade }
 import ./rules { Stake }
-import ./tangles { Tangle, find_tangles }
+import ./tangles { Split, Subject, Tangle, is_between_links, subject_of }
 import ./walk { Problem, Trial, report_order, walk }
 
 // Seven steps that may come in any order have this many beginnings, counting the empty one.
@@ -40,28 +40,56 @@ pub fn review(upgrade: Upgrade, limit: Int = max_beginnings) -> Review {
   Review { sightings: best.ranked(), coverage }
 }
 
-fn search(upgrade: Upgrade, limit: Int, edit best: Best) -> Coverage {
-  schedule = Schedule.of(upgrade)
-  var unsettled = Set<Int>()
-  for tangle in find_tangles(upgrade) {
-    if not try_orders(upgrade, schedule, tangle, limit, edit best) {
-      unsettled.extend(tangle.steps)
-    }
-  }
-
-  if unsettled.is_empty() { return :complete }
-  :undecided(unsettled.map(step => "{upgrade.steps[step].name()}").sorted())
+type Leftovers {
+  deferred: Set<Subject> = Set(),  // where two packages' links meet
+  first_meetings: Best = Best {},  // of such links, taken as clashes whether or not they agree
+  undecided: Set<Int> = Set(),     // the steps of the tangles that have too many orders
 }
 
-// Tries each beginning of the tangle's steps. If there are too many, it tries the shortest, keeps
-// what those settle, and returns false.
+fn Leftovers.defer(edit self, sighting: Sighting, is_settled: Bool) {
+  @deferred.add(subject_of(sighting.problem))
+  if is_settled and sighting.problem is :clash(met) {
+    @first_meetings.offer(sighting.steps, :clash(met))
+  }
+}
+
+// Its two links meet after no better steps, so no beginning that wasn't tried can improve on it.
+fn Leftovers.is_first_meeting(self, sighting: Sighting) -> Bool {
+  sighting.problem is :clash(met)
+    and @first_meetings.sightings.get(identify(:clash(met)))?.steps == sighting.steps
+}
+
+fn search(upgrade: Upgrade, limit: Int, edit best: Best) -> Coverage {
+  schedule = Schedule.of(upgrade)
+  var split = Split.of(upgrade), left = Leftovers {}
+
+  // Links that meet at the start may agree or not after a step of neither package.
+  for _, sighting in best.sightings {
+    if is_between_links(sighting.problem) { left.deferred.add(subject_of(sighting.problem)) }
+  }
+
+  for tangle in split.tangles {
+    try_orders(upgrade, schedule, tangle, limit, edit best, edit left)
+  }
+
+  for tangle in split.link_tangles(left.deferred) {
+    try_orders(upgrade, schedule, tangle, limit, edit best, edit left)
+  }
+
+  if left.undecided.is_empty() { return :complete }
+  :undecided(left.undecided.map(step => "{upgrade.steps[step].name()}").sorted())
+}
+
+// Tries each beginning of the tangle's steps. If there are too many, it tries the shortest, and
+// keeps what those settle.
 fn try_orders(
   upgrade: Upgrade,
   schedule: Schedule,
   tangle: Tangle,
   limit: Int,
   edit best: Best,
-) -> Bool {
+  edit left: Leftovers,
+) {
   own = schedule.among(tangle.steps)
   cutoff = find_cutoff(own, tangle, limit)
   excerpt = Excerpt.of(upgrade, tangle.pieces)
@@ -90,10 +118,15 @@ fn try_orders(
   }
 
   for _, sighting in found.sightings {
-    if sighting.steps.size <= horizon { best.offer(sighting.steps, sighting.problem) }
+    is_settled = sighting.steps.size <= horizon
+    if tangle.scope.defers(sighting.problem) {
+      left.defer(sighting, is_settled)
+    } else if is_settled or left.is_first_meeting(sighting) {
+      best.offer(sighting.steps, sighting.problem)
+    }
   }
 
-  cutoff is none
+  if cutoff is not none { left.undecided.extend(tangle.steps) }
 }
 
 // The length of the longest beginnings to try, unless they all can be.

@@ -162,6 +162,10 @@ pub spec fn is_fight(a: Stake, b: Stake) -> Bool {
   a.kind == :file or b.kind == :file or (a.kind == :link and b.kind == :link)
 }
 
+pub fn are_rival_links(a: Stake, b: Stake) -> Bool {
+  a.kind == :link and b.kind == :link and a.arrival != b.arrival
+}
+
 // Given the stakes that remain in one place, returns the positions of each pair that collides.
 // Thousands of packages may share a directory, so pairs of directories are never visited.
 pub fn collisions(stakes: [Stake]) -> List<(Int, Int)> {

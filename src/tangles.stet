@@ -4,6 +4,9 @@
 // that its path may follow, on the entries that may take it over, and on what those depend on in
 // turn. So a problem can be settled by trying the orders of just those steps, with just those
 // entries.
+//
+// Whether two links agree also depends on those that their targets may follow. These are only
+// brought in once the two are seen to meet, so links that never do entangle nothing more.
 import graph { Graph }
 import ./manifest { Entry, Release }
 import ./places { Place }
@@ -19,15 +22,35 @@ fn meeting(path: Str, a: Str, b: Str) -> Subject {
   if a <= b { :meeting(path, a, b) } else { :meeting(path, b, a) }
 }
 
-pub type Scope = everything | only(Set<Subject>)
-
-pub fn Scope.covers(self, problem: Problem) -> Bool {
-  :only(subjects) = self else return true
-  subjects.has(match problem {
+pub fn subject_of(problem: Problem) -> Subject {
+  match problem {
     :clash(met) | :overlap(met) =>
       meeting(met.path, met.earlier.stake.release.name, met.later.stake.release.name)
     :link_loop(link) => Subject.link(link.source().path, link.release.name)
-  })
+  }
+}
+
+// It's about links of two packages.
+pub fn is_between_links(problem: Problem) -> Bool {
+  problem is :clash(met) and rules.are_rival_links(met.earlier.stake, met.later.stake)
+}
+
+pub type Scope =
+  | everything
+  | only(Set<Subject>)      // shows when two packages' links meet, but not whether they agree
+  | links_in(Set<Subject>)  // just the problems between two packages' links
+
+pub fn Scope.covers(self, problem: Problem) -> Bool {
+  match self {
+    :everything => true
+    :only(subjects) => subjects.has(subject_of(problem))
+    :links_in(subjects) => is_between_links(problem) and subjects.has(subject_of(problem))
+  }
+}
+
+// It takes one of the `link_tangles` to settle the problem.
+pub fn Scope.defers(self, problem: Problem) -> Bool {
+  self is :only(_) and is_between_links(problem)
 }
 
 // A release is either there at the start, with this arrival, or installed by this step.
@@ -40,29 +63,65 @@ pub data Piece { release: Frozen<Release>, origin: Origin, entries: List<Int> }
 // of arrival.
 pub data Tangle { scope: Scope, steps: List<Int>, pieces: List<Piece> }
 
-// Each problem that a step can bring about is in the scope of one tangle.
-pub fn find_tangles(upgrade: Upgrade) -> List<Tangle> {
+pub type Split {
+  // Each problem that a step can bring about is in the scope of one of these, unless the step only
+  // changes whether two links agree.
+  pub readonly tangles: List<Tangle>,
+  chart: Chart?,  // none for a maze
+  positions: Map<Text, Int>,
+}
+
+pub fn Split.of(upgrade: Upgrade) -> Split {
+  Split.charted(upgrade) catch Maze(_) {
+    positions = upgrade.positions()
+    all = Tangle { scope: :everything, steps: positions.values(), pieces: members_of(upgrade) }
+    Split { tangles: [all], chart: none, positions }
+  }
+}
+
+fn Split.charted(upgrade: Upgrade) -> Split {
+  var chart = Chart.of(members_of(upgrade))
+  positions = upgrade.positions()
+  tangles = chart.gather(chart.subjects(), positions, subjects => Scope.only(subjects))
+  Split { tangles, chart, positions }
+}
+
+// The tangles that settle whether links agree, given the subjects in which some are known to meet.
+pub fn Split.link_tangles(edit self, met: Set<Subject>) -> List<Tangle> {
+  edit chart = @chart else return []
+  chart.link_tangles(met, @positions) catch Maze(_) { panic("charting followed the same paths") }
+}
+
+fn members_of(upgrade: Upgrade) -> List<Piece> {
   var members = List<Piece>()
   for at, release in start_order(upgrade.start) { members.push(whole(release, :start(at + 1))) }
   for at, step in upgrade.steps {
     if step is :install(release) { members.push(whole(release, :step(at))) }
   }
 
-  split(members, upgrade.positions()) catch Maze(_) {
-    [Tangle { scope: :everything, steps: upgrade.positions().values(), pieces: members }]
-  }
+  members
 }
 
 fn whole(release: Frozen<Release>, origin: Origin) -> Piece {
   Piece { release, origin, entries: List.filled_by(release.entries.size, at => at) }
 }
 
+fn Chart.link_tangles(edit self, met: Set<Subject>, positions: Map<Text, Int>) -> List<Tangle> {
+  found = Map.of(met.keys(), subject => (subject, @with_deciders(subject)))
+  @gather(found, positions, subjects => Scope.links_in(subjects))
+}
+
 // Subjects that depend on the same steps share a tangle.
-fn split(members: [Piece], positions: Map<Text, Int>) -> List<Tangle> {
-  var chart = Chart.of(members), groups = Map<List<Int>, (Set<Subject>, Set<Item>)>()
-  for subject, parties in chart.subjects() {
-    items = chart.with_influences(parties)
-    steps = Set.of(items.filter_map(item => positions.get(chart.name(item)))).keys().sorted()
+fn Chart.gather(
+  edit self,
+  found: Map<Subject, Set<Item>>,
+  positions: Map<Text, Int>,
+  scope_of: fn(Set<Subject>) -> Scope,
+) -> List<Tangle> {
+  var groups = Map<List<Int>, (Set<Subject>, Set<Item>)>()
+  for subject, parties in found {
+    items = @with_influences(parties)
+    steps = Set.of(items.filter_map(item => positions.get(@name(item)))).keys().sorted()
     if steps.is_empty() { continue }
 
     edit group = groups.get_or_insert(steps, (Set(), Set()))
@@ -73,12 +132,12 @@ fn split(members: [Piece], positions: Map<Text, Int>) -> List<Tangle> {
   groups.map((steps, (subjects, items)) => {
     in_order = items.keys().sorted_by(item => (item.member, item.entry))
     pieces = in_order.group_by(item => item.member).map((at, own) => Piece {
-      release: members[at].release,
-      origin: members[at].origin,
+      release: @members[at].release,
+      origin: @members[at].origin,
       entries: own.map(item => item.entry),
     })
 
-    Tangle { scope: :only(subjects), steps, pieces }
+    Tangle { scope: scope_of(subjects), steps, pieces }
   })
 }
 
@@ -87,12 +146,14 @@ data Item { member: Int, entry: Int }
 
 // Where every entry may be, at any point in any order.
 type Chart {
-  members: [Piece],
+  members: List<Piece>,
   reach: Reach,
   files: Map<Place, List<Item>> = Map(),
   links: Map<Place, List<Item>> = Map(),
   passers: Map<Place, List<Item>> = Map(),  // what may need a directory where there may be a file
   restless: Set<Place> = Set(),             // where links may keep moving each other
+  onward: Map<Place, List<Place>> = Map(),  // the links that may come next after those in a place
+  endless: Set<Place> = Set(),              // where links may lead into a loop
   known_influences: Map<Item, List<Item>> = Map(),
 }
 
@@ -120,6 +181,8 @@ fn Chart.of(members: [Piece]) -> Chart {
   }
 
   chart.restless = leading_to_rings(movers)
+  chart.onward = Map.of(chart.links.keys(), spot => (spot, chart.reach.links_after(spot)))
+  chart.endless = leading_to_rings(chart.onward)
   chart
 }
 
@@ -132,25 +195,45 @@ fn Chart.course(edit self, item: Item) -> reach.Course {
 }
 
 // Returns every subject, with the entries that its problems may be about.
-fn Chart.subjects(edit self) -> Map<Subject, Set<Item>> {
+fn Chart.subjects(self) -> Map<Subject, Set<Item>> {
   var found = Map<Subject, Set<Item>>()
   for place in Set.of(@files.keys() + @links.keys()) { @add_meetings(place, edit found) }
 
   // Whether a link loops depends on the others in its place, and on all that it may lead through.
-  onward = Map.of(@links.keys(), spot => (spot, @reach.links_after(spot)))
   var suspects = Map<Subject, List<Place>>()
-  for spot in leading_to_rings(onward).union(@restless) {
+  for spot in @endless.union(@restless) {
     for link in @links[spot] {
       suspects.get_or_insert(:link(@entry(link).path, @name(link)), []).push(spot)
     }
   }
 
-  for subject, spots in suspects {
-    ahead = graph.reachable(spots, place => copy onward[place])
-    found[subject] = Set.of(ahead.keys().flat_map(place => copy @links[place]))
+  for subject, spots in suspects { found[subject] = @links_from(spots) }
+  found
+}
+
+// The links that may be in these places, and all that they may lead through.
+fn Chart.links_from(self, spots: [Place]) -> Set<Item> {
+  ahead = graph.reachable(spots, place => copy @onward[place])
+  Set.of(ahead.keys().flat_map(place => copy @links[place]))
+}
+
+// The links that a meeting's two packages may have there, and those that may decide whether they
+// agree. That takes none if they always agree, or never do.
+fn Chart.with_deciders(edit self, subject: Subject) -> Set<Item> {
+  :meeting(path, first, second) = subject else panic("two packages' links meet in it")
+  spot = @reach.place(path)
+  ours = @links[spot].filter(link => @name(link) == first)
+  theirs = @links[spot].filter(link => @name(link) == second)
+  var doubtful = Set<Text>()
+  for a in ours.map(link => copy @entry(link).target) {
+    for b in theirs.map(link => copy @entry(link).target) {
+      if not @endless.has(spot) and @reach.go_alike(spot, a, b) { continue }
+      if @reach.may_agree(spot, a, b) { doubtful.extend([a, b]) }
+    }
   }
 
-  found
+  next = doubtful.keys().flat_map(target => @reach.links_named(spot, target))
+  Set.of(ours + theirs).union(@links_from(next))
 }
 
 // A meeting has all that its two packages may have in the place, since any of that can decide which

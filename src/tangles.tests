@@ -2,13 +2,15 @@ import ./helpers { package }
 import ./plans { Step }
 
 // Of an upgrade that installs p0, p1 and so on, which have these manifests.
-fn tangles_of(bodies: [Text]) -> List<Tangle> {
+fn split_of(bodies: [Text]) -> Split {
   steps = List.filled_by(
     bodies.size,
     at => Step.install(package("p{at} 1", bodies[at].replace(";", "\n"))),
   )
-  find_tangles(Upgrade { title: "test", start: [], steps, waits: [] })
+  Split.of(Upgrade { title: "test", start: [], steps, waits: [] })
 }
+
+fn tangles_of(bodies: [Text]) -> List<Tangle> { split_of(bodies).tangles }
 
 fn steps_of(bodies: [Text]) -> List<List<Int>> {
   tangles_of(bodies).map(tangle => tangle.steps).sorted()
@@ -52,4 +54,26 @@ test "a maze leaves the upgrade in one piece" {
   forks = List.filled_by(10, at => "link /l{at} -> l{at + 1}/x; link /l{at} -> l{at + 1}/y")
   expect tangles_of([forks.join(";"), "file /f"])
     is [Tangle { scope: :everything, steps: [0, 1], .. }]
+}
+
+// The steps that settle whether the links of p0 and p1 at /d/l agree, given their targets.
+fn deciding_steps(first: Str, second: Str, others: [Text]) -> List<List<Int>> {
+  pair: List<Text> = ["link /d/l -> {first}", "link /d/l -> {second}"]
+  var split = split_of(pair + others)
+  split.link_tangles(Set.of([meeting("/d/l", "p0", "p1")])).map(tangle => tangle.steps)
+}
+
+test "links that may agree are tried with those that they lead through, once they've met" {
+  others: List<Text> = ["link /a -> b", "link /b -> c", "link /d/l -> /z", "link /z -> c"]
+  expect deciding_steps("/a", "/c", others) == [[0, 1, 2, 3]]
+  expect steps_of(["link /l -> a", "link /l -> b", "link /a -> b"]) == [[0, 1]]
+}
+
+test "links that always agree, or never do, are tried with just those that may move them" {
+  others: List<Text> = ["link /d/a -> b", "link /d -> e"]
+  expect deciding_steps("a", each("a", "./a", "/d/a", "../d/a/", "other"), others) == [[0, 1, 3]]
+}
+
+test "links that are spelt alike are still tried with a loop that they may lead into" {
+  expect deciding_steps("/a", "/a", ["link /a -> b", "link /b -> a"]) == [[0, 1, 2, 3]]
 }
