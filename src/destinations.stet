@@ -37,7 +37,7 @@ pub fn find_destinations(
   }
 
   onward = links_onward(edit tree, layout, installed, trails.flat_map(trail => copy trail.met))
-  rings = label_rings(onward, trails)
+  rings = label_rings(copy onward, trails)
   for trail in trails {
     if not comes_back(trail, onward, rings) { found.by_link[key(trail.link)] = trail.end }
   }

@@ -47,6 +47,7 @@ pub fn Excerpt.restore(self, problem: Problem, steps: [Int]) -> Problem {
   match problem {
     :clash(met) => :clash(@restore_meeting(met, steps))
     :overlap(met) => :overlap(@restore_meeting(met, steps))
+    :shared_link(met) => :shared_link(@restore_meeting(met, steps))
     :link_loop(link) => :link_loop(@restore_stake(link, steps))
   }
 }

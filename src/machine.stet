@@ -4,6 +4,7 @@
 // that go through a link that changed.
 part proofs/machine
 
+import ./destinations { Destinations, find_destinations }
 import ./diversions { Diversions, find_diversions, links_that_send }
 import ./links { Layout, Link, lay_out, spot_is_kept }
 import ./manifest { Release }
@@ -355,6 +356,24 @@ pub fn Machine.links_behind(edit self, stake: Stake) -> List<Stake> {
 // For a diverted file or link that has none behind it, because they only moved or broke one of its
 // package's own links.
 pub fn Machine.search_links(self, stake: Stake) -> List<Stake> { links_that_send(stake, @links) }
+
+// Where the links lead that collide with another package's.
+pub fn Machine.destinations(edit self) -> Destinations {
+  claim @has_owners_of(old self)
+
+  var sharing = Map<Place, List<Stake>>()
+  for place, collisions in @contested {
+    if collisions.any(found => rules.are_rival_links(found.earlier, found.later)) {
+      sharing[place] = @stakes[place].filter(stake => stake.kind == :link)
+    }
+  }
+
+  spec before = @tree
+  destinations = find_destinations(edit @tree, @layout, @links, sharing)
+  proof placements_are_kept(@packages, @unplaced, before, @layout, @tree, @layout)
+  proof layout_is_kept(@links, @layout, before, @tree)
+  destinations
+}
 
 // If a package collides with itself, and that's the doing of other packages' links, returns what
 // they send there.

@@ -221,6 +221,14 @@ fn fight(a: Need, b: Need) -> Bool {
     and (a.shape == :file or b.shape == :file or (a.shape is :link(_) and b.shape is :link(_)))
 }
 
+// Where a link would lead if it had come last.
+fn destination(links: Map<Text, Text>, need: Need) -> Text? {
+  :link(target) = need.shape else return none
+  var overwritten = copy links
+  overwritten[need.place] = target
+  real_path(overwritten, need.place, [])
+}
+
 fn Model.take_over(edit self) {
   needs = @needs(@links([]).0)
   var lost = needs.filter(
@@ -236,7 +244,7 @@ fn Model.take_over(edit self) {
 // One package's part in a problem. `through` has the links that the item's path names, in order.
 pub data Side { package: Package, item: Item, shape: Shape, through: List<(Package, Item)> }
 
-// A loop has one side, and a clash or an overlap has two, of which the earlier is first.
+// A loop has one side, and a clash or a warning has two, of which the earlier is first.
 pub data Problem { word: Text, place: Text, sides: List<Side>, diversions: List<Side> = [] }
 
 fn Model.side(self, need: Need, links: Map<Text, Text>, sound: [Need]) -> Side {
@@ -375,8 +383,13 @@ pub fn Model.problems(edit self) -> List<Problem> {
       }
 
       is_clash = a.owner != b.owner or not moved.is_empty()
+      is_shared = a.owner != b.owner
+        and sound.has(a)
+        and sound.has(b)
+        and destination(links, a) is some(end)
+        and destination(links, b) == end
       problems.push(Problem {
-        word: if is_clash { "clash" } else { "overlap" },
+        word: if is_shared { "shared" } else if is_clash { "clash" } else { "overlap" },
         place: a.place,
         sides,
         diversions,

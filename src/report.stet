@@ -52,14 +52,14 @@ pub fn report_upgrade(upgrade: Upgrade, found: Review) -> Text {
 table Noun  | one: Str       | many: Str {
   clash     | "clash"        | "clashes"
   link_loop | "looping link" | "looping links"
-  overlap   | "warning"      | "warnings"
+  warning   | "warning"      | "warnings"
 }
 
 fn noun_for(problem: Problem) -> Noun {
   match problem {
     :clash(_) => :clash
     :link_loop(_) => :link_loop
-    :overlap(_) => :overlap
+    :overlap(_) | :shared_link(_) => :warning
   }
 }
 
@@ -101,6 +101,10 @@ fn describe_problem(problem: Problem, until: Str = "") -> Text {
     :overlap(meeting) => {
       heading = "warning, a package overlaps itself at {shlex.quote(meeting.path)}"
       "{heading}{until}\n{describe_meeting(meeting)}"
+    }
+    :shared_link(meeting) => {
+      heading = "warning, two packages share a link at {shlex.quote(meeting.path)}"
+      "{heading}{until}\n{describe_party(meeting.earlier)}{describe_party(meeting.later)}"
     }
     :link_loop(link) => {
       "link loop at {shlex.quote(link.source().path)}{until}\n    {describe_stake(link)}\n"

@@ -28,7 +28,7 @@ pub fn Review.has_failed(self) -> Bool {
     == (@coverage is :impossible(_) | :undecided(_)
       or any sighting in @sightings { sighting.problem is :clash(_) | :link_loop(_) })
 
-  @coverage is not :complete or @sightings.any(sighting => sighting.problem is not :overlap(_))
+  @coverage is not :complete or @sightings.any(sighting => not sighting.problem.is_warning())
 }
 
 // A tangle with more than `limit` beginnings is undecided.
@@ -48,14 +48,14 @@ type Leftovers {
 
 fn Leftovers.defer(edit self, sighting: Sighting, is_settled: Bool) {
   @deferred.add(subject_of(sighting.problem))
-  if is_settled and sighting.problem is :clash(met) {
+  if is_settled and sighting.problem is :clash(met) | :shared_link(met) {
     @first_meetings.offer(sighting.steps, :clash(met))
   }
 }
 
 // Its two links meet after no better steps, so no beginning that wasn't tried can improve on it.
 fn Leftovers.is_first_meeting(self, sighting: Sighting) -> Bool {
-  sighting.problem is :clash(met)
+  sighting.problem is :clash(met) | :shared_link(met)
     and @first_meetings.sightings.get(identify(:clash(met)))?.steps == sighting.steps
 }
 
@@ -173,7 +173,12 @@ fn Best.ranked(self) -> List<Sighting> {
 fn rank(steps: [Int]) -> (Int, [Int]) { (steps.size, steps) }
 
 // What makes a problem the same one from order to order.
-type Identity = clash(Text, Sides) | overlap(Text, Sides) | link_loop(Side)
+type Identity =
+  | clash(Text, Sides)
+  | overlap(Text, Sides)
+  | shared_link(Text, Sides)
+  | link_loop(Side)
+
 type Sides = (Side, Side)
 type Side = (Text, Int)  // a release's label, and one of its entries
 
@@ -181,6 +186,7 @@ fn identify(problem: Problem) -> Identity {
   match problem {
     :clash(met) => :clash(met.path, sides(met.earlier.stake, met.later.stake))
     :overlap(met) => :overlap(met.path, sides(met.earlier.stake, met.later.stake))
+    :shared_link(met) => :shared_link(met.path, sides(met.earlier.stake, met.later.stake))
     :link_loop(link) => :link_loop(side(link))
   }
 }

@@ -24,7 +24,7 @@ fn meeting(path: Str, a: Str, b: Str) -> Subject {
 
 pub fn subject_of(problem: Problem) -> Subject {
   match problem {
-    :clash(met) | :overlap(met) =>
+    :clash(met) | :overlap(met) | :shared_link(met) =>
       meeting(met.path, met.earlier.stake.release.name, met.later.stake.release.name)
     :link_loop(link) => Subject.link(link.source().path, link.release.name)
   }
@@ -32,7 +32,8 @@ pub fn subject_of(problem: Problem) -> Subject {
 
 // It's about links of two packages.
 pub fn is_between_links(problem: Problem) -> Bool {
-  problem is :clash(met) and rules.are_rival_links(met.earlier.stake, met.later.stake)
+  problem is :clash(met) | :shared_link(met)
+    and rules.are_rival_links(met.earlier.stake, met.later.stake)
 }
 
 pub type Scope =

@@ -46,12 +46,12 @@ fn report(title: Str, start: [Package], moves: [Move]) -> (Text, Bool) {
 }
 
 fn summarize(title: Str, episodes: [Episode], impossible: Str) -> (Text, Bool) {
-  is_ok = impossible == "" and episodes.all(episode => episode.problem.word == "overlap")
+  is_ok = impossible == "" and episodes.all(episode => counted_as(episode.problem) == "warning")
   var verdict = List<Text>()
   if impossible != "" { verdict.push("impossible") }
   if is_ok { verdict.push("ok") }
   for (word, one, many) in nouns {
-    count = episodes.count(episode => episode.problem.word == word)
+    count = episodes.count(episode => counted_as(episode.problem) == word)
     if count > 0 {
       verdict.push("{count} {if count == 1 { one } else { many }}")
     }
@@ -156,8 +156,12 @@ fn is_same_in_any_order(a: Problem, b: Problem) -> Bool {
 const nouns: List<(Text, Text, Text)> = [
   ("clash", "clash", "clashes"),
   ("loop", "looping link", "looping links"),
-  ("overlap", "warning", "warnings"),
+  ("warning", "warning", "warnings"),
 ]
+
+fn counted_as(problem: Problem) -> Str {
+  if problem.word is "overlap" | "shared" { "warning" } else { problem.word }
+}
 
 fn is_same(a: Problem, b: Problem) -> Bool {
   a.word == b.word
@@ -177,8 +181,14 @@ fn describe_episode(episode: Episode) -> Text {
   until = if episode.until is some(step) { ", until step {step}" } else { "" }
   (heading, body) = match problem.sides {
     [earlier, later] => (
-      if problem.word == "clash" { "clash" } else { "warning, a package overlaps itself" },
-      describe_side(earlier) + describe_side(later) + note(earlier.package, later.package),
+      match problem.word {
+        "clash" => "clash"
+        "shared" => "warning, two packages share a link"
+        else => "warning, a package overlaps itself"
+      },
+      describe_side(earlier)
+        + describe_side(later)
+        + (if problem.word == "shared" { "" } else { note(earlier.package, later.package) }),
     )
     else => ("link loop", describe_side(Side { ..problem.sides[0], through: [] }))
   }

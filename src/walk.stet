@@ -2,6 +2,7 @@
 // starting installation is step 0.
 part proofs/walk
 
+import ./destinations { Destinations }
 import ./machine { Collision, Machine, arrivals_are_unique }
 import ./manifest { Kind, Release }
 import ./places { Place }
@@ -23,8 +24,11 @@ pub data Meeting {
 
 pub type Problem =
   | clash(Meeting)
-  | overlap(Meeting)  // both sides are the same package
+  | overlap(Meeting)      // both sides are the same package
+  | shared_link(Meeting)  // two packages' links, which lead to one place
   | link_loop(Stake)
+
+pub fn Problem.is_warning(self) -> Bool { self is :overlap(_) | :shared_link(_) }
 
 pub data Finding { problem: Problem, step: Int, mended_at: Int? = none }
 pub data Conflict { step: Int, declarer: Frozen<Release>, other: Frozen<Release> }
@@ -44,19 +48,24 @@ pub fn Outcome.has_failed(self) -> Bool {
     == (@conflicts.size > 0
       or any finding in @findings { finding.problem is :clash(_) | :link_loop(_) })
 
-  not @conflicts.is_empty() or @findings.any(finding => finding.problem is not :overlap(_))
+  not @conflicts.is_empty() or @findings.any(finding => not finding.problem.is_warning())
 }
 
 spec fn Finding.spans(self, step: Int) -> Bool {
   @step <= step and if @mended_at is some(end) { step < end }
 }
 
-// It names both sides, and it's a clash if they're of different packages.
+// It names both sides, and it's a clash if they're of different packages, unless both are links.
 spec fn Problem.is_about(self, collision: Collision) -> Bool {
-  self is :clash(meeting) | :overlap(meeting)
+  self is :clash(meeting) | :overlap(meeting) | :shared_link(meeting)
     and meeting.earlier.stake == collision.earlier
     and meeting.later.stake == collision.later
-    and (self is :clash(_) or collision.earlier.arrival == collision.later.arrival)
+    and (self is not :overlap(_) or collision.earlier.arrival == collision.later.arrival)
+    and (self is not :shared_link(_) or are_links_of_two(collision.earlier, collision.later))
+}
+
+spec fn are_links_of_two(earlier: Stake, later: Stake) -> Bool {
+  earlier.arrival != later.arrival and earlier.kind is :link and later.kind is :link
 }
 
 spec fn Problem.is_real(self, machine: Machine) -> Bool {
@@ -332,6 +341,7 @@ fn survey(
 
   var present = Set<Identity>(), fresh = List<(Identity, Problem)>()
   (collisions, loops) = (machine.collisions(), machine.looping_links())
+  destinations = machine.destinations()
   for at, collision in collisions {
     invariant machine.continues(old machine) and identical(machine.releases, old machine.releases)
     invariant every done in collisions[..at] {
@@ -347,13 +357,22 @@ fn survey(
       is_current(identity, problem, old machine) and problem.is_real(old machine)
     }
 
-    cause = find_cause(edit machine, collision)
+    cause = find_cause(edit machine, destinations, collision)
     identity =
       Identity.collision(collision.place, id_of(collision.earlier), id_of(collision.later), cause)
     present.add(identity)
     if not open.has(identity) {
       meeting = explain(edit machine, collision)
-      fresh.push((identity, if cause == :own_doing { :overlap(meeting) } else { :clash(meeting) }))
+      fresh.push(
+        (
+          identity,
+          match cause {
+            :own_doing => :overlap(meeting)
+            :agreeing_links => :shared_link(meeting)
+            else => :clash(meeting)
+          },
+        )
+      )
     }
   }
 
@@ -455,9 +474,10 @@ fn explain(edit machine: Machine, collision: Collision) -> Meeting {
 
 // A clash takes two packages. The second may just have a link that diverts one of the first's
 // entries to another.
-type Cause = two_packages | diverted_file_or_link | diverted_directory | own_doing
+type Cause = two_packages | agreeing_links | diverted_file_or_link | diverted_directory | own_doing
 
-fn find_cause(edit machine: Machine, collision: Collision) -> Cause {
+fn find_cause(edit machine: Machine, destinations: Destinations, collision: Collision) -> Cause {
+  if is_shared_link(destinations, collision) { return :agreeing_links }
   if collision.earlier.arrival != collision.later.arrival { return :two_packages }
   match machine.diverted(collision).first()?.kind {
     none => :own_doing
@@ -466,10 +486,15 @@ fn find_cause(edit machine: Machine, collision: Collision) -> Cause {
   }
 }
 
+fn is_shared_link(destinations: Destinations, collision: Collision) -> Bool {
+  rules.are_rival_links(collision.earlier, collision.later)
+    and destinations.agree(collision.earlier, collision.later)
+}
+
 // Within a step, problems are listed by path.
 pub fn report_order(problem: Problem) -> (Str, (Int, Int, Int), (Int, Int, Int)) {
   match problem {
-    :clash(meeting) | :overlap(meeting) => {
+    :clash(meeting) | :overlap(meeting) | :shared_link(meeting) => {
       (meeting.path, meeting.earlier.stake.seniority(), meeting.later.stake.seniority())
     }
     :link_loop(link) => (link.source().path, link.seniority(), link.seniority())

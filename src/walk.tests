@@ -267,6 +267,7 @@ fn Outcome.problems_after(self, step: Int) -> List<Text> {
   problems = open.map(finding => match finding.problem {
     :clash(meeting) => "clash {meeting.summary()}"
     :overlap(meeting) => "overlap {meeting.summary()}"
+    :shared_link(meeting) => "shared {meeting.summary()}"
     :link_loop(link) => "loop {link.source().path} {in_model_words(link)}"
   })
 

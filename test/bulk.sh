@@ -32,6 +32,9 @@ check 0 "sequence s: ok"
 two_packages 300000 "file /icons/N" "replaces p0"
 check 0 "sequence s: ok"
 two_packages 150000 "link /icons/N -> base" "replaces nothing"
+check 0 "sequence s: ok, 150,000 warnings"
+awk '/^package p1/ { is_second = 1 } is_second { sub(/base$/, "other") } 1' input > differing
+mv differing input
 check 1 "sequence s: 150,000 clashes"
 two_packages 150000 "file /icons/N" "replaces nothing"
 check 1 "sequence s: 150,000 clashes"

@@ -6,15 +6,17 @@ spec fn identifies(identity: Identity, earlier: Stake, later: Stake) -> Bool {
     and first == id_of(earlier)
     and second == id_of(later)
     and (cause != :own_doing or earlier.arrival == later.arrival)
+    and (cause != :agreeing_links or are_links_of_two(earlier, later))
 }
 
 // The problem has this identity, and is about what the machine owns.
 spec fn is_current(identity: Identity, problem: Problem, machine: Machine) -> Bool {
   match problem {
-    :clash(meeting) | :overlap(meeting) => {
+    :clash(meeting) | :overlap(meeting) | :shared_link(meeting) => {
       identifies(identity, meeting.earlier.stake, meeting.later.stake)
         and identity is :collision(_, _, _, cause)
         and (cause == :own_doing) == (problem is :overlap(_))
+        and (cause == :agreeing_links) == (problem is :shared_link(_))
         and machine.owns(meeting.earlier.stake)
         and machine.owns(meeting.later.stake)
     }
