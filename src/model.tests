@@ -48,14 +48,19 @@ pub fn names(declared: [Versions], other: Package) -> Bool {
 pub fn Model.starting_with(packages: [Package]) -> Model {
   provisional = Model.in_order(packages, []).installed
   var bare = Model { installed: provisional.map(package => Package { ..package, replaced: [] }) }
-  fights = bare.problems().map(problem => problem.sides.map(side => side.package.name))
+  problems = bare.problems()
   var waived = List<(Text, Text)>()
-  for taker in provisional {
-    for loser in replaced_by(taker, packages, []) {
-      are_rivals = fights.any(sides => sides.has(taker.name) and sides.has(loser.name))
-      var reached = Model {}, seen = Set<Text>()
-      reached.add_after_replaced(loser, packages, waived, edit seen)
-      if seen.has(taker.name) and not are_rivals { waived.push((taker.name, loser.name)) }
+  for may_warn in [false, true] {
+    fights = problems
+      .filter(problem => not (may_warn and problem.word == "shared"))
+      .map(problem => problem.sides.map(side => side.package.name))
+    for taker in provisional {
+      for loser in replaced_by(taker, packages, []) {
+        are_rivals = fights.any(sides => sides.has(taker.name) and sides.has(loser.name))
+        var reached = Model {}, seen = Set<Text>()
+        reached.add_after_replaced(loser, packages, waived, edit seen)
+        if seen.has(taker.name) and not are_rivals { waived.push((taker.name, loser.name)) }
+      }
     }
   }
 

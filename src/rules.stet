@@ -202,14 +202,18 @@ pub fn collisions(stakes: [Stake]) -> List<(Int, Int)> {
   pairs
 }
 
-// The names of the packages that would fight over a place if neither took it over, both ways round.
-pub type Rivals = Set<(Text, Text)>
+// The names of the packages that would collide if neither took anything over, both ways round.
+pub data Rivals {
+  all: Set<(Text, Text)> = Set(),
+  clashing: Set<(Text, Text)> = Set(),  // not just by links that agree
+}
 
 // An installation doesn't say how it came about, so we suppose that each package arrived after
 // those that it replaces. Two that replace each other can come in either order.
 //
 // No order can honor a longer ring, so that's broken between packages that aren't rivals, if it has
-// any. `find_rivals` is only called then, with the packages in a provisional order.
+// any, or else between two that wouldn't clash. `find_rivals` is only called then, with the
+// packages in a provisional order.
 pub fn arrival_order(
   start: [Frozen<Release>],
   find_rivals: fn([Frozen<Release>]) -> Rivals,
@@ -235,13 +239,17 @@ pub fn arrival_order(
 
   rivals = find_rivals(provisional)
   var waived = Set<(Int, Int)>()
-  for taker in order {
-    for loser in follows.successors(taker) {
-      if rings.labels[taker] != rings.labels[loser] { continue }
-      if rivals.has((releases[taker].name, releases[loser].name)) { continue }
-      is_in_ring = follows.reached_along([loser], (from, to) => not waived.has((from, to)))[taker]
-      if is_in_ring { waived.add((taker, loser)) }
+  for protected in [rivals.all, rivals.clashing] {
+    for taker in order {
+      for loser in follows.successors(taker) {
+        if rings.labels[taker] != rings.labels[loser] or waived.has((taker, loser)) { continue }
+        if protected.has((releases[taker].name, releases[loser].name)) { continue }
+        is_in_ring = follows.reached_along([loser], (from, to) => not waived.has((from, to)))[taker]
+        if is_in_ring { waived.add((taker, loser)) }
+      }
     }
+
+    if rivals.clashing == rivals.all { break }
   }
 
   honored = follows.filter_edges((taker, edge) => not waived.has((taker, edge.target)))

@@ -39,7 +39,9 @@ test "a conflict needs another package, in range" {
   expect conflicts(Map.of(releases, release => (release.name, release))) == [("a", "b")]
 }
 
-fn ordered(start: [Frozen<Release>]) -> List<Frozen<Release>> { arrival_order(start, _ => Set()) }
+fn ordered(start: [Frozen<Release>]) -> List<Frozen<Release>> {
+  arrival_order(start, _ => Rivals {})
+}
 
 test "an installation's packages arrive after those that they replace" {
   start = [

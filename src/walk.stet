@@ -203,17 +203,20 @@ pub fn start_order(start: [Frozen<Release>]) -> List<Frozen<Release>> {
 
 // Installs the packages on a spare machine, without their replacements, to see which collide.
 fn find_rivals(releases: [Frozen<Release>]) -> Rivals {
-  var machine = Machine.new(), rivals: Rivals = Set()
+  var machine = Machine.new(), rivals = Rivals {}
   for release in releases {
     bare = Release { name: release.name, version: release.version, entries: copy release.entries }
     machine.install(Frozen.of(bare))
   }
 
   machine.settle()
-  for collision in machine.collisions() {
+  collisions = machine.collisions()
+  destinations = machine.destinations()
+  for collision in collisions {
     (a, b) = (collision.earlier.release.name, collision.later.release.name)
-    rivals.add((a, b))
-    rivals.add((b, a))
+    both_ways: List<(Text, Text)> = [(a, b), (b, a)]
+    rivals.all.extend(both_ways)
+    if not is_shared_link(destinations, collision) { rivals.clashing.extend(both_ways) }
   }
 
   rivals

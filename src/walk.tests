@@ -46,6 +46,15 @@ test "a ring of replacements at the start doesn't undo the only one that takes a
   expect walked(start, []).findings.is_empty()
 }
 
+test "a ring at the start is broken at a shared link before a file, and at nothing before either" {
+  (a, b, c) = each(("a", "b", "c"), ("b", "c", "a"), ("c", "a", "b"))
+  first = package("{a} 1", "replaces {b}\nlink /l -> d\nfile /y")
+  second = package("{b} 1", "replaces {c}\nlink /l -> d\nfile /x")
+  tight = walked([first, second, package("{c} 1", "replaces {a}\nfile /x\nfile /y")], [])
+  expect tight.findings is [only] and only.problem is :shared_link(_)
+  expect walked([first, second, package("{c} 1", "replaces {a}\nfile /x")], []).findings.is_empty()
+}
+
 // Whether the packages can be installed so that each taker comes after its loser.
 fn can_be_ordered(takeovers: [(Int, Int)]) -> Bool {
   if takeovers.is_empty() { return true }
