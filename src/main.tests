@@ -787,3 +787,33 @@ test "an upgrade warns of links that agree, and fails for those that don't" with
     2 checked, 1 failed
     """)
 }
+
+test "a third package's link can make two links agree, though neither has a step" with scenarios {
+  input = """
+    package a 1; link /lib64 -> lib; package b 1; link /lib64 -> usr/lib
+    package merge 1; link /lib -> usr/lib; installation i; has a 1; has b 1; has merge 1
+    sequence s from i; remove merge; upgrade u from i; remove merge
+    """
+  expect_report(input, 1, """
+    sequence s from i: 1 clash, 1 warning
+      step 0 (start): warning, two packages share a link at /lib64, until step 1
+        a 1 has link /lib64 -> lib
+        b 1 has link /lib64 -> usr/lib
+      step 1 (remove merge): clash at /lib64
+        a 1 has link /lib64 -> lib
+        b 1 has link /lib64 -> usr/lib
+    upgrade u from i: 1 clash, 1 warning
+      at the start: warning, two packages share a link at /lib64
+        a 1 has link /lib64 -> lib
+        b 1 has link /lib64 -> usr/lib
+      after remove merge: clash at /lib64
+        a 1 has link /lib64 -> lib
+        b 1 has link /lib64 -> usr/lib
+    2 checked, 2 failed
+    """)
+}
+
+test "where many links share a place, the report is still the model's" with scenarios {
+  set_time_limit(120s)
+  expect_models_report(World.with_shared_links(u64(each(0..500))))
+}

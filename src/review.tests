@@ -132,3 +132,19 @@ test "a clash is found where a link changes which of some others settle" {
   expect review(upgrade).sightings.any(seen => seen.problem is :clash(met) and met.path == "/d")
   expect_sequences_agree(upgrade)
 }
+
+fn chain_of_links(size: Int) -> List<Text> {
+  List.filled_by(size, at => "link /l{at} -> l{at + 1}")
+}
+
+test "a link that moves between packages isn't entangled with those that it leads through" {
+  pair: List<Text> = ["link /x -> l0", "link /x -> l1\nreplaces p0"]
+  found = installing(pair + chain_of_links(10), [Wait { earlier: 0, later: 1 }])
+  expect found.sightings.is_empty() and not found.has_failed()
+}
+
+test "ten packages that ship one link pass, however many others it leads through" {
+  sharers = List.filled_by(10, at => "link /x -> {["l0", "./l0", "/l0"][at % 3]}")
+  found = installing(sharers + chain_of_links(10))
+  expect found.sightings.size == 45 and not found.has_failed()
+}

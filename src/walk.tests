@@ -126,6 +126,12 @@ test "a link that only moves a package's overlap doesn't make it a clash" {
   expect walked([a, b], []).findings is [only] and only.problem is :overlap(_)
 }
 
+test "a package's own two links clash if another's link joins them, even though they agree" {
+  a = package("a 1", "link /bin/vi -> vim\nlink /usr/bin/vi -> vim")
+  outcome = walked([a, package("b 1", "link /bin -> usr/bin")], [])
+  expect outcome.findings is [only] and only.problem is :clash(_)
+}
+
 fn any_path(edit rng: Rng) -> Text {
   List.filled_by(rng.between(1, 2), _ => "/{["a", "b", "c", "d"][rng.below(4)]}").join("")
 }

@@ -102,6 +102,40 @@ fn sparse_package(edit rng: Rng, name: Str, rank: Int) -> Package {
   package
 }
 
+// It has five packages whose links often share a place, and often lead through each other. A
+// sequence takes the upgrade's steps as they're written.
+pub fn World.with_shared_links(seed: u64) -> World {
+  var rng = random.new(seed)
+  names: List<Text> = ["p", "q", "r", "s", "t"]
+  pairs =
+    names.map(name => (linking_package(edit rng, name, 1), linking_package(edit rng, name, 3)))
+  var world = World.upgrading(edit rng, pairs)
+  moves = world.upgrade?.moves else panic("it has an upgrade")
+  world.text += "sequence s0 from i\n"
+  for move in moves {
+    world.text += if move.package is some(package) {
+      "install {package.label()}\n"
+    } else {
+      "remove {move.name}\n"
+    }
+  }
+
+  world.sequences.push(moves)
+  world
+}
+
+fn linking_package(edit rng: Rng, name: Str, rank: Int) -> Package {
+  paths = ["/l", "/l", "/a/l", "/d/l", "/a", "/b"]
+  targets = ["a", "./a", "/b", "b", "d", "/d", "../d", "/d/d", "a/..", "b/l", "."]
+  items = List.filled_by(rng.between(1, 2), line => Item {
+    path: paths[rng.below(paths.size)],
+    shape: if rng.chance(0.1) { :file } else { :link(targets[rng.below(targets.size)]) },
+    line,
+  })
+
+  Package { ..any_package(edit rng, name, rank), items }
+}
+
 fn any_rival(edit rng: Rng, rank: Int) -> Versions {
   Versions {
     ..any_versions(edit rng),

@@ -39,6 +39,16 @@ check 1 "sequence s: 150,000 clashes"
 two_packages 150000 "file /icons/N" "replaces nothing"
 check 1 "sequence s: 150,000 clashes"
 
+case="shared links that lead through each other"
+awk 'BEGIN {
+  for (p = 1; p <= 2; p++) {
+    print "package p" p, 1
+    for (n = 0; n < 100000; n++) print "link /l" n " -> l" (n + p > 100000 ? 100000 : n + p)
+  }
+  print "sequence s\ninstall p1 1\ninstall p2 1"
+}' > input
+check 0 "sequence s: ok, 100,000 warnings"
+
 case="directories that a link sends to their package's own files"
 awk 'BEGIN {
   print "package a 1"
