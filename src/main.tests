@@ -817,3 +817,49 @@ test "where many links share a place, the report is still the model's" with scen
   set_time_limit(120s)
   expect_models_report(World.with_shared_links(u64(each(0..500))))
 }
+
+test "a directory doesn't take over a file that only a link's target leads it to" with scenarios {
+  input = """
+    package a 1; link /vi -> vim; file /vim
+    package b 1; dir /vi; replaces a
+    package c 1; file /vim
+    sequence s; install a 1; install b 1; remove b; install c 1
+    """
+  expect_report(input, 1, """
+    sequence s: 2 clashes
+      step 2 (install b 1): clash at /vim, until step 3
+        a 1 has file /vim
+        b 1 has dir /vi
+          through link /vi -> vim of a 1
+        note: b 1 replaces a 1, but a link sends its directory there
+      step 4 (install c 1): clash at /vim
+        a 1 has file /vim
+        c 1 has file /vim
+    1 checked, 1 failed
+    """)
+}
+
+test "a directory takes over a file that any of its package's paths names" with scenarios {
+  input = """
+    package base 1; link /lib -> usr/lib; link /plugins -> /usr/lib/app/plugins
+    package a 1; file /usr/lib/app; package a 2
+    package named 1; file /lib/app/x; replaces a < 2
+    package sent 1; file /plugins/x; replaces a < 2
+    package both 1; file /plugins/x; dir /usr/lib/app; replaces a < 2
+    installation old; has a 1; has base 1
+    sequence named from old; install named 1
+    sequence both from old; install both 1
+    upgrade sent from old; install a 2; install sent 1
+    """
+  expect_report(input, 1, """
+    sequence named from old: ok
+    sequence both from old: ok
+    upgrade sent from old: 1 clash
+      after install sent 1: clash at /usr/lib/app
+        a 1 has file /usr/lib/app
+        sent 1 needs a directory there for file /plugins/x
+          through link /plugins -> /usr/lib/app/plugins of base 1
+        note: sent 1 replaces a 1, but a link sends its directory there
+    3 checked, 1 failed
+    """)
+}
