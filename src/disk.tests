@@ -46,6 +46,11 @@ pub fn Disk.needs(self, directory: Str, place: Str) -> Bool {
     or @needs(parent(directory), place)
 }
 
+// Whether this path, or one that it's written under, would be put at a real path.
+pub fn Disk.names(self, path: Str, place: Str) -> Bool {
+  path != "" and (@spot(path) == place or @names(parent(path), place))
+}
+
 pub data Written { path: Text, target: Text }
 
 // Installs the links one by one. Returns none unless each can still be found by its own path

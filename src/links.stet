@@ -34,6 +34,13 @@ pub spec fn Layout.passes(self, tree: Tree, names: [List<u8>], place: Place) -> 
   place == at or place == @onward(at) or @passes(tree, names[..names.size - 1], place)
 }
 
+// A path names the place where each of its names lands, but not where a link there leads.
+pub spec fn Layout.names(self, tree: Tree, names: [List<u8>], place: Place) -> Bool {
+  last = names.last() else return false
+  from = @leads(tree, names[..names.size - 1]) else return false
+  tree.next(from, last) == place or @names(tree, names[..names.size - 1], place)
+}
+
 pub spec fn names_above(path: Str) -> List<List<u8>> { path.cut_last('/').0.parts('/') }
 
 // A link at the last name isn't followed, since that's what would be overwritten.

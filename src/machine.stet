@@ -128,6 +128,12 @@ pub spec fn Machine.passes(self, stake: Stake, place: Place) -> Bool {
   @owns(stake) and @layout.passes(@tree, directory_names(stake.source()), place)
 }
 
+// Its own path names this place: it lands there, or one of the names on the way does.
+spec fn Machine.names(self, stake: Stake, place: Place) -> Bool {
+  @lands(stake, place)
+    or (@owns(stake) and @layout.names(@tree, directory_names(stake.source()), place))
+}
+
 pub fn Machine.new() -> Machine { Machine { tree: Tree.new() } }
 
 // Any other version of the package is removed.
@@ -640,8 +646,19 @@ spec fn Machine.may_lose(self, stake: Stake) -> Bool {
     and any taker: Stake { @owns(taker) and may_displace(taker, stake) }
 }
 
+// One of the taker's own paths names the very place where the entry is.
+spec fn Machine.is_named_by_taker(self, stake: Stake) -> Bool {
+  any place: Place {
+    @lands(stake, place)
+      and any taker: Stake { may_displace(taker, stake) and @names(taker, place) }
+  }
+}
+
 fn Machine.give_up_all(edit self, losers: [Stake]) {
   proved require not losers.is_empty() and every loser in losers { @may_lose(loser) }
+
+  // The harm: nothing is lost to a package that only a link's target sent its way.
+  proved require every loser in losers { @is_named_by_taker(loser) }
   claim @has_only_yielded_since(old self) and room_to_lose(@packages) < room_to_lose(old @packages)
 
   for at, stake in losers {

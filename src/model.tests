@@ -153,6 +153,14 @@ fn land(links: Map<Text, Text>, item: Item) -> (Text, List<Text>) {
   (at, needed)
 }
 
+// Whether the item's own path names the place: it, or a directory that it's written under, would be
+// put there.
+fn is_named_by(links: Map<Text, Text>, item: Item, place: Str) -> Bool {
+  item.path != ""
+    and (land(links, Item { ..item, shape: :file }).0 == place
+      or is_named_by(links, Item { ..item, path: parent(item.path) }, place))
+}
+
 // `owner` is a position in `installed`, and `item` is one among that package's items.
 data Need { place: Text, owner: Int, item: Int, shape: Shape }
 
@@ -235,10 +243,14 @@ fn destination(links: Map<Text, Text>, need: Need) -> Text? {
 }
 
 fn Model.take_over(edit self) {
-  needs = @needs(@links([]).0)
+  links = @links([]).0
+  needs = @needs(links)
   var lost = needs.filter(
     a => a.shape != :directory and needs.any(b => {
-      fight(a, b) and b.owner > a.owner and names(@installed[b.owner].replaced, @installed[a.owner])
+      fight(a, b)
+        and b.owner > a.owner
+        and names(@installed[b.owner].replaced, @installed[a.owner])
+        and @installed[b.owner].items.any(item => is_named_by(links, item, a.place))
     })
   )
   if lost.any(need => need.shape != :file) { lost.retain(need => need.shape != :file) }

@@ -1,5 +1,5 @@
 // What the command should print for a made-up world, and its exit code, worked out from the model.
-import ./model { Model, Move, Package, Problem, Side, names }
+import ./model { Model, Move, Package, Problem, Shape, Side, names }
 import ./worlds { Upgrade, World }
 
 pub fn expected(world: World) -> (Text, Int) {
@@ -188,7 +188,11 @@ fn describe_episode(episode: Episode) -> Text {
       },
       describe_side(earlier)
         + describe_side(later)
-        + (if problem.word == "shared" { "" } else { note(earlier.package, later.package) }),
+        + (if problem.word == "shared" {
+          ""
+        } else {
+          note(earlier.package, later.package, later.shape)
+        }),
     )
     else => ("link loop", describe_side(Side { ..problem.sides[0], through: [] }))
   }
@@ -214,10 +218,12 @@ fn describe_links(side: Side) -> Text {
   text
 }
 
-fn note(earlier: Package, later: Package) -> Text {
+fn note(earlier: Package, later: Package, later_shape: Shape) -> Text {
   ranges = later.replaced.filter(range => range.name == earlier.name).map(range => range.written())
   reason = if earlier.name == later.name {
     return ""
+  } else if names(later.replaced, earlier) and later_shape == :directory {
+    "{later.label()} replaces {earlier.label()}, but a link sends its directory there"
   } else if names(later.replaced, earlier) {
     "{later.label()} replaces {earlier.label()}, but a directory can't be taken over"
   } else if not ranges.is_empty() {

@@ -189,6 +189,33 @@ test "a file blocks its own package's directory as a clash just when that's anot
   }
 }
 
+test "a package loses a file just when one of the taker's own paths names it on a disk" {
+  set_time_limit(120s)
+  var rng = random.new(u64(each(0..100)))
+  for _ in 0..200 {
+    links = any_links(edit rng) + any_links(edit rng)
+    disk = installed(links) else continue
+    file = any_path(edit rng)
+    spot = disk.spot(file) else panic("nothing loops")
+    paths = List.filled_by(rng.between(1, 3), _ => any_path(edit rng))
+    lines = paths.map(path => if rng.chance(0.5) { "dir {path}" } else { "file {path}/x" })
+    base = package("base 1", link_lines(links).join("\n"))
+    holder = package("holder 1", "file {file}")
+    taker = package("taker 1", "replaces holder\n{lines.join("\n")}")
+
+    // If the holder still has its file, it clashes with the next package to ship that.
+    next = package("next 1", "file {file}")
+    steps: List<Step> = [:install(taker), :remove("taker"), :install(next)]
+    is_kept = walked([base, holder], steps).findings.any(finding => {
+      finding.problem is :clash(met)
+        and (met.earlier.stake.release, met.later.stake.release) == (holder, next)
+        and met.path == spot
+    })
+
+    expect is_kept == not paths.any(path => disk.names(path, spot))
+  }
+}
+
 // Each finding's verdict, its two paths, and the path that its note names.
 fn Outcome.verdicts(self) -> List<(Text, Text, Text, Text?)> {
   @findings.map(finding => {
