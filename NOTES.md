@@ -17,6 +17,7 @@ None.
 11. The steps given for an upgrade's problem bring it about as a sequence, and can be continued to a possible order, if there's one.
 12. An upgrade is never sampled or guessed at. Whether it's decided depends on the input alone, and one of up to seven steps always is.
 13. Two packages' links that agree never fail a check just by being in one place, and I'm still told of them.
+14. A package never loses a file to a directory that only a link's target sent there.
 
 ## Other rules
 - Installations that no sequence or upgrade uses are reported first, then the sequences and then the upgrades, each in the input's order. Within a step, problems are listed by path, with the earlier package first.
@@ -33,7 +34,8 @@ None.
 - To see whether two packages' links agree, each is followed to its end as if it had come last, through the other links that are installed at that step. One that would then loop, or is reported as a loop, agrees with none, even if the targets are spelt alike.
 - When another link makes two links agree or stop agreeing, their clash or warning ends at that step, and the other begins. An upgrade may report both for one pair.
 - Two links of one package that another package's link brings together are a clash, even if they agree.
-- A directory follows another package's link, whichever came first. It's a clash if that leads to a file. If nothing is installed where it leads, we suppose that the directory is made there.
+- A directory follows another package's link, whichever came first. It's a clash if that leads to a file or through one, even with `replaces`, and even if the link is the package's own. If nothing is installed where it leads, we suppose that the directory is made there.
+- A path that its package has lost no longer names a file for that package's directory to take over.
 - A link may be taken over through another that's taken over in the same step, though a file can't be. If `old` has the links `/l -> d` and `/l/x`, and `new` replaces it with the file `/l` and the link `/d/x`, both of `old`'s links go and there's no clash.
 - A starting installation's order goes by name, where its replacements don't say. So a ring in which each package takes a file from the next may give a clash.
 - A replacement may take a file at a later step, when a third package's link joins the paths, and takes it for good. If that link then goes, the loser no longer holds its old path, and another package may ship it with no clash.

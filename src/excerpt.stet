@@ -78,5 +78,5 @@ fn Excerpt.restore_stake(self, stake: Stake, steps: [Int]) -> Stake {
     }
   }
 
-  Stake { release: piece.release, arrival, entry: piece.entries[stake.entry], kind: stake.kind }
+  Stake { ..stake, release: piece.release, arrival, entry: piece.entries[stake.entry] }
 }

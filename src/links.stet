@@ -96,6 +96,31 @@ pub inline fn Layout.locate(self, edit tree: Tree, path: Str, edit route: List<P
   spot
 }
 
+// Adds the places that a directory's path names.
+pub fn Layout.add_named(self, edit tree: Tree, directory: Str, edit named: Set<Place>) {
+  claim @leads(tree, directory.parts('/')) is not none and tree.extends(old tree)
+  claim every place: Place {
+    named.has(place) == ((old named).has(place) or @names(tree, directory.parts('/'), place))
+  }
+
+  var at = tree.root()
+  spec var done: [List<u8>] = []
+  for name in directory.split('/') {
+    invariant done + _rest.remaining() == directory.parts('/')
+    invariant @leads(tree, done) == at and tree.extends(old tree)
+    invariant every place: Place {
+      named.has(place) == ((old named).has(place) or @names(tree, done, place))
+    }
+
+    spec before = tree
+    at = tree.step(at, name)
+    proof route_is_kept(self, before, self, tree, done)
+    named.add(at)
+    at = @redirects.get(at)?.destination else at
+    spec done = done + [name.bytes]
+  }
+}
+
 // The places from which the two layouts send a path different ways.
 pub fn Layout.differences(self, other: Layout) -> List<Place> {
   claim every place: Place { result.has(place) or @onward(place) == other.onward(place) }

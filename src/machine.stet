@@ -8,7 +8,10 @@ import ./destinations { Destinations, find_destinations }
 import ./diversions { Diversions, find_diversions, links_that_send }
 import ./links { Layout, Link, lay_out, spot_is_kept }
 import ./manifest { Release }
-import ./placement { directory_names, is_placement, locate_entry, place_release, placement_is_kept }
+import ./placement {
+  are_marked, directory_names, is_named_in, is_placement, marks_are_kept, locate_entry,
+  place_release, placement_is_kept,
+}
 import ./places { Place, Tree }
 import ./rules { Stake, is_fight, may_displace, must_yield }
 
@@ -100,6 +103,7 @@ pub spec fn Machine.lands(self, stake: Stake, place: Place) -> Bool {
   @owns(stake)
     and stake.kind != :directory
     and stake.kind == stake.source().kind
+    and not stake.is_sent
     and @layout.spot(@tree, stake.source().path) == place
 }
 
@@ -128,10 +132,11 @@ pub spec fn Machine.passes(self, stake: Stake, place: Place) -> Bool {
   @owns(stake) and @layout.passes(@tree, directory_names(stake.source()), place)
 }
 
-// Its own path names this place: it lands there, or one of the names on the way does.
-spec fn Machine.names(self, stake: Stake, place: Place) -> Bool {
-  @lands(stake, place)
-    or (@owns(stake) and @layout.names(@tree, directory_names(stake.source()), place))
+// One of the paths that its package still has names this place as a directory.
+pub spec fn Machine.is_named_by_owner(self, stake: Stake, place: Place) -> Bool {
+  @owns(stake)
+    and @packages.get(stake.release.name) is some(owner)
+    and is_named_in(@tree, @layout, owner.release, owner.lost, owner.release.entries.size, place)
 }
 
 pub fn Machine.new() -> Machine { Machine { tree: Tree.new() } }
@@ -200,7 +205,9 @@ pub fn Machine.settle(edit self) {
 
     // Links go first, since two paths may no longer meet once a link is gone.
     proof stakes_are_fresh(self)
+    proof marks_are_fresh(self)
     prove every loser in losers { @may_lose(loser) }
+    prove every loser in losers { @is_named_by_taker(loser) }
     if losers.any(stake => stake.kind == :link) { losers.retain(stake => stake.kind == :link) }
     @give_up_all(losers)
   }
@@ -241,6 +248,13 @@ pub fn Machine.collisions(self) -> List<Collision> {
     }
   }
 
+  // A replacement fails to excuse a directory only if none of its package's paths names the place.
+  claim every found in result {
+    if found.later.kind == :directory and found.later.is_sent {
+      not @is_named_by_owner(found.later, found.place)
+    }
+  }
+
   // Nothing else does: not two directories, nor what has been removed, taken over or moved away,
   // nor a pair that a replacement excuses.
   claim every found in result {
@@ -274,13 +288,16 @@ pub fn Machine.collisions(self) -> List<Collision> {
   }
 
   proof stakes_are_fresh(self)
+  proof marks_are_fresh(self)
   all
 }
 
 pub fn Machine.looping_links(self) -> List<Stake> {
   proved require @is_settled()
   claim every link: Stake { result.has(link) == @loops(link) }
-  claim every link in result { @owns(link) and link.source().kind == :link }
+  claim every link in result {
+    @owns(link) and link.source().kind == :link and not link.is_sent
+  }
 
   @layout.loops.map(link => @links[link])
 }
@@ -299,7 +316,10 @@ pub proof fn follows_the_installed_links(machine: Machine) {
 
   // Each installed link loops, or some link in its place is followed or loops.
   claim every link: Stake {
-    if machine.owns(link) and link.kind == :link and link.source().kind == :link {
+    if machine.owns(link)
+        and link.kind == :link
+        and link.source().kind == :link
+        and not link.is_sent {
       machine.loops(link) or any place: Place {
         machine.lands(link, place)
           and (machine.follows(place) is not none
@@ -649,8 +669,9 @@ spec fn Machine.may_lose(self, stake: Stake) -> Bool {
 // One of the taker's own paths names the very place where the entry is.
 spec fn Machine.is_named_by_taker(self, stake: Stake) -> Bool {
   any place: Place {
-    @lands(stake, place)
-      and any taker: Stake { may_displace(taker, stake) and @names(taker, place) }
+    @lands(stake, place) and any taker: Stake {
+      may_displace(taker, stake) and (@lands(taker, place) or @is_named_by_owner(taker, place))
+    }
   }
 }
 

@@ -88,6 +88,37 @@ pub spec fn is_placement(
     }
 }
 
+// One of the release's first `count` entries, less any it has lost, has a path that names the place
+// as a directory.
+pub spec fn is_named_in(
+  tree: Tree,
+  layout: Layout,
+  release: Release,
+  lost: Set<Int>,
+  count: Int,
+  place: Place,
+) -> Bool {
+  any at, entry in release.entries {
+    at < count and not lost.has(at) and layout.names(tree, directory_names(entry), place)
+  }
+}
+
+// The stakes that count as sent are just the directories that no path of the release names.
+pub spec fn are_marked(
+  stakes: [(Place, Stake)],
+  tree: Tree,
+  layout: Layout,
+  release: Release,
+  lost: Set<Int>,
+) -> Bool {
+  opaque
+  every (place, stake) in stakes {
+    stake.is_sent
+      == (stake.kind == :directory
+        and not is_named_in(tree, layout, release, lost, release.entries.size, place))
+  }
+}
+
 // A package has one stake in each directory that it needs, for the first entry that needs it.
 pub fn place_release(
   edit tree: Tree,
@@ -99,11 +130,17 @@ pub fn place_release(
   claim terminates
   claim tree.extends(old tree)
   claim is_placement(result, tree, layout, release, arrival, lost, release.entries.size)
+  claim are_marked(result, tree, layout, release, lost)
 
+  named = named_directories(edit tree, layout, release, lost)
+  spec first = tree
   var stakes = List<(Place, Stake)>(), directories = Set<Place>(), route = List<Place>()
   for at, entry in release.entries {
-    invariant tree.extends(old tree)
-      and is_placement(stakes, tree, layout, release, arrival, lost, at)
+    invariant tree.extends(first) and is_placement(stakes, tree, layout, release, arrival, lost, at)
+    invariant every (place, stake) in stakes {
+      stake.is_sent == (stake.kind == :directory and not named.has(place))
+    }
+
     invariant every place: Place { directories.has(place) == has_directory(stakes, place) }
 
     if lost.has(at) { continue }
@@ -114,7 +151,7 @@ pub fn place_release(
     spec earlier = stakes
     if entry.kind != :directory { stakes.push((place, stake)) }
     spec own = stakes
-    add_directories(edit stakes, edit directories, tree, edit route, Stake {
+    add_directories(edit stakes, edit directories, tree, named, edit route, Stake {
       ..stake,
       kind: :directory,
     })
@@ -159,7 +196,81 @@ pub fn place_release(
     prove every (spot, held) in stakes { is_justified(stakes, tree, layout, spot, held) }
   }
 
+  proof names_are_kept(named, first, tree, layout, release, lost, release.entries.size)
   stakes
+}
+
+fn named_directories(
+  edit tree: Tree,
+  layout: Layout,
+  release: Release,
+  lost: Set<Int>,
+) -> Set<Place> {
+  claim tree.extends(old tree)
+    and are_named(result, tree, layout, release, lost, release.entries.size)
+
+  var named = Set<Place>(), seen = Set<Str>()
+  for at, entry in release.entries {
+    invariant tree.extends(old tree) and are_named(named, tree, layout, release, lost, at)
+    invariant every directory in seen {
+      any index, other in release.entries {
+        index < at and not lost.has(index) and directory_names(other) == directory.parts('/')
+      }
+    }
+
+    if lost.has(at) { continue }
+    directory = if entry.kind == :directory { entry.path[..] } else { entry.path.cut_last('/').0 }
+    if seen.has(directory) { continue }
+    seen.add(directory)
+    spec before = tree
+    spec earlier = named
+    layout.add_named(edit tree, directory, edit named)
+    proof names_are_kept(earlier, before, tree, layout, release, lost, at)
+  }
+
+  named
+}
+
+// `named` has just the places that the first `count` entries name.
+spec fn are_named(
+  named: Set<Place>,
+  tree: Tree,
+  layout: Layout,
+  release: Release,
+  lost: Set<Int>,
+  count: Int,
+) -> Bool {
+  (every at, entry in release.entries {
+    at >= count or lost.has(at) or layout.leads(tree, directory_names(entry)) is not none
+  })
+    and every place: Place {
+      named.has(place) == is_named_in(tree, layout, release, lost, count, place)
+    }
+}
+
+proof fn names_are_kept(
+  named: Set<Place>,
+  before: Tree,
+  tree: Tree,
+  layout: Layout,
+  release: Release,
+  lost: Set<Int>,
+  count: Int,
+) {
+  require are_named(named, before, layout, release, lost, count), tree.extends(before)
+
+  claim are_named(named, tree, layout, release, lost, count)
+
+  prove every at, entry in release.entries {
+    if at < count and not lost.has(at) {
+      layout.leads(tree, directory_names(entry)) is not none and every place: Place {
+        layout.names(tree, directory_names(entry), place)
+          == layout.names(before, directory_names(entry), place)
+      }
+    }
+  } by {
+    route_is_kept(layout, before, layout, tree, directory_names(entry))
+  }
 }
 
 // Stakes each place on the route that isn't in `directories` yet. The directories above a link's
@@ -168,6 +279,7 @@ fn add_directories(
   edit stakes: List<(Place, Stake)>,
   edit directories: Set<Place>,
   tree: Tree,
+  named: Set<Place>,
   edit route: List<Place>,
   stake: Stake,
 ) {
@@ -186,7 +298,8 @@ fn add_directories(
   claim every item in old stakes { stakes.has(item) }
   claim every (place, held) in stakes {
     (old stakes).has((place, held))
-      or (held == stake and ((old route).has(place) or is_above_directory(stakes, tree, place)))
+      or (held == Stake { ..stake, is_sent: not named.has(place) }
+        and ((old route).has(place) or is_above_directory(stakes, tree, place)))
   }
 
   while route.pop() is some(directory) {
@@ -204,12 +317,13 @@ fn add_directories(
     invariant every item in old stakes { stakes.has(item) }
     invariant every (place, held) in stakes {
       (old stakes).has((place, held))
-        or (held == stake and ((old route).has(place) or is_above_directory(stakes, tree, place)))
+        or (held == Stake { ..stake, is_sent: not named.has(place) }
+          and ((old route).has(place) or is_above_directory(stakes, tree, place)))
     }
 
     if directories.has(directory) { continue }
     directories.add(directory)
-    stakes.push((directory, stake))
+    stakes.push((directory, Stake { ..stake, is_sent: not named.has(directory) }))
     if tree.parent(directory) is some(parent) { route.push(parent) }
   }
 }
@@ -260,6 +374,37 @@ pub proof fn placement_is_kept(
           now.passes(tree, directory_names(entry), place)
             == was.passes(before, directory_names(entry), place)
         }
+    }
+  } by {
+    route_is_kept(was, before, now, tree, directory_names(entry))
+  }
+}
+
+// Nor do the same links send it anywhere else.
+pub proof fn marks_are_kept(
+  stakes: [(Place, Stake)],
+  before: Tree,
+  was: Layout,
+  tree: Tree,
+  now: Layout,
+  release: Frozen<Release>,
+  arrival: Int,
+  lost: Set<Int>,
+) {
+  require is_placement(stakes, before, was, release, arrival, lost, release.entries.size)
+  require are_marked(stakes, before, was, release, lost), tree.extends(before)
+  require every (place, stake) in stakes {
+    stake.kind != :directory or now.onward(place) == was.onward(place)
+  }
+
+  claim are_marked(stakes, tree, now, release, lost)
+
+  prove every at, entry in release.entries {
+    if not lost.has(at) {
+      every place: Place {
+        now.names(tree, directory_names(entry), place)
+          == was.names(before, directory_names(entry), place)
+      }
     }
   } by {
     route_is_kept(was, before, now, tree, directory_names(entry))

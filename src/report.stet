@@ -159,7 +159,13 @@ fn why_not_excused(earlier: Stake, later: Stake) -> Text? {
 
   declared = newcomer.replacements.filter(relation => relation.name == holder.name)
   if rules.replaces(newcomer, holder) {
-    "{newcomer.label()} replaces {holder.label()}, but a directory can't be taken over"
+    obstacle = if later.is_sent {
+      "a link sends its directory there"
+    } else {
+      "a directory can't be taken over"
+    }
+
+    "{newcomer.label()} replaces {holder.label()}, but {obstacle}"
   } else if not declared.is_empty() {
     ranges = declared.map(relation => describe_range(relation)).join(" or ")
     "{newcomer.label()} only replaces {holder.name} {ranges}"

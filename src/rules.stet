@@ -95,7 +95,16 @@ pub fn conflicts(wanted: Map<Text, Frozen<Release>>) -> List<(Text, Text)> {
 // Why a package needs some place in the file system: `entry` is the position of one of its entries.
 // That entry either goes there, or goes below it and so needs a directory there. A package that's
 // installed later has a higher `arrival`.
-pub data Stake { release: Frozen<Release>, arrival: Int, entry: Int, kind: Kind }
+pub data Stake {
+  release: Frozen<Release>,
+  arrival: Int,
+  entry: Int,
+  kind: Kind,
+
+  // It's a directory that none of the package's paths names. A link's target leads to or through
+  // it.
+  is_sent: Bool = false,
+}
 
 pub fn Stake.source(self) -> read Entry { @release.entries[@entry] }
 
@@ -112,6 +121,7 @@ table collide(first: Kind, second: Kind) -> Bool {
 
 fn takes_over(taker: Stake, loser: Stake) -> Bool {
   taker.arrival > loser.arrival
+    and not taker.is_sent
     and collide(taker.kind, loser.kind)
     and replaces(taker.release, loser.release)
 }
@@ -123,20 +133,23 @@ pub spec fn may_displace(taker: Stake, held: Stake) -> Bool {
 }
 
 // A file is lost to a later package that names its owner's version, and a link is if that has a
-// file or a link there.
+// file or a link there. Neither is lost to a directory that a link sent there.
 pub spec fn must_yield(held: Stake, taker: Stake) -> Bool {
   may_displace(taker, held)
+    and not taker.is_sent
     and (held.kind == :file or (held.kind == :link and taker.kind != :directory))
 }
 
 // Given all the stakes in one place, returns those that are taken over. A directory never is, since
 // what's in it would have nowhere to go.
 pub fn losers(stakes: [Stake]) -> List<Stake> {
-  // A stake is lost only to a later package that names its owner's version, and a link is never
-  // lost to a directory.
+  // A stake is lost only to a later package that names its owner's version. A link is never lost to
+  // a directory, nor a file to one that a link sent there.
   claim every lost in result {
     stakes.has(lost) and any taker in stakes {
-      may_displace(taker, lost) and (lost.kind == :file or taker.kind != :directory)
+      may_displace(taker, lost)
+        and not taker.is_sent
+        and (lost.kind == :file or taker.kind != :directory)
     }
   }
 

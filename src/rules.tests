@@ -24,6 +24,13 @@ test "a link is lost to a file or a link" {
   expect losers([link, stake(taker, 2, each(Kind.file, :link))]) == [link]
 }
 
+test "a file is lost to a directory, unless a link sent that there" {
+  file = stake(package("old 1"), 1)
+  directory = stake(package("new 1", "replaces old"), 2, :directory)
+  expect losers([file, directory]) == [file]
+  expect losers([file, Stake { ..directory, is_sent: true }]).is_empty()
+}
+
 test "each colliding pair is given once" {
   kinds: List<Kind> = [:directory, :link, :file, :link, :directory]
   expect collisions(kinds.map(kind => stake(package("a 1"), 0, kind))).sorted()

@@ -58,11 +58,14 @@ spec fn Finding.spans(self, step: Int) -> Bool {
 // It names both sides, and it's a clash if they're of different packages, unless both are links.
 spec fn Problem.is_about(self, collision: Collision) -> Bool {
   self is :clash(meeting) | :overlap(meeting) | :shared_link(meeting)
-    and meeting.earlier.stake == collision.earlier
-    and meeting.later.stake == collision.later
+    and is_same(meeting.earlier.stake, collision.earlier)
+    and is_same(meeting.later.stake, collision.later)
     and (self is not :overlap(_) or collision.earlier.arrival == collision.later.arrival)
     and (self is not :shared_link(_) or are_links_of_two(collision.earlier, collision.later))
 }
+
+// A clash goes on though a link changes whether its directory is sent.
+spec fn is_same(a: Stake, b: Stake) -> Bool { a.release == b.release and id_of(a) == id_of(b) }
 
 spec fn are_links_of_two(earlier: Stake, later: Stake) -> Bool {
   earlier.arrival != later.arrival and earlier.kind is :link and later.kind is :link
@@ -339,7 +342,7 @@ fn survey(
   }
 
   claim every link: Stake {
-    if (old machine).loops(link) { (old machine).owns(link) }
+    if (old machine).loops(link) { (old machine).owns(link) and not link.is_sent }
   }
 
   var present = Set<Identity>(), fresh = List<(Identity, Problem)>()

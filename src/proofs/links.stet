@@ -12,6 +12,10 @@ pub proof fn route_is_kept(was: Layout, before: Tree, now: Layout, tree: Tree, n
     now.passes(tree, names, place) == was.passes(before, names, place)
   }
 
+  claim every place: Place {
+    now.names(tree, names, place) == was.names(before, names, place)
+  }
+
   if names.size > 0 {
     route_is_kept(was, before, now, tree, names[..names.size - 1])
   }

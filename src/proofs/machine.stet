@@ -9,10 +9,10 @@ spec fn are_placed(
 ) -> Bool {
   every name, package in packages {
     unplaced.has(name)
-      or is_placement(
+      or (is_placement(
         package.placed, tree, layout, package.release, package.arrival, package.lost,
         package.release.entries.size,
-      )
+      ) and are_marked(package.placed, tree, layout, package.release, package.lost))
   }
 }
 
@@ -44,6 +44,16 @@ proof fn placements_are_kept(
     placement_is_kept(
       package.placed, before, was, tree, now, package.release, package.arrival, package.lost,
       package.release.entries.size,
+    )
+  }
+
+  prove every name, package in packages {
+    if not unplaced.has(name) {
+      are_marked(package.placed, tree, now, package.release, package.lost)
+    }
+  } by {
+    marks_are_kept(
+      package.placed, before, was, tree, now, package.release, package.arrival, package.lost,
     )
   }
 }
@@ -120,8 +130,20 @@ proof fn stakes_are_fresh(machine: Machine) {
   }
 }
 
+// A directory counts as sent just where none of its package's paths names the place.
+proof fn marks_are_fresh(machine: Machine) {
+  require machine.unplaced.is_empty()
+
+  claim every place: Place {
+    every stake in listed(machine.stakes, place) {
+      if stake.kind == :directory { stake.is_sent == not machine.is_named_by_owner(stake, place) }
+    }
+  }
+}
+
 spec fn is_link_of(link: Stake, packages: Map<Text, Package>) -> Bool {
   link.kind == :link
+    and not link.is_sent
     and packages.get(link.release.name) is some(owner)
     and owner.release == link.release
     and owner.arrival == link.arrival

@@ -20,7 +20,8 @@ spec fn is_current(identity: Identity, problem: Problem, machine: Machine) -> Bo
         and machine.owns(meeting.earlier.stake)
         and machine.owns(meeting.later.stake)
     }
-    :link_loop(link) => identity == :link_loop(id_of(link)) and machine.owns(link)
+    :link_loop(link) =>
+      identity == :link_loop(id_of(link)) and machine.owns(link) and not link.is_sent
   }
 }
 
@@ -93,7 +94,7 @@ proof fn open_ones_report_all(
   }
 
   require every link: Stake {
-    if machine.loops(link) { machine.owns(link) }
+    if machine.loops(link) { machine.owns(link) and not link.is_sent }
   }
 
   claim reports_all(findings, step, machine)
