@@ -863,3 +863,20 @@ test "a directory takes over a file that any of its package's paths names" with 
     3 checked, 1 failed
     """)
 }
+
+test "a range that contradicts itself is a mistake, and equal bounds aren't" with scenarios {
+  (input, line) = each(
+    ("conflicts a < 2 > 3; sequence s; install a 1; install b 1", 3),
+    (
+      "conflicts a >= 1.0 <= 1.00; replaces a > 1.9 < 1.10 = 1.9a; replaces a > 1.0 <= 1.00;"
+        + "installation i; has a 1",
+      5,
+    ),
+  )
+  with_tool(() => {
+    scenarios.write_file("plan.txt", "package a 1; package b 1; {input}".replace(";", "\n"))
+    message = `no version can meet all these comparisons: for "or", write another line`
+    expect run_command("plan.txt")
+      == CommandResult { exit_code: 2, stderr: "clashcheck: plan.txt:{line}: {message}\n" }
+  })
+}
