@@ -1,5 +1,5 @@
 // What one version of a package ships, and what it declares about other packages.
-import ./version { Bound, Version }
+import ./version { Range, Version }
 
 pub type Kind = file | link | directory
 
@@ -7,7 +7,7 @@ pub type Kind = file | link | directory
 pub data Entry { kind: Kind, path: Text, target: Text = "" }
 
 // Names some versions of a package. With no bounds, it names them all.
-pub data Relation { name: Text, bounds: List<Bound> }
+pub data Relation { name: Text, bounds: Range }
 
 // One version of a package.
 pub data Release {

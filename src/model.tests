@@ -19,6 +19,11 @@ pub data Version { rank: Int, spelling: Text }
 pub data Limit { symbol: Text, version: Version }
 pub data Versions { name: Text, limits: List<Limit> }
 
+// `gap` is how far a version is above the limit's.
+pub fn Limit.admits(self, gap: Int) -> Bool {
+  @symbol.contains(if gap < 0 { "<" } else if gap == 0 { "=" } else { ">" })
+}
+
 pub fn Versions.written(self) -> Text {
   @limits.map(limit => "{limit.symbol} {limit.version.spelling}").join(" ")
 }
@@ -38,10 +43,8 @@ pub data Model { installed: List<Package> = [] }
 
 pub fn names(declared: [Versions], other: Package) -> Bool {
   declared.any(
-    range => range.name == other.name and range.limits.all(limit => {
-      gap = other.version.rank - limit.version.rank
-      limit.symbol.contains(if gap < 0 { "<" } else if gap == 0 { "=" } else { ">" })
-    })
+    range => range.name == other.name
+      and range.limits.all(limit => limit.admits(other.version.rank - limit.version.rank))
   )
 }
 

@@ -26,6 +26,22 @@ test "a range has any number of bounds" {
   expect parse_line("replaces a >= 1 < 2") == :replaces(Relation { name: "a", bounds })
 }
 
+test "a range is accepted just if some version is in it" {
+  // The limits are even, so there are versions below, between and above them.
+  limits = [(2, "2"), (2, "02"), (4, "4"), (10, "10")]
+  range = List.filled_by(each(1..=3), _ => (each("<", "<=", "=", ">=", ">"), limits[each(0..4)]))
+  is_met = List.filled_by(12, version => version).any(version => {
+    range.all(((symbol, (limit, _))) => {
+      symbol.contains(if version < limit { "<" } else if version == limit { "=" } else { ">" })
+    })
+  })
+
+  written = range.map(((symbol, (_, spelling))) => "{symbol} {spelling}").join(" ")
+  for keyword in ["conflicts", "replaces"] {
+    expect (complaint("{keyword} a {written}") == "accepted") == is_met
+  }
+}
+
 test "a sequence may name its start" {
   expect parse_line("sequence s") == :sequence("s", none)
   expect parse_line("sequence s from i") == :sequence("s", "i")

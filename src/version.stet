@@ -61,7 +61,9 @@ pub table Comparison | symbol: Str {
   above              | ">"
 }
 
-// A range is a list of bounds, all of which have to admit a version.
+// A version is in range if all the bounds admit it.
+pub type Range = List<Bound> where is_consistent(it)
+
 pub data Bound { comparison: Comparison, limit: Version }
 
 pub fn Bound.admits(self, version: Version) -> Bool {
@@ -72,4 +74,33 @@ pub fn Bound.admits(self, version: Version) -> Bool {
     :at_least => version.key >= @limit.key
     :above => version.key > @limit.key
   }
+}
+
+// An `=` is both a lower bound and an upper one.
+fn is_consistent(bounds: [Bound]) -> Bool {
+  // No lower bound is above an upper one, or level with it where either is strict.
+  claim result == every lower in bounds {
+    every upper in bounds {
+      if lower.comparison is :exactly | :at_least | :above
+          and upper.comparison is :exactly | :at_most | :below {
+        lower.limit.key < upper.limit.key
+          or (lower.limit.key == upper.limit.key
+            and lower.comparison != :above
+            and upper.comparison != :below)
+      }
+    }
+  }
+
+  // The harm: a range that some version meets is never refused.
+  claim every version: Version {
+    if (every bound in bounds { bound.admits(version) }) { result }
+  }
+
+  lowers = bounds.filter(bound => bound.comparison is not :below | :at_most)
+  floor = lowers.max_by(bound => (bound.limit.key[..], bound.comparison == :above)) else return true
+  bounds.all(bound => {
+    bound.comparison is :at_least | :above
+      or floor.limit.key < bound.limit.key
+      or (floor.admits(floor.limit) and bound.admits(floor.limit))
+  })
 }

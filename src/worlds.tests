@@ -211,6 +211,12 @@ fn any_versions(edit rng: Rng) -> Versions {
     Limit { symbol: ["<", "<=", "=", ">=", ">"][rng.below(5)], version: spelled(edit rng, rank) }
   })
 
+  // The program refuses a range that contradicts itself. Odd places are between the ladder's ranks.
+  is_met = List.filled_by(2 * ladder.size + 1, place => place - 1).any(place => {
+    limits.all(limit => limit.admits(place - 2 * limit.version.rank))
+  })
+
+  if not is_met { return any_versions(edit rng) }
   Versions { name: package_names[rng.below(package_names.size)], limits }
 }
 
