@@ -47,7 +47,7 @@ None.
 - Where links share a place, whether or not they agree, the one that was installed last is followed.
 - A sound link that sits below a looping one is still followed, unless its target goes through that one or ends at it. A leading `./` doesn't count as going through it.
 - If an installation's replacements form a ring of three or more, no order can honor them all, and one of them doesn't count. It's one between packages that have no file or link in one place at the start, if there's such a pair, or else between two that only share links which agree. That's judged before anything is taken over. The order of the `has` lines never matters.
-- A `replaces` or `conflicts` line has no effect if it names its own package.
+- A `replaces` or `conflicts` line has no effect if it names its own package. Its range still mustn't contradict itself, whatever it names.
 - Reading stops at the first mistake, and then nothing is checked. Input with no installation, sequence or upgrade is a mistake.
 - Lines end with LF or CR LF. A CR with more text after it is a mistake, even in a comment.
 - An upgrade may have the same name as a sequence.

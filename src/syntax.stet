@@ -1,7 +1,7 @@
 // Reads one line of input, without looking at any other.
 import shlex
 import ./manifest { Entry, Kind, Relation }
-import ./version { Bound, Comparison, Version }
+import ./version { Bound, Comparison, Range, Version }
 
 pub type Line =
   | package(name: Text, version: Version)
@@ -105,7 +105,10 @@ fn parse_entry(kind: Kind, path: Str) -> Entry {
 }
 
 fn parse_relation(name: Str, range: [Text]) -> Relation {
-  Relation { name: parse_name(name), bounds: range.chunks(2).map(pair => parse_bound(pair)) }
+  package = parse_name(name)
+  bounds = Range.of(range.chunks(2).map(pair => parse_bound(pair)))
+    else fail mistake(`no version can meet all these comparisons: for "or", write another line`)
+  Relation { name: package, bounds }
 }
 
 fn parse_bound(words: [Text]) -> Bound {
