@@ -880,3 +880,42 @@ test "a range that contradicts itself is a mistake, and equal bounds aren't" wit
       == CommandResult { exit_code: 2, stderr: "clashcheck: plan.txt:{line}: {message}\n" }
   })
 }
+
+fn shared_lib64(heading: Str, earlier: Str, later: Str) -> Text {
+  "  {heading}: warning, two packages share a link at /lib64\n"
+    + "    {earlier} has link /lib64 -> lib\n    {later} has link /lib64 -> lib\n"
+}
+
+// The warnings for each two of NAME1 2, NAME2 2 and so on, once both are installed.
+fn shared_by_new_versions(name: Str, count: Int) -> Text {
+  var text = ""
+  for first in 1..count {
+    for second in first + 1..=count {
+      (a, b) = ("{name}{first} 2", "{name}{second} 2")
+      text += shared_lib64("after install {a}, install {b}", a, b)
+    }
+  }
+
+  text
+}
+
+test "a package's link can go to many parts, even if the last doesn't replace it" with scenarios {
+  (count, is_replacing, warnings) =
+    each((7, true, 21), (7, false, 22), (30, true, 435), (30, false, 436))
+  var input = "package big 1; link /lib64 -> lib; package big 2;", steps = "install big 2"
+  for part in 1..=count {
+    input += "package part{part} 2; link /lib64 -> lib;"
+    if is_replacing or part < count { input += "replaces big < 2;" }
+    steps += "; install part{part} 2"
+  }
+
+  last = "part{count} 2"
+  expect_report(
+    "{input} installation old; has big 1; upgrade split from old; {steps}",
+    0,
+    "upgrade split from old: ok, {warnings} warnings\n"
+      + (if is_replacing { "" } else { shared_lib64("after install {last}", "big 1", last) })
+      + shared_by_new_versions("part", count)
+      + "1 checked, 0 failed",
+  )
+}
