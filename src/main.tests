@@ -919,3 +919,11 @@ test "a package's link can go to many parts, even if the last doesn't replace it
       + "1 checked, 0 failed",
   )
 }
+
+test "where many packages replace each other, the report is still the model's" with scenarios {
+  set_time_limit(120s)
+  seed = u64(each(0..400))
+  expect_models_report(
+    if seed % 4 == 0 { World.with_split(seed, 4) } else { World.with_takeovers(seed) }
+  )
+}

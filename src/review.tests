@@ -1,3 +1,4 @@
+import random
 import ./helpers { package }
 import ./plans { Source, Step, Wait }
 import ./worlds { World }
@@ -147,4 +148,29 @@ test "ten packages that ship one link pass, however many others it leads through
   sharers = List.filled_by(10, at => "link /x -> {["l0", "./l0", "/l0"][at % 3]}")
   found = installing(sharers + chain_of_links(10))
   expect found.sightings.size == 45 and not found.has_failed()
+}
+
+// It's too long to list every order, so some drawn ones stand for them.
+fn expect_passes(upgrade: Upgrade, seed: u64) {
+  found = review(upgrade)
+  expect found.coverage is :complete and not found.has_failed()
+  expect_sequences_agree(upgrade)
+
+  best = Map.of(found.sightings, sighting => (identify(sighting.problem), sighting.steps))
+  schedule = Schedule.of(upgrade)
+  var rng = random.new(seed)
+  for _ in 0..10 {
+    var order = List<Int>()
+    while rng.choice(schedule.next_steps(order)) is some(step) { order.push(step) }
+    for finding in walk(upgrade.sequence(order)).findings {
+      expect best.get(identify(finding.problem)) is some(steps)
+        and rank(steps) <= rank(order[..finding.step])
+    }
+  }
+}
+
+test "a link that's split among many parts passes, whichever replace it and however they wait" {
+  set_time_limit(120s)
+  seed = u64(each(0..50))
+  expect_passes(written_upgrade(World.with_split(seed, 16).text), seed)
 }

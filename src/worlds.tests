@@ -136,6 +136,61 @@ fn linking_package(edit rng: Rng, name: Str, rank: Int) -> Package {
   Package { ..any_package(edit rng, name, rank), items }
 }
 
+// The link of the package `big` is also shipped by `parts` others, most of which replace its old
+// version. Every order passes.
+pub fn World.with_split(seed: u64, parts: Int) -> World {
+  var rng = random.new(seed)
+  var pairs: List<(Package, Package)> = [
+    (sharer(edit rng, "big", 1, 1.0), sharer(edit rng, "big", 3, 0.3)),
+  ]
+  for part in 0..parts {
+    var former = sharer(edit rng, "p{part}", 1, 0.1), latter = sharer(edit rng, "p{part}", 3, 1.0)
+    if rng.chance(0.5) { former.replaced.push(old_version(edit rng, "big")) }
+    if rng.chance(0.8) { latter.replaced.push(old_version(edit rng, "big")) }
+    pairs.push((former, latter))
+  }
+
+  World.upgrading(edit rng, pairs)
+}
+
+// With these odds it has the link /l -> d, however that's spelt, and otherwise nothing.
+fn sharer(edit rng: Rng, name: Str, rank: Int, odds: F64) -> Package {
+  link = Item { path: "/l", shape: :link(["d", "./d", "/d"][rng.below(3)]), line: 0 }
+  items: List<Item> = if rng.chance(odds) { [link] } else { [] }
+  Package { name, version: spelled(edit rng, rank), items, replaced: [], excluded: [] }
+}
+
+fn old_version(edit rng: Rng, name: Str) -> Versions {
+  Versions { name, limits: [Limit { symbol: "<", version: spelled(edit rng, 3) }] }
+}
+
+// It has five packages that often replace each other, and whose few paths meet directly or by
+// links.
+pub fn World.with_takeovers(seed: u64) -> World {
+  var rng = random.new(seed)
+  names: List<Text> = ["p", "q", "r", "s", "t"]
+  pairs = names.map(name => (taker(edit rng, name, 1, names), taker(edit rng, name, 3, names)))
+  World.upgrading(edit rng, pairs)
+}
+
+fn taker(edit rng: Rng, name: Str, rank: Int, names: [Text]) -> Package {
+  items = List.filled_by(rng.between(1, 2), line => Item {
+    path: ["/x", "/x", "/x", "/l/x", "/l", "/x/y"][rng.below(6)],
+    shape: if rng.chance(0.4) { :file } else { :link(["/d", "/d", "/", "/l/x"][rng.below(4)]) },
+    line,
+  })
+
+  replaced = names.filter(_ => rng.chance(0.4)).map(other => {
+    if rng.chance(0.5) {
+      old_version(edit rng, other)
+    } else {
+      Versions { name: other, limits: [] }
+    }
+  })
+
+  Package { name, version: spelled(edit rng, rank), items, replaced, excluded: [] }
+}
+
 fn any_rival(edit rng: Rng, rank: Int) -> Versions {
   Versions {
     ..any_versions(edit rng),
