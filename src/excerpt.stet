@@ -2,7 +2,7 @@
 import ./manifest { Release }
 import ./plans { Step, Upgrade }
 import ./rules { Stake }
-import ./tangles { Piece }
+import ./timeline { Piece }
 import ./walk { Meeting, Party, Problem, Trial }
 
 pub type Excerpt {

@@ -98,6 +98,12 @@ pub fn Schedule.among(self, steps: [Int]) -> Schedule {
   Schedule { awaited }
 }
 
+// Whether the step is `deadline`, or comes before it in every possible order.
+pub fn Schedule.is_done_by(self, step: Int, deadline: Int) -> Bool {
+  graph.first_reachable([deadline], other => other == step, other => copy @awaited[other])
+    is not none
+}
+
 // The steps that can come after these.
 pub fn Schedule.next_steps(self, taken: [Int]) -> List<Int> {
   // None is left out, which would hide the orders that it begins.

@@ -61,7 +61,7 @@ fn Leftovers.is_first_meeting(self, sighting: Sighting) -> Bool {
 
 fn search(upgrade: Upgrade, limit: Int, edit best: Best) -> Coverage {
   schedule = Schedule.of(upgrade)
-  var split = Split.of(upgrade), left = Leftovers {}
+  var split = Split.of(upgrade, schedule), left = Leftovers {}
 
   // Links that meet at the start may agree or not after a step of neither package.
   for _, sighting in best.sightings {

@@ -5,14 +5,19 @@
 // turn. So a problem can be settled by trying the orders of just those steps, with just those
 // entries.
 //
+// To take over one of two packages' entries that meet can only end their problem. So the best steps
+// to show it by have no such taker unless they wait for it, and the others aren't tried.
+//
 // Whether two links agree also depends on those that their targets may follow. These are only
 // brought in once the two are seen to meet, so links that never do entangle nothing more.
 import graph { Graph }
 import ./manifest { Entry, Release }
+import ./orders { Schedule }
 import ./places { Place }
 import ./plans { Upgrade }
 import ./reach { Maze, Reach }
 import ./rules
+import ./timeline { Origin, Piece, Timeline }
 import ./walk { Problem, start_order }
 
 // Where there may be problems: between two packages in one place, or with one package's link.
@@ -54,12 +59,6 @@ pub fn Scope.defers(self, problem: Problem) -> Bool {
   self is :only(_) and is_between_links(problem)
 }
 
-// A release is either there at the start, with this arrival, or installed by this step.
-pub type Origin = start(arrival: Int) | step(Int)
-
-// Some of a release's entries, by their positions, in ascending order.
-pub data Piece { release: Frozen<Release>, origin: Origin, entries: List<Int> }
-
 // All the steps and entries that bear on the problems in `scope`. The start's pieces are in order
 // of arrival.
 pub data Tangle { scope: Scope, steps: List<Int>, pieces: List<Piece> }
@@ -69,28 +68,28 @@ pub type Split {
   // changes whether two links agree.
   pub readonly tangles: List<Tangle>,
   chart: Chart?,  // none for a maze
-  positions: Map<Text, Int>,
 }
 
-pub fn Split.of(upgrade: Upgrade) -> Split {
-  Split.charted(upgrade) catch Maze(_) {
-    positions = upgrade.positions()
-    all = Tangle { scope: :everything, steps: positions.values(), pieces: members_of(upgrade) }
-    Split { tangles: [all], chart: none, positions }
+pub fn Split.of(upgrade: Upgrade, schedule: Schedule) -> Split {
+  Split.charted(upgrade, schedule) catch Maze(_) {
+    steps = upgrade.positions().values()
+    Split {
+      tangles: [Tangle { scope: :everything, steps, pieces: members_of(upgrade) }],
+      chart: none,
+    }
   }
 }
 
-fn Split.charted(upgrade: Upgrade) -> Split {
-  var chart = Chart.of(members_of(upgrade))
-  positions = upgrade.positions()
-  tangles = chart.gather(chart.subjects(), positions, subjects => Scope.only(subjects))
-  Split { tangles, chart, positions }
+fn Split.charted(upgrade: Upgrade, schedule: Schedule) -> Split {
+  var chart = Chart.of(members_of(upgrade), Timeline.of(upgrade, schedule))
+  tangles = chart.gather(chart.subjects(), subjects => Scope.only(subjects))
+  Split { tangles, chart }
 }
 
 // The tangles that settle whether links agree, given the subjects in which some are known to meet.
 pub fn Split.link_tangles(edit self, met: Set<Subject>) -> List<Tangle> {
   edit chart = @chart else return []
-  chart.link_tangles(met, @positions) catch Maze(_) { panic("charting followed the same paths") }
+  chart.link_tangles(met) catch Maze(_) { panic("charting followed the same paths") }
 }
 
 fn members_of(upgrade: Upgrade) -> List<Piece> {
@@ -107,27 +106,26 @@ fn whole(release: Frozen<Release>, origin: Origin) -> Piece {
   Piece { release, origin, entries: List.filled_by(release.entries.size, at => at) }
 }
 
-fn Chart.link_tangles(edit self, met: Set<Subject>, positions: Map<Text, Int>) -> List<Tangle> {
+fn Chart.link_tangles(edit self, met: Set<Subject>) -> List<Tangle> {
   found = Map.of(met.keys(), subject => (subject, @with_deciders(subject)))
-  @gather(found, positions, subjects => Scope.links_in(subjects))
+  @gather(found, subjects => Scope.links_in(subjects))
 }
 
 // Subjects that depend on the same steps share a tangle.
 fn Chart.gather(
   edit self,
-  found: Map<Subject, Set<Item>>,
-  positions: Map<Text, Int>,
+  found: Map<Subject, Set<Need>>,
   scope_of: fn(Set<Subject>) -> Scope,
 ) -> List<Tangle> {
   var groups = Map<List<Int>, (Set<Subject>, Set<Item>)>()
-  for subject, parties in found {
-    items = @with_influences(parties)
-    steps = Set.of(items.filter_map(item => positions.get(@name(item)))).keys().sorted()
+  for subject, direct in found {
+    needs = @with_influences(direct)
+    steps = needs.filter_map(need => if need is :step(step) { step } else { none }).sorted()
     if steps.is_empty() { continue }
 
     edit group = groups.get_or_insert(steps, (Set(), Set()))
     group.0.add(subject)
-    group.1.add_all(items)
+    group.1.extend(placed(needs))
   }
 
   groups.map((steps, (subjects, items)) => {
@@ -145,9 +143,20 @@ fn Chart.gather(
 // An entry of one of the releases that take part in the upgrade.
 data Item { member: Int, entry: Int }
 
+// Something that has to be known to settle a subject.
+type Need =
+  | fate(Item)   // where the entry is, and whether it's still held
+  | place(Item)  // just where it is, as losing it could only end a problem
+  | step(Int)    // when this is taken
+
+fn placed(needs: Set<Need>) -> List<Item> {
+  needs.filter_map(need => if need is :place(item) { item } else { none })
+}
+
 // Where every entry may be, at any point in any order.
 type Chart {
   members: List<Piece>,
+  timeline: Timeline,
   reach: Reach,
   files: Map<Place, List<Item>> = Map(),
   links: Map<Place, List<Item>> = Map(),
@@ -155,12 +164,12 @@ type Chart {
   restless: Set<Place> = Set(),             // where links may keep moving each other
   onward: Map<Place, List<Place>> = Map(),  // the links that may come next after those in a place
   endless: Set<Place> = Set(),              // where links may lead into a loop
-  known_influences: Map<Item, List<Item>> = Map(),
+  known_influences: Map<Item, Influences> = Map(),
 }
 
-fn Chart.of(members: [Piece]) -> Chart {
+fn Chart.of(members: [Piece], take timeline: Timeline) -> Chart {
   links = members.flat_map(member => member.release.entries.filter(entry => entry.kind == :link))
-  var chart = Chart { members, reach: Reach.of(links) }
+  var chart = Chart { members, timeline, reach: Reach.of(links) }
   items = List
     .filled_by(members.size, member => members[member].entries.map(entry => Item { member, entry }))
     .join([])
@@ -196,8 +205,8 @@ fn Chart.course(edit self, item: Item) -> reach.Course {
 }
 
 // Returns every subject, with the entries that its problems may be about.
-fn Chart.subjects(self) -> Map<Subject, Set<Item>> {
-  var found = Map<Subject, Set<Item>>()
+fn Chart.subjects(self) -> Map<Subject, Set<Need>> {
+  var found = Map<Subject, Set<Need>>()
   for place in Set.of(@files.keys() + @links.keys()) { @add_meetings(place, edit found) }
 
   // Whether a link loops depends on the others in its place, and on all that it may lead through.
@@ -213,14 +222,14 @@ fn Chart.subjects(self) -> Map<Subject, Set<Item>> {
 }
 
 // The links that may be in these places, and all that they may lead through.
-fn Chart.links_from(self, spots: [Place]) -> Set<Item> {
+fn Chart.links_from(self, spots: [Place]) -> Set<Need> {
   ahead = graph.reachable(spots, place => copy @onward[place])
-  Set.of(ahead.keys().flat_map(place => copy @links[place]))
+  Set.of(ahead.keys().flat_map(place => @links[place].map(link => Need.fate(link))))
 }
 
 // The links that a meeting's two packages may have there, and those that may decide whether they
 // agree. That takes none if they always agree, or never do.
-fn Chart.with_deciders(edit self, subject: Subject) -> Set<Item> {
+fn Chart.with_deciders(edit self, subject: Subject) -> Set<Need> {
   :meeting(path, first, second) = subject else panic("two packages' links meet in it")
   spot = @reach.place(path)
   ours = @links[spot].filter(link => @name(link) == first)
@@ -234,12 +243,13 @@ fn Chart.with_deciders(edit self, subject: Subject) -> Set<Item> {
   }
 
   next = doubtful.keys().flat_map(target => @reach.links_named(spot, target))
-  Set.of(ours + theirs).union(@links_from(next))
+  Set.of((ours + theirs).map(link => Need.place(link))).union(@links_from(next))
 }
 
 // A meeting has all that its two packages may have in the place, since any of that can decide which
-// entry is named for a directory.
-fn Chart.add_meetings(self, place: Place, edit found: Map<Subject, Set<Item>>) {
+// entry is named for a directory. So can the loss of one that needs the directory, and any loss can
+// change whose doing it is that a package meets itself.
+fn Chart.add_meetings(self, place: Place, edit found: Map<Subject, Set<Need>>) {
   files = listed(@files, place)
   occupants = files + listed(@links, place)
   everything = occupants + listed(@passers, place)
@@ -253,49 +263,100 @@ fn Chart.add_meetings(self, place: Place, edit found: Map<Subject, Set<Item>>) {
   }
 
   if pairs.is_empty() { return }
-  by_member = everything.group_by(item => item.member)
+  held = occupants.group_by(item => item.member)
+  passing = listed(@passers, place).group_by(item => item.member)
   for (a, b) in pairs {
     subject = meeting(@reach.path(place), @members[a].release.name, @members[b].release.name)
-    found.get_or_insert(subject, Set()).extend(by_member[a] + by_member[b])
+    edit needs = found.get_or_insert(subject, Set())
+    for member in [a, b] {
+      for item in held.get(member) else [] {
+        needs.add(if a == b { :fate(item) } else { :place(item) })
+      }
+
+      for item in passing.get(member) else [] { needs.add(:fate(item)) }
+    }
   }
 }
 
-fn Chart.with_influences(edit self, parties: Set<Item>) -> Set<Item> {
-  var found = Set<Item>(), waiting = parties.keys()
-  while waiting.pop() is some(item) {
-    if found.has(item) { continue }
-    found.add(item)
-    waiting.append(@influences(item))
+// Adds all that these needs depend on in turn.
+fn Chart.with_influences(edit self, needs: Set<Need>) -> Set<Need> {
+  rivals = placed(needs)
+  var found = Set<Need>(), waiting = needs.keys()
+  while waiting.pop() is some(need) {
+    if found.has(need) { continue }
+    found.add(need)
+    match need {
+      :fate(item) => {
+        waiting.push(:place(item))
+        for taker in @influences(item).takers { waiting.push(:fate(taker)) }
+      }
+      :place(item) => {
+        if @timeline.positions.get(@name(item)) is some(step) { waiting.push(:step(step)) }
+        for link in @influences(item).links { waiting.push(:fate(link)) }
+      }
+      :step(step) => for rival in rivals {
+        for taker in @takers_by(rival, step) { waiting.push(:fate(taker)) }
+      }
+    }
   }
 
   found
 }
 
-// The entries that directly decide where an entry is, and whether it's still held.
-fn Chart.influences(edit self, item: Item) -> List<Item> {
-  if @known_influences.get(item) is some(known) { return known }
+// The entry's takers that can't be put off until after this step. If one of them is sure to take
+// it, that one stands for them all.
+fn Chart.takers_by(edit self, item: Item, step: Int) -> List<Item> {
+  var come = List<Item>()
+  for taker in copy @influences(item).takers {
+    if not @timeline.has_come_by(@members[taker.member], step) { continue }
+    if @is_sure_to_take(taker, item) { return [taker] }
+    come.push(taker)
+  }
 
+  come
+}
+
+// The taker can only come later, and no link can part the two, since they're written alike.
+fn Chart.is_sure_to_take(edit self, taker: Item, item: Item) -> Bool {
+  @entry(taker).kind == @entry(item).kind
+    and @entry(taker).path == @entry(item).path
+    and not @timeline.may_join(@members[item.member], @members[taker.member])
+}
+
+// The links that directly decide where an entry is, and the entries that may take it over.
+data Influences { links: List<Item>, takers: List<Item> }
+
+fn Chart.influences(edit self, item: Item) -> edit Influences fails Maze {
+  if not @known_influences.has(item) {
+    found = @find_influences(item)
+    @known_influences[item] = found
+  }
+
+  @known_influences[item]
+}
+
+fn Chart.find_influences(edit self, item: Item) -> Influences {
   course = @course(item)
-  var found = Set<Item>()
-  for place in course.passed { found.extend(listed(@links, place)) }
+  var links = Set<Item>(), takers = Set<Item>()
+  for place in course.passed { links.extend(listed(@links, place)) }
   for spot in course.spots {
     var rivals = listed(@files, spot) + listed(@links, spot)
     if @entry(item).kind == :file { rivals.extend(listed(@passers, spot)) }
-    found.extend(
-      rivals.filter(
-        rival => rules.replaces(@members[rival.member].release, @members[item.member].release)
-      )
-    )
+    takers.extend(rivals.filter(rival => @may_take(rival, item)))
 
     // Which of such links are called loops depends on the round in which `lay_out` stops, and any
     // other link can put that off.
     if @entry(item).kind == :link and @restless.has(spot) {
-      for _, links in @links { found.extend(links) }
+      for _, others in @links { links.extend(others) }
     }
   }
 
-  @known_influences[item] = found.keys()
-  found.keys()
+  Influences { links: links.keys(), takers: takers.keys() }
+}
+
+fn Chart.may_take(edit self, rival: Item, item: Item) -> Bool {
+  rules.replaces(@members[rival.member].release, @members[item.member].release)
+    and @timeline.may_join(@members[rival.member], @members[item.member])
 }
 
 fn listed(items: Map<Place, List<Item>>, place: Place) -> [Item] { items.get(place) else [] }

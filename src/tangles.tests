@@ -1,19 +1,22 @@
 import ./helpers { package }
-import ./plans { Step }
+import ./plans { Step, Wait }
 
 // Of an upgrade that installs p0, p1 and so on, which have these manifests.
-fn split_of(bodies: [Text]) -> Split {
+fn split_of(bodies: [Text], take waits: List<Wait> = []) -> Split {
   steps = List.filled_by(
     bodies.size,
     at => Step.install(package("p{at} 1", bodies[at].replace(";", "\n"))),
   )
-  Split.of(Upgrade { title: "test", start: [], steps, waits: [] })
+  upgrade = Upgrade { title: "test", start: [], steps, waits }
+  Split.of(upgrade, Schedule.of(upgrade))
 }
 
 fn tangles_of(bodies: [Text]) -> List<Tangle> { split_of(bodies).tangles }
 
-fn steps_of(bodies: [Text]) -> List<List<Int>> {
-  tangles_of(bodies).map(tangle => tangle.steps).sorted()
+// Each pair in `waits` is of an earlier step and a later one.
+fn steps_of(bodies: [Text], waits: [(Int, Int)] = []) -> List<List<Int>> {
+  split = split_of(bodies, waits.map(((earlier, later)) => Wait { earlier, later }))
+  split.tangles.map(tangle => tangle.steps).sorted()
 }
 
 test "sharing a directory, or a link's target, tangles nothing" {
@@ -26,8 +29,21 @@ test "packages that share a file are tried in pairs, with just that file" {
   expect tangles[0].pieces.map(piece => piece.entries) == [[1], [0]]
 }
 
-test "a package that may take the file over joins the pair" {
-  expect steps_of(["file /x", "file /x", "file /x; replaces p0"]) == [[0, 1, 2], [0, 2], [1, 2]]
+test "a package that may take the file over joins the pair, if one of them waits for it" {
+  bodies: List<Text> = ["file /x", "file /x", "file /x; replaces p0"]
+  expect steps_of(bodies) == [[0, 1], [0, 2], [1, 2]]
+  expect steps_of(bodies, [(2, 1)]) == [[0, 1, 2], [0, 2], [1, 2]]
+}
+
+test "one that's sure to take it stands for all the others" {
+  bodies = List<Text>.filled(2, "file /x") + List<Text>.filled(2, "file /x; replaces p0")
+  expect steps_of(bodies, [(2, 1), (3, 1)]).has([0, 1, 2, 3])
+  expect steps_of(bodies, [(0, 3), (2, 1), (3, 1)]).has([0, 1, 3])
+}
+
+test "one that may take over a link on the way always joins" {
+  expect steps_of(["file /l/x", "file /l/x", "link /l -> d", "file /l; replaces p2"])
+    .has([0, 1, 2, 3])
 }
 
 test "a link that everyone follows doesn't tangle them with each other" {
