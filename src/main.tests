@@ -927,3 +927,29 @@ test "where many packages replace each other, the report is still the model's" w
     if seed % 4 == 0 { World.with_split(seed, 4) } else { World.with_takeovers(seed) }
   )
 }
+
+test "a declared move passes below a link that many upgraded packages share" with scenarios {
+  var input = "package a 1; file /lib64/x; package a 2; package b 2; file /lib64/x; replaces a < 2;"
+  var start = "has a 1", steps = "install a 2; install b 2", at_start = "", after_one = ""
+  for s in 1..=6 {
+    input += "package s{s} 1; link /lib64 -> lib; package s{s} 2; link /lib64 -> lib;"
+    start += "; has s{s} 1"
+    steps += "; install s{s} 2"
+    for other in 1..=6 {
+      if other > s {
+        at_start += shared_lib64("at the start", "s{s} 1", "s{other} 1")
+      }
+
+      if other != s {
+        after_one += shared_lib64("after install s{s} 2", "s{other} 1", "s{s} 2")
+      }
+    }
+  }
+
+  expect_report(
+    "{input} installation old; {start}; upgrade move from old; {steps}",
+    0,
+    "upgrade move from old: ok, 60 warnings\n"
+      + "{at_start}{after_one}{shared_by_new_versions("s", 6)}1 checked, 0 failed",
+  )
+}

@@ -73,6 +73,25 @@ awk 'BEGIN {
 }' > input
 check 0 "sequence s from i: ok"
 
+case="files that move below a link which 28 packages share"
+awk 'BEGIN {
+  for (s = 0; s < 28; s++) for (v = 1; v <= 2; v++) print "package s" s, v "\nlink /lib64 -> lib"
+  for (m = 0; m < 200; m++) {
+    print "package a" m, "1\nfile /lib64/f" m "\npackage a" m, 2
+    print "package b" m, "2\nfile /lib64/f" m "\nreplaces a" m, "< 2"
+  }
+  print "installation i"
+  for (s = 0; s < 28; s++) print "has s" s, 1
+  for (m = 0; m < 200; m++) print "has a" m, 1
+  print "upgrade u from i"
+  for (s = 0; s < 28; s++) print "install s" s, 2
+  for (m = 0; m < 200; m++) print "install a" m, "2\ninstall b" m, 2
+}' > input
+check 0 "upgrade u from i: ok, 1,134 warnings"
+case="$case, with order lines"
+awk 'BEGIN { for (s = 1; s < 28; s++) print "order s" s - 1, "before s" s }' >> input
+check 0 "upgrade u from i: ok, 1,134 warnings"
+
 case="conflicts"
 awk 'BEGIN {
   for (p = 0; p < 450; p++) {
