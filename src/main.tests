@@ -953,3 +953,8 @@ test "a declared move passes below a link that many upgraded packages share" wit
       + "{at_start}{after_one}{shared_by_new_versions("s", 6)}1 checked, 0 failed",
   )
 }
+
+test "where an entry moves below a shared link, the report is still the model's" with scenarios {
+  set_time_limit(120s)
+  expect_models_report(World.with_moves(u64(each(0..100)), 3, 1))
+}

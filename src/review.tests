@@ -174,3 +174,9 @@ test "a link that's split among many parts passes, whichever replace it and howe
   seed = u64(each(0..50))
   expect_passes(written_upgrade(World.with_split(seed, 16).text), seed)
 }
+
+test "declared moves pass below a link that many share, however each is declared" {
+  set_time_limit(120s)
+  seed = u64(each(0..50))
+  expect_passes(written_upgrade(World.with_moves(seed, 8, 3).text), seed)
+}

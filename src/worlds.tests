@@ -153,6 +153,44 @@ pub fn World.with_split(seed: u64, parts: Int) -> World {
   World.upgrading(edit rng, pairs)
 }
 
+// Upgraded packages share a link, and below it each of `moves` files or links goes from one package
+// to another. That's declared in one of the three ways, so every order passes.
+pub fn World.with_moves(seed: u64, sharers: Int, moves: Int) -> World {
+  var rng = random.new(seed), world = World {}, upgrade = Upgrade {}
+  var pairs = List.filled_by(sharers, at => {
+    (sharer(edit rng, "s{at}", 1, 0.9), sharer(edit rng, "s{at}", 3, 0.9))
+  })
+
+  for at in 0..moves {
+    shapes: List<Shape> = [:file, :file, :link("t"), :directory]
+    moving = Item { path: "/l/x{at}", shape: shapes[rng.below(3)], line: 0 }
+    var moved = Item { ..moving, shape: shapes[rng.below(4)] }
+    if rng.chance(0.3) {
+      moved.path = if moved.shape == :directory { "/l/x{at}/y" } else { "/d/x{at}" }
+    }
+
+    giver = Package { ..sharer(edit rng, "a{at}", 1, 0.0), items: [moving] }
+    var heir = Package { ..sharer(edit rng, "b{at}", 3, 0.0), items: [moved] }
+    match rng.below(3) {
+      0 => heir.replaced.push(old_version(edit rng, giver.name))
+      1 => heir.excluded.push(old_version(edit rng, giver.name))
+      else => upgrade.orders.push((giver.name, heir.name))
+    }
+
+    pairs.push((giver, sharer(edit rng, giver.name, 3, 0.0)))
+    pairs.push((sharer(edit rng, heir.name, 1, 0.0), heir))
+  }
+
+  for (former, latter) in pairs {
+    world.text += manifest(former) + manifest(latter)
+    world.start.push(former)
+    upgrade.moves.push(Move { name: latter.name, package: latter })
+  }
+
+  world.add_upgrade(edit rng, upgrade)
+  world
+}
+
 // With these odds it has the link /l -> d, however that's spelt, and otherwise nothing.
 fn sharer(edit rng: Rng, name: Str, rank: Int, odds: F64) -> Package {
   link = Item { path: "/l", shape: :link(["d", "./d", "/d"][rng.below(3)]), line: 0 }
@@ -221,20 +259,26 @@ fn World.upgrading(edit rng: Rng, pairs: [(Package, Package)]) -> World {
     }
   }
 
+  world.add_upgrade(edit rng, upgrade)
+  world
+}
+
+// Writes the installation, and the upgrade with its steps shuffled.
+fn World.add_upgrade(edit self, edit rng: Rng, take upgrade: Upgrade) {
   rng.shuffle(edit upgrade.moves)
-  world.text += "installation i\n"
-  for package in world.start { world.text += "has {mention(edit rng, package)}\n" }
-  world.text += "upgrade u from i\n"
-  for (earlier, later) in upgrade.orders { world.text += "order {earlier} before {later}\n" }
+  @text += "installation i\n"
+  for package in @start { @text += "has {mention(edit rng, package)}\n" }
+  @text += "upgrade u from i\n"
+  for (earlier, later) in upgrade.orders { @text += "order {earlier} before {later}\n" }
   for move in upgrade.moves {
-    world.text += if move.package is some(package) {
+    @text += if move.package is some(package) {
       "install {mention(edit rng, package)}\n"
     } else {
       "remove {move.name}\n"
     }
   }
 
-  World { ..world, upgrade }
+  @upgrade = upgrade
 }
 
 fn any_package(edit rng: Rng, name: Str, rank: Int) -> Package {
