@@ -200,12 +200,20 @@ fn Chart.name(self, item: Item) -> Str { @members[item.member].release.name }
 
 fn Chart.entry(self, item: Item) -> read Entry { @members[item.member].release.entries[item.entry] }
 
+fn Chart.replaces(self, taker: Item, loser: Item) -> Bool {
+  rules.replaces(@members[taker.member].release, @members[loser.member].release)
+}
+
+fn Chart.may_join(edit self, newcomer: Item, holder: Item) -> Bool {
+  @timeline.may_join(@members[newcomer.member], @members[holder.member])
+}
+
 fn Chart.course(edit self, item: Item) -> reach.Course {
   @reach.course(@members[item.member].release.entries[item.entry])
 }
 
 // Returns every subject, with the entries that its problems may be about.
-fn Chart.subjects(self) -> Map<Subject, Set<Need>> {
+fn Chart.subjects(edit self) -> Map<Subject, Set<Need>> {
   var found = Map<Subject, Set<Need>>()
   for place in Set.of(@files.keys() + @links.keys()) { @add_meetings(place, edit found) }
 
@@ -249,21 +257,10 @@ fn Chart.with_deciders(edit self, subject: Subject) -> Set<Need> {
 // A meeting has all that its two packages may have in the place, since any of that can decide which
 // entry is named for a directory. So can the loss of one that needs the directory, and any loss can
 // change whose doing it is that a package meets itself.
-fn Chart.add_meetings(self, place: Place, edit found: Map<Subject, Set<Need>>) {
-  files = listed(@files, place)
-  occupants = files + listed(@links, place)
-  everything = occupants + listed(@passers, place)
-  var pairs = Set<(Int, Int)>()
-  for at, item in occupants {
-    rivals = if at < files.size { everything[at + 1..] } else { occupants[at + 1..] }
-    for other in rivals {
-      is_other_version = other.member != item.member and @name(other) == @name(item)
-      if not is_other_version { pairs.add((item.member, other.member)) }
-    }
-  }
-
+fn Chart.add_meetings(edit self, place: Place, edit found: Map<Subject, Set<Need>>) {
+  pairs = @colliding_members(place)
   if pairs.is_empty() { return }
-  held = occupants.group_by(item => item.member)
+  held = (listed(@files, place) + listed(@links, place)).group_by(item => item.member)
   passing = listed(@passers, place).group_by(item => item.member)
   for (a, b) in pairs {
     subject = meeting(@reach.path(place), @members[a].release.name, @members[b].release.name)
@@ -276,6 +273,43 @@ fn Chart.add_meetings(self, place: Place, edit found: Map<Subject, Set<Need>>) {
       for item in passing.get(member) else [] { needs.add(:fate(item)) }
     }
   }
+}
+
+// The pairs of releases that may collide in this place. Two can't, whatever the links do, if one
+// has always gone before the other comes, or the later would take the earlier's entry over.
+fn Chart.colliding_members(edit self, place: Place) -> Set<(Int, Int)> {
+  occupants = listed(@files, place) + listed(@links, place)
+  var pairs = Set<(Int, Int)>()
+  for at, item in occupants {
+    for other in occupants[at + 1..] {
+      pair = (item.member, other.member)
+      if pairs.has(pair) { continue }
+      if item.member == other.member or @may_outlast(item, other) or @may_outlast(other, item) {
+        pairs.add(pair)
+      }
+    }
+
+    if @entry(item).kind != :file { continue }
+    for passer in copy listed(@passers, place) {
+      pair = (item.member, passer.member)
+      if not pairs.has(pair) and @may_block(item, passer) { pairs.add(pair) }
+    }
+  }
+
+  pairs
+}
+
+// A file or a link may still be held once a newcomer's path has named its place.
+fn Chart.may_outlast(edit self, item: Item, newcomer: Item) -> Bool {
+  @may_join(newcomer, item) and not @replaces(newcomer, item)
+}
+
+// The file may be in the way of a directory that the passer needs. A directory is never taken over,
+// and is only sure to name a file that it's written at or below.
+fn Chart.may_block(edit self, file: Item, passer: Item) -> Bool {
+  if file.member == passer.member or @may_join(file, passer) { return true }
+  is_named = "{@entry(passer).path}/".starts_with("{@entry(file).path}/")
+  if is_named { @may_outlast(file, passer) } else { @may_join(passer, file) }
 }
 
 // Adds all that these needs depend on in turn.
@@ -320,7 +354,7 @@ fn Chart.takers_by(edit self, item: Item, step: Int) -> List<Item> {
 fn Chart.is_sure_to_take(edit self, taker: Item, item: Item) -> Bool {
   @entry(taker).kind == @entry(item).kind
     and @entry(taker).path == @entry(item).path
-    and not @timeline.may_join(@members[item.member], @members[taker.member])
+    and not @may_join(item, taker)
 }
 
 // The links that directly decide where an entry is, and the entries that may take it over.
@@ -342,7 +376,7 @@ fn Chart.find_influences(edit self, item: Item) -> Influences {
   for spot in course.spots {
     var rivals = listed(@files, spot) + listed(@links, spot)
     if @entry(item).kind == :file { rivals.extend(listed(@passers, spot)) }
-    takers.extend(rivals.filter(rival => @may_take(rival, item)))
+    takers.extend(rivals.filter(rival => @replaces(rival, item) and @may_join(rival, item)))
 
     // Which of such links are called loops depends on the round in which `lay_out` stops, and any
     // other link can put that off.
@@ -352,11 +386,6 @@ fn Chart.find_influences(edit self, item: Item) -> Influences {
   }
 
   Influences { links: links.keys(), takers: takers.keys() }
-}
-
-fn Chart.may_take(edit self, rival: Item, item: Item) -> Bool {
-  rules.replaces(@members[rival.member].release, @members[item.member].release)
-    and @timeline.may_join(@members[rival.member], @members[item.member])
 }
 
 fn listed(items: Map<Place, List<Item>>, place: Place) -> [Item] { items.get(place) else [] }

@@ -87,7 +87,7 @@ awk 'BEGIN {
   for (s = 0; s < 28; s++) print "install s" s, 2
   for (m = 0; m < 200; m++) print "install a" m, "2\ninstall b" m, 2
 }' > input
-check 0 "upgrade u from i: ok, 1,134 warnings"
+check 0 "upgrade u from i: ok, 1,512 warnings"
 case="$case, with order lines"
 awk 'BEGIN { for (s = 1; s < 28; s++) print "order s" s - 1, "before s" s }' >> input
 check 0 "upgrade u from i: ok, 1,134 warnings"
