@@ -958,3 +958,33 @@ test "where an entry moves below a shared link, the report is still the model's"
   set_time_limit(120s)
   expect_models_report(World.with_moves(u64(each(0..100)), 3, 1))
 }
+
+test "a sequence's report is the same whatever is checked with it" with scenarios {
+  set_time_limit(120s)
+  seed = each(0..100)
+  world = World.from_seed(u64(seed), [3, 1, 6, 0, 2, 4, 1, 3])
+  blocks = world.text.split_text("sequence ").map(block => "{block}")
+
+  // Some start from a smaller installation.
+  other = "installation j\n{world.start.last_items(2).map(p => "has {p.label()}\n").join("")}"
+  sequences = List.filled_by(blocks.size - 1, at => {
+    block = "sequence {blocks[at + 1]}"
+    if at % 3 == seed % 3 and not block.contains("remove") {
+      block.replace("from i", "from j")
+    } else {
+      block
+    }
+  })
+
+  // An installation that nothing uses would have a report of its own.
+  shared = "{blocks[0]}{other}upgrade ui from i\nupgrade uj from j\n"
+  with_tool(() => {
+    alone = sequences.map(sequence => sequence_reports(shared + sequence))
+    expect sequence_reports(shared + sequences.join("")) == alone.join("")
+  })
+}
+
+fn sequence_reports(input: Str) -> Text {
+  (reports, some(_)) = run_command("-", input).stdout.cut_text("upgrade ui") else panic("it ran")
+  reports
+}
