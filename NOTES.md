@@ -18,6 +18,7 @@ None.
 12. An upgrade is never sampled or guessed at. Whether it's decided depends on the input alone, and one of up to seven steps always is.
 13. Two packages' links that agree never fail a check just by being in one place, and I'm still told of them.
 14. A package never loses a file to a directory that only a link's target sent there.
+15. A sequence's report is the same whatever other sequences are checked with it.
 
 ## Other rules
 - Installations that no sequence or upgrade uses are reported first, then the sequences and then the upgrades, each in the input's order. Within a step, problems are listed by path, with the earlier package first.

@@ -72,13 +72,39 @@ pub type Machine {
     @unjudged.has(place) or is_judged(place, listed(@stakes, place), listed(@contested, place))
   }
 
-  claim every pub method { @continues(old self) }
+  claim every pub method except [rewind] { @continues(old self) }
 
 // Whatever it owns that isn't newer than the earlier machine, that owned too.
 pub spec fn Machine.continues(self, earlier: Machine) -> Bool {
-  @arrivals >= earlier.arrivals and every stake: Stake {
+  @arrivals >= earlier.arrivals and @shares_arrivals_with(earlier) and every stake: Stake {
     if @owns(stake) and stake.arrival <= earlier.arrivals { earlier.owns(stake) }
   }
+}
+
+// Each of its packages that isn't newer than the earlier machine was on that too.
+pub spec fn Machine.shares_arrivals_with(self, earlier: Machine) -> Bool {
+  every name: Text {
+    if @arrived_as(name) is some((arrival, _)) and arrival <= earlier.arrivals {
+      earlier.arrived_as(name) == @arrived_as(name)
+    }
+  }
+}
+
+pub spec fn Machine.has_packages_of(self, other: Machine) -> Bool {
+  every name: Text { @arrived_as(name) == other.arrived_as(name) }
+}
+
+spec fn Machine.arrived_as(self, name: Text) -> (Int, Frozen<Release>)? {
+  package = try @packages.get(name)
+  (package.arrival, package.release)
+}
+
+// It has the same packages, which came in the same order and own the same entries.
+pub spec fn Machine.is_like(self, other: Machine) -> Bool {
+  identical(@releases, other.releases)
+    and @arrivals == other.arrivals
+    and @has_packages_of(other)
+    and every stake: Stake { @owns(stake) == other.owns(stake) }
 }
 
 // `collisions` lists it.
@@ -110,7 +136,7 @@ pub spec fn Machine.lands(self, stake: Stake, place: Place) -> Bool {
 // Nothing has been gained, and only files and links have been lost, each to a later package that
 // replaces its owner's version.
 pub spec fn Machine.has_only_yielded_since(self, earlier: Machine) -> Bool {
-  every stake: Stake {
+  @has_packages_of(earlier) and every stake: Stake {
     @owns(stake) == earlier.owns(stake)
       or (earlier.owns(stake)
         and stake.source().kind != :directory
@@ -187,6 +213,105 @@ pub fn Machine.remove(edit self, name: Str) {
   @releases.swap_remove(name)
   @packages.retain((other, _) => other != name)
   @unplaced.swap_remove(name)
+}
+
+// A machine with the same packages, which is small since it has placed none of them.
+pub fn Machine.checkpoint(self) -> Machine {
+  claim result.is_like(self)
+
+  var saved = Machine.new()
+  saved.rewind(self)
+  saved
+}
+
+// Goes back to an earlier machine's packages, with what each had lost. Only those that differ have
+// to be placed again.
+pub fn Machine.rewind(edit self, to: Machine) {
+  proved require @shares_arrivals_with(to)
+  claim @is_like(to)
+
+  stale = names_unlike(@packages, to.packages)
+  missing = names_unlike(to.packages, @packages)
+  prove every name in stale { missing.has(name) or not to.packages.has(name) }
+  if stale.any(name => not @packages[name].links.is_empty())
+      or missing.any(name => not to.packages[name].links.is_empty()) {
+    @have_links_changed = true
+  }
+
+  @withdraw_stakes(stale)
+  spec had = @packages
+  spec waiting = @unplaced
+  prove are_placed(had, waiting, @tree, @layout)
+  @packages = restored(replace(edit @packages, Map()), to.packages, missing)
+  @unplaced.retain(name => not stale.has(name))
+  @unplaced.add_all(missing)
+  prove every name, package in @packages {
+    @unplaced.has(name)
+      or (not waiting.has(name) and had.get(name) is some(was) and identical(package, was))
+  }
+
+  proof if not @have_links_changed { links_are_kept(@links, had, @packages) }
+  @releases = to.releases
+  @arrivals = to.arrivals
+}
+
+// The packages that `others` hasn't got, or has in another state.
+fn names_unlike(packages: Map<Text, Package>, others: Map<Text, Package>) -> Set<Text> {
+  claim every name: Text {
+    result.has(name)
+      == (packages.get(name) is some(package)
+        and not (others.get(name) is some(other)
+          and other.arrival == package.arrival
+          and other.lost == package.lost))
+  }
+
+  var names = Set<Text>()
+  for name, package in packages {
+    is_alike = others.get(name) is some(other)
+      and other.arrival == package.arrival
+      and other.lost == package.lost
+    if not is_alike { names.add(name) }
+  }
+
+  names
+}
+
+// The wanted packages, in their order. Those that aren't missing keep the places that they had.
+fn restored(
+  take had: Map<Text, Package>,
+  wanted: Map<Text, Package>,
+  missing: Set<Text>,
+) -> Map<Text, Package> {
+  claim every name: Text { result.has(name) == wanted.has(name) }
+  claim every name, package in result { is_restored(package, name, old had, wanted, missing) }
+
+  var packages = Map<Text, Package>()
+  for name, saved in wanted {
+    invariant every other: Text {
+      packages.has(other) == (wanted.has(other) and not _rest.has(other))
+    }
+
+    invariant every other, package in packages {
+      is_restored(package, other, old had, wanted, missing)
+    }
+
+    invariant every other: Text {
+      packages.has(other) or identical(had.get(other), (old had).get(other))
+    }
+
+    packages[name] = if missing.has(name) {
+      Package {
+        release: saved.release,
+        arrival: saved.arrival,
+        links: saved.links,
+        lost: saved.lost,
+      }
+    } else {
+      had.swap_remove(name) else panic("it isn't missing")
+    }
+  }
+
+  packages
 }
 
 // Carries out the takeovers, and finds what collides. Call it after installs and removals, and
@@ -702,6 +827,7 @@ fn Machine.give_up(edit self, stake: Stake) {
         and (other.release.name, other.entry) != (stake.release.name, stake.entry))
   }
 
+  claim @has_packages_of(old self)
   claim room_to_lose(@packages) <= room_to_lose(old @packages) - Int((old self).owns(stake))
 
   edit package = @packages[stake.release.name]

@@ -2,10 +2,10 @@
 import cli
 import io
 import system
-import ./plans { Checks, InvalidInput, Source }
+import ./plans { Checks, InvalidInput, Plan, Source, agree_on_starts }
 import ./report { report, report_upgrade }
 import ./review { review }
-import ./walk { walk }
+import ./walk { Walker }
 
 // Reports files that two packages would both claim during an upgrade.
 //
@@ -24,23 +24,71 @@ fn read_source(file: cli.FileOrDash) -> Source {
   Source { name: file.text(), contents: reader.read_all() }
 }
 
+spec fn are_walked(plans: [Plan], positions: [Int]) -> Bool {
+  every at in positions {
+    plans.get(at) is some(plan) and Walker.walk(_, plan) returned _
+  }
+}
+
+// Returns how many failed. Plans with one start are walked together, so that only one machine is
+// held at a time, and a report then waits for those that come before it in the input.
+fn check_plans(plans: [Plan]) -> Int {
+  proved require agree_on_starts(plans)
+  claim if succeeds {
+    every plan in plans { Walker.walk(_, plan) returned _ }
+  }
+
+  claim if succeeds {
+    result >= 0
+      and (result == 0) == every Walker.walk(_, _) returned outcome { not outcome.has_failed() }
+  }
+
+  claim if succeeds { io.write_stdout never failed }
+
+  var failed = 0, written = 0, waiting = Map<Int, Text>()
+  batches = List.filled_by(plans.size, at => at).group_by(at => plans[at].installation)
+  prove every at, plan in plans {
+    batches.get(plan.installation) is some(batch) and batch.has(at)
+  }
+
+  spec var walked: [Int] = []
+  for _, batch in batches {
+    invariant are_walked(plans, walked)
+    invariant every name, other in batches {
+      _rest.has(name) or every at in other { walked.has(at) }
+    }
+
+    spec earlier = walked
+    var walker = Walker.new(plans[batch[0]].start)
+    for done, at in batch {
+      invariant are_walked(plans, walked) and walked == earlier + batch[..done]
+
+      spec walked = walked + [at]
+      outcome = walker.walk(plans[at])
+      if outcome.has_failed() { failed += 1 }
+      waiting[at] = report(plans[at], outcome)
+      while waiting.swap_remove(written) is some(text) {
+        io.write_stdout(text)
+        written += 1
+      }
+    }
+  }
+
+  failed
+}
+
 // Returns true if every check passed.
 fn check_all(all: Checks) -> Bool {
+  proved require agree_on_starts(all.plans)
   claim if succeeds {
     result
-      == ((every plan in all.plans { not walk(plan).has_failed() })
+      == (check_plans(all.plans) returned 0
         and every upgrade in all.upgrades { not review(upgrade).has_failed() })
   }
 
   claim if succeeds { io.write_stdout never failed }
 
-  var failed = 0
-  for plan in all.plans {
-    outcome = walk(plan)
-    if outcome.has_failed() { failed += 1 }
-    io.write_stdout(report(plan, outcome))
-  }
-
+  var failed = check_plans(all.plans)
   for upgrade in all.upgrades {
     found = review(upgrade)
     if found.has_failed() { failed += 1 }

@@ -6,7 +6,13 @@ import ./version { Version }
 
 // Something to check: a sequence, or an installation that no sequence starts from. It starts with
 // at most one version of each package, and only removes packages that are installed.
-pub data Plan { title: Text, start: List<Frozen<Release>>, steps: List<Step> }
+pub data Plan {
+  title: Text,
+  start: List<Frozen<Release>>,
+  steps: List<Step>,
+  installation: Text? = none,  // the name of the start, if it has one
+}
+
 pub type Step = install(Frozen<Release>) | remove(name: Text)
 
 // Steps that a machine may take in any order, at most one for each package. A step is known by its
@@ -36,8 +42,16 @@ pub data Checks { plans: List<Plan>, upgrades: List<Upgrade> }
 pub data Source { name: Text, contents: List<u8> }
 pub data InvalidInput { message: Text }
 
+pub spec fn agree_on_starts(plans: [Plan]) -> Bool {
+  every a in plans {
+    every b in plans { a.installation != b.installation or a.start == b.start }
+  }
+}
+
 // A line may refer to something that's defined later, or in another source.
 pub fn load(sources: [Source]) -> Checks {
+  claim if succeeds { agree_on_starts(result.plans) }
+
   var draft = Draft {}
   for source in sources { draft.add_source(source) }
   plans = draft.plans()
@@ -186,13 +200,34 @@ fn Draft.begin_package(edit self, take release: Release) {
   @releases[key] = Frozen.of(release)
 }
 
+// The plan starts with what its installation has, or with nothing if it names none.
+spec fn Draft.gives_start(self, plan: Plan) -> Bool {
+  name = plan.installation else return plan.start.is_empty()
+  @installations.get(name) is some(members) and @has_found(members, plan.start)
+}
+
+spec fn Draft.has_found(self, members: Map<Text, Mention>, start: [Frozen<Release>]) -> Bool {
+  start.size == members.size and every at, release in start {
+    @releases.get((members.value_at(at).name, members.value_at(at).version.key)) == release
+  }
+}
+
 fn Draft.plans(self) -> List<Plan> {
+  claim if succeeds {
+    every plan in result { @gives_start(plan) }
+  }
+
   var plans = List<Plan>()
   var used = Set.of(@sequences.filter_map((_, sequence) => sequence.start))
   used.extend(@upgrades.filter_map((_, upgrade) => upgrade.as_written.start))
   for name, members in @installations {
     if used.has(name) { continue }
-    plans.push(Plan { title: "installation {name}", start: @find_all(members), steps: [] })
+    plans.push(Plan {
+      title: "installation {name}",
+      start: @find_all(members),
+      steps: [],
+      installation: name,
+    })
   }
 
   for name, sequence in @sequences { plans.push(@plan_sequence("sequence {name}", sequence)) }
@@ -200,12 +235,15 @@ fn Draft.plans(self) -> List<Plan> {
 }
 
 fn Draft.plan_upgrade(self, name: Str, upgrade: DraftUpgrade) -> Upgrade {
-  Plan { title, start, steps } = @plan_sequence("upgrade {name}", upgrade.as_written)
+  Plan { title, start, steps, .. } = @plan_sequence("upgrade {name}", upgrade.as_written)
   Upgrade { title, start, steps, waits: upgrade.waits() }
 }
 
 fn Draft.plan_sequence(self, title: Str, sequence: DraftSequence) -> Plan {
-  var plan = Plan { title, start: [], steps: [] }, installed = Set<Text>()
+  claim if succeeds { @gives_start(result) }
+
+  var plan = Plan { title, start: [], steps: [], installation: sequence.start }
+  var installed = Set<Text>()
   if sequence.start is some(start) {
     members = @installations.get(start)
       else fail sequence.location.invalid("there's no installation {start}")
@@ -232,6 +270,8 @@ fn Draft.plan_sequence(self, title: Str, sequence: DraftSequence) -> Plan {
 }
 
 fn Draft.find_all(self, members: Map<Text, Mention>) -> List<Frozen<Release>> {
+  claim if succeeds { @has_found(members, result) }
+
   members.map((_, mention) => @find(mention))
 }
 

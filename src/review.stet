@@ -4,7 +4,7 @@ import ./orders { Impasse, Schedule }
 import ./plans { Upgrade }
 import ./rules { Stake }
 import ./tangles { Split, Subject, Tangle, is_between_links, subject_of }
-import ./walk { Problem, Trial, report_order, walk }
+import ./walk { Problem, Trial, Walker, report_order, walk }
 
 // Seven steps that may come in any order have this many beginnings, counting the empty one.
 const max_beginnings = 13_700
@@ -148,8 +148,10 @@ fn redo_searches(upgrade: Upgrade, edit best: Best) {
     if sighting.problem is :clash(met) and met.needed_search { copy sighting.steps } else { none }
   })
 
+  if searched.is_empty() { return }
+  var walker = Walker.new(upgrade.start)
   for steps in Set.of(searched) {
-    for finding in reverse walk(upgrade.sequence(steps)).findings {
+    for finding in reverse walker.walk(upgrade.sequence(steps)).findings {
       edit sighting = best.sightings.get(identify(finding.problem)) else continue
       if sighting.steps == steps { sighting.problem = finding.problem }
     }

@@ -95,9 +95,13 @@ spec fn is_asked_for(installed: Installed, plan: Plan, earlier: [Machine]) -> Bo
   if earlier.last() is some(last) {
     plan.steps.get(earlier.size - 1) is some(step) and is_after(installed, step, last.releases)
   } else {
-    (every release in plan.start { installed.has(release.name) })
-      and every _, release in installed { plan.start.has(release) }
+    is_start(installed, plan.start)
   }
+}
+
+spec fn is_start(installed: Installed, start: [Frozen<Release>]) -> Bool {
+  (every release in start { installed.has(release.name) })
+    and every _, release in installed { start.has(release) }
 }
 
 spec fn is_after(installed: Installed, step: Step, had: Installed) -> Bool {
@@ -143,7 +147,50 @@ spec fn are_conflicts(conflicts: [Conflict], installed: Installed, step: Int) ->
 }
 
 pub fn walk(plan: Plan) -> Outcome {
+  var walker = Walker.new(plan.start)
+  walker.walk(plan)
+}
+
+// Walks any number of plans from one start, which it works out only once.
+pub type Walker {
+  pub readonly start: List<Frozen<Release>>,
+  conflicts: List<Conflict>,  // of the start
+  history: History,           // of step 0, unless there are conflicts
+  checkpoint: Machine,        // after step 0
+  machine: Machine,           // as the last walk left it
+}
+  claim @machine.continues(@checkpoint)
+  claim is_start(@checkpoint.releases, @start)
+  claim are_conflicts(@conflicts, @checkpoint.releases, 0)
+  claim if @conflicts.is_empty() {
+    @history.machines is [first] and first.is_settled() and goes_on_from(@checkpoint, first)
+  } else {
+    @history.machines.is_empty()
+  }
+
+spec fn goes_on_from(machine: Machine, last: Machine) -> Bool {
+  machine.continues(last) and identical(machine.releases, last.releases)
+}
+
+pub fn Walker.new(start: [Frozen<Release>]) -> Walker {
+  claim terminates
+  claim result.start == start
+
+  var machine = Machine.new(), history = History {}
+  install_start(edit machine, start)
+  conflicts = find_conflicts(machine, 0)
+  if conflicts.is_empty() {
+    machine.settle()
+    history.observe(edit machine, 0)
+  }
+
+  Walker { start, conflicts, history, checkpoint: machine.checkpoint(), machine }
+}
+
+pub fn Walker.walk(edit self, plan: Plan) -> Outcome {
+  proved require plan.start == @start
   claim terminates  // whatever the links are
+  claim @start == old @start
   claim follow_plan(result.machines, plan)
 
   // It takes every step, unless it stops at one that needs packages which conflict.
@@ -162,21 +209,17 @@ pub fn walk(plan: Plan) -> Outcome {
     result.machines.get(finding.step) is some(machine) and finding.problem.is_real(machine)
   }
 
-  var machine = Machine.new(), history = History {}
-  for step in 0..plan.steps.size + 1 {
+  var history = copy @history
+  if not @conflicts.is_empty() { return history.outcome(@conflicts, @checkpoint) }
+
+  edit machine = @machine
+  machine.rewind(@checkpoint)
+  for step in 1..plan.steps.size + 1 {
     invariant history.machines.size == step and follow_plan(history.machines, plan)
-    invariant if history.machines.last() is some(last) {
-      machine.continues(last) and identical(machine.releases, last.releases)
-    } else {
-      machine.releases.is_empty()
-    }
+    invariant history.machines.last() is some(last) and goes_on_from(machine, last)
+    invariant machine.continues(@checkpoint)
 
-    if step == 0 {
-      install_start(edit machine, plan.start)
-    } else {
-      take_step(edit machine, plan.steps[step - 1])
-    }
-
+    take_step(edit machine, plan.steps[step - 1])
     conflicts = find_conflicts(machine, step)
     if not conflicts.is_empty() { return history.outcome(conflicts, machine) }
 

@@ -201,6 +201,7 @@ spec fn room_to_lose(packages: Map<Text, Package>) -> Int {
 
 spec fn Machine.has_owners_of(self, earlier: Machine) -> Bool {
   room_to_lose(@packages) == room_to_lose(earlier.packages)
+    and @has_packages_of(earlier)
     and every stake: Stake { @owns(stake) == earlier.owns(stake) }
 }
 
@@ -295,4 +296,32 @@ pub proof fn arrivals_are_unique(earlier: Machine, machine: Machine) {
       if earlier.owns(a) and machine.owns(b) and a.arrival == b.arrival { a.release == b.release }
     }
   }
+}
+
+// A missing package is as it was saved, but not yet placed. Any other is just as it was.
+spec fn is_restored(
+  package: Package,
+  name: Text,
+  had: Map<Text, Package>,
+  wanted: Map<Text, Package>,
+  missing: Set<Text>,
+) -> Bool {
+  if missing.has(name) {
+    wanted.get(name) is some(saved)
+      and (package.release, package.arrival, package.links)
+        == (saved.release, saved.arrival, saved.links)
+      and identical(package.lost, saved.lost)
+      and package.placed.is_empty()
+  } else {
+    had.get(name) is some(was) and identical(package, was)
+  }
+}
+
+// The list of links stays right while only packages that have none come, go or change.
+proof fn links_are_kept(links: [Stake], had: Map<Text, Package>, packages: Map<Text, Package>) {
+  require are_links_of(links, had)
+  require every name, was in had { was.links.is_empty() or identical(packages.get(name), was) }
+  require every name, now in packages { now.links.is_empty() or identical(had.get(name), now) }
+
+  claim are_links_of(links, packages)
 }
