@@ -211,7 +211,9 @@ pub fn Machine.remove(edit self, name: Str) {
   if not @packages[name].links.is_empty() { @have_links_changed = true }
   @withdraw_stakes(Set<Text>.of([name]))
   @releases.swap_remove(name)
+  spec had = @packages
   @packages.retain((other, _) => other != name)
+  proof index_after_removing(@stakes, had, @packages, name)
   @unplaced.swap_remove(name)
 }
 
@@ -777,6 +779,11 @@ fn drop_stakes(
         had.has(stake)
           and not (arrivals.has(stake.arrival) and places.has(spot) and not _rest.has(spot))
       }
+    }
+
+    invariant every spot, had in old held {
+      held.get(spot) is some(stakes)
+        and every stake in had { arrivals.has(stake.arrival) or stakes.has(stake) }
     }
 
     held[place].retain(stake => not arrivals.has(stake.arrival))

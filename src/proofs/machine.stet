@@ -270,6 +270,22 @@ proof fn index_after_dropping(
   claim is_index(held, packages)
 }
 
+// It stays right when a package that has no stakes is removed.
+proof fn index_after_removing(
+  held: Map<Place, List<Stake>>,
+  earlier: Map<Text, Package>,
+  packages: Map<Text, Package>,
+  name: Str,
+) {
+  require is_index(held, earlier), not packages.has(name)
+  require earlier.get(name) is some(was) and was.placed.is_empty()
+  require every other: Text {
+    other == name or identical(packages.get(other), earlier.get(other))
+  }
+
+  claim is_index(held, packages)
+}
+
 spec fn has_dropped(
   held: Map<Place, List<Stake>>,
   had: Map<Place, List<Stake>>,
