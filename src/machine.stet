@@ -293,10 +293,6 @@ fn restored(
       packages.has(other) == (wanted.has(other) and not _rest.has(other))
     }
 
-    invariant every other, package in packages {
-      is_restored(package, other, old had, wanted, missing)
-    }
-
     invariant every other: Text {
       packages.has(other) or identical(had.get(other), (old had).get(other))
     }

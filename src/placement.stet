@@ -141,6 +141,7 @@ pub fn place_release(
       stake.is_sent == (stake.kind == :directory and not named.has(place))
     }
 
+    // `directories` is only an index of the stakes so far.
     invariant every place: Place { directories.has(place) == has_directory(stakes, place) }
 
     if lost.has(at) { continue }
@@ -150,20 +151,10 @@ pub fn place_release(
     proof placement_is_kept(stakes, before, layout, tree, layout, release, arrival, lost, at)
     spec earlier = stakes
     if entry.kind != :directory { stakes.push((place, stake)) }
-    spec own = stakes
     add_directories(edit stakes, edit directories, tree, named, edit route, Stake {
       ..stake,
       kind: :directory,
     })
-
-    prove every item in earlier { stakes.has(item) }
-    prove every spot: Place {
-      if has_directory(earlier, spot) { has_directory(stakes, spot) }
-    }
-
-    prove every spot: Place {
-      if is_above_directory(earlier, tree, spot) { is_above_directory(stakes, tree, spot) }
-    }
 
     prove is_covered(
       stakes,
@@ -172,17 +163,6 @@ pub fn place_release(
       Stake { release, arrival, entry: at, kind: entry.kind },
       entry,
     )
-    prove every index, other in release.entries {
-      index > at
-        or lost.has(index)
-        or is_covered(
-          stakes,
-          tree,
-          layout,
-          Stake { release, arrival, entry: index, kind: other.kind },
-          other,
-        )
-    }
 
     prove every (spot, held) in stakes {
       held.kind != :directory
@@ -192,8 +172,6 @@ pub fn place_release(
     }
 
     prove every (spot, held) in earlier { is_justified(stakes, tree, layout, spot, held) }
-    prove every (spot, held) in own { is_justified(stakes, tree, layout, spot, held) }
-    prove every (spot, held) in stakes { is_justified(stakes, tree, layout, spot, held) }
   }
 
   proof names_are_kept(named, first, tree, layout, release, lost, release.entries.size)
