@@ -1,6 +1,6 @@
 import random { Rng }
 import ./disk { Disk }
-import ./helpers { package }
+import ./helpers { any_path, package }
 import ./links { Link, lay_out }
 
 // Whether the first two of these links agree. Each is written "PATH -> TARGET".
@@ -36,8 +36,7 @@ test "links that lead nowhere don't agree, but a third that loops doesn't part t
 }
 
 fn any_target(edit rng: Rng) -> Text {
-  names = ["a", "b", "c", "d", "l", "/a", "..", "."]
-  List.filled_by(rng.between(1, 2), _ => "{names[rng.below(names.size)]}").join("/")
+  any_path(edit rng, ["a", "b", "c", "d", "l", "/a", "..", "."], 2)
 }
 
 test "two links agree just when a kernel would get to one place, whichever was on the disk" {

@@ -1,5 +1,6 @@
 import random { Rng }
 import ./disk { Disk, Written, installed }
+import ./helpers { any_path }
 
 // Each link is written "PATH TARGET". Returns where the file lands, and which links loop.
 fn landing(written: [Text], file: Str) -> (Text, List<Int>) {
@@ -71,16 +72,12 @@ test "a long chain is followed, even if each link goes through the next twice" {
   expect landing(chain, "/l0/x") == ("/x", [])
 }
 
-fn any_path(edit rng: Rng, names: [Str]) -> Text {
-  List.filled_by(rng.between(1, 4), _ => "{names[rng.below(names.size)]}").join("/")
-}
-
 // There are so few names that most links meet others.
 fn any_link(edit rng: Rng) -> Written {
   start = if rng.chance(0.4) { "/" } else { "" }
   Written {
-    path: "/" + any_path(edit rng, ["a", "b"]),
-    target: start + any_path(edit rng, ["a", "a", "b", "b", "c", "..", "..", "."]),
+    path: "/" + any_path(edit rng, ["a", "b"], 4),
+    target: start + any_path(edit rng, ["a", "a", "b", "b", "c", "..", "..", "."], 4),
   }
 }
 
@@ -112,7 +109,7 @@ fn checked_layout(edit rng: Rng, written: [Written]) -> (Disk, List<Int>) {
     })
   }
 
-  file = "/" + any_path(edit rng, ["a", "b", "c"])
+  file = "/" + any_path(edit rng, ["a", "b", "c"], 4)
   place = layout.locate(edit tree, file, edit route)
   expect real(tree, place) == disk.spot(file)
   (disk, layout.loops.sorted())

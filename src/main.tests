@@ -1,5 +1,6 @@
 // These tests run the real main on a simulated machine.
 import server/scenarios { CommandResult, run_command, start_command }
+import ./helpers { with_line_ends }
 import ./transcript
 import ./worlds { World }
 
@@ -7,10 +8,9 @@ const example: [u8] = embed "../examples/editor.txt"
 
 fn with_tool(scene: fn()) { scenarios.run(main, autostart: false, scene) }
 
-// Each `;` in the input ends a line.
 fn expect_report(input: Str, exit_code: u8, expected: Str) {
   with_tool(() => {
-    expect run_command("-", input: input.replace(";", "\n"))
+    expect run_command("-", input: with_line_ends(input))
       == CommandResult { exit_code, stdout: "{expected}\n" }
   })
 }
@@ -606,7 +606,7 @@ test "a mistake in an upgrade exits with 2, and reports nothing" with scenarios 
     ("package a 1; package b 1; upgrade u; order a before b; install a 1", "4: b has no step"),
   )
   with_tool(() => {
-    scenarios.write_file("plan.txt", input.replace(";", "\n"))
+    scenarios.write_file("plan.txt", with_line_ends(input))
     expect run_command("plan.txt")
       == CommandResult { exit_code: 2, stderr: "clashcheck: plan.txt:{message} in this upgrade\n" }
   })
@@ -874,7 +874,7 @@ test "a range that contradicts itself is a mistake, and equal bounds aren't" wit
     ),
   )
   with_tool(() => {
-    scenarios.write_file("plan.txt", "package a 1; package b 1; {input}".replace(";", "\n"))
+    scenarios.write_file("plan.txt", with_line_ends("package a 1; package b 1; {input}"))
     message = `no version can meet all these comparisons: for "or", write another line`
     expect run_command("plan.txt")
       == CommandResult { exit_code: 2, stderr: "clashcheck: plan.txt:{line}: {message}\n" }

@@ -1,5 +1,5 @@
-import random { Rng }
-import ./helpers { package }
+import random
+import ./helpers { any_path, maze, package }
 import ./links { Link, lay_out }
 
 // Returns the places that a file may pass, and those where it may land.
@@ -12,7 +12,7 @@ fn course_of(path: Str, links: [Entry]) -> (List<Text>, List<Text>) {
   )
 }
 
-fn written(lines: Str) -> List<Entry> { copy package("a 1", lines.replace(";", "\n")).entries }
+fn written(lines: Str) -> List<Entry> { copy package("a 1", lines).entries }
 
 test "a link may be there or not, and may be moved by another" {
   (passed, spots) = course_of("/lib/l/x", written("link /lib/l -> d; link /lib -> usr/lib"))
@@ -26,12 +26,7 @@ test "a loop that makes its path longer isn't followed forever" {
 }
 
 test "links that lead to too many places are a maze" {
-  forks = List.filled_by(10, at => "link /l{at} -> l{at + 1}/x; link /l{at} -> l{at + 1}/y")
-  expect course_of("/l0/f", written(forks.join(";"))) fails Maze {}
-}
-
-fn any_path(edit rng: Rng, names: [Str]) -> Text {
-  List.filled_by(rng.between(1, 3), _ => "{names[rng.below(names.size)]}").join("/")
+  expect course_of("/l0/f", written(maze())) fails Maze {}
 }
 
 test "no choice or order of the links takes a path off its course" {

@@ -1,34 +1,28 @@
 import random
-import ./helpers { package }
-import ./plans { Source, Step, Wait }
+import ./helpers { installing, load_input, maze }
+import ./plans { Wait }
 import ./worlds { World }
-
-// Installs p0, p1 and so on, which have these manifests.
-fn installing(bodies: [Text], take waits: List<Wait> = []) -> Review {
-  steps = List.filled_by(bodies.size, at => Step.install(package("p{at} 1", bodies[at])))
-  review(Upgrade { title: "test", start: [], steps, waits })
-}
 
 fn Review.beginnings(self) -> List<List<Int>> { @sightings.map(sighting => sighting.steps) }
 
 test "a clash is found once, whichever package comes first" {
-  found = installing(["file /x", "", "file /x"])
+  found = review(installing(["file /x", "", "file /x"]))
   expect found.beginnings() == [[0, 2]] and found.has_failed()
 }
 
 test "a replacement only helps if the order is sure" {
   bodies: List<Text> = ["file /x", "file /x\nreplaces p0"]
-  expect installing(bodies).beginnings() == [[1, 0]]
-  expect not installing(bodies, [Wait { earlier: 0, later: 1 }]).has_failed()
+  expect review(installing(bodies)).beginnings() == [[1, 0]]
+  expect not review(installing(bodies, [Wait { earlier: 0, later: 1 }])).has_failed()
 }
 
 test "shorter beginnings are listed first" {
-  found = installing(["file /a/x", "file /b/x", "link /a -> b\nfile /y", "file /y"])
+  found = review(installing(["file /a/x", "file /b/x", "link /a -> b\nfile /y", "file /y"]))
   expect found.beginnings() == [[2, 3], [0, 1, 2]]
 }
 
 test "an upgrade with no possible order fails, and no step's clash counts" {
-  found = installing(["file /x", "file /x", "conflicts p0"])
+  found = review(installing(["file /x", "file /x", "conflicts p0"]))
   expect found.coverage is :impossible(_) and found.sightings.is_empty() and found.has_failed()
 }
 
@@ -38,24 +32,25 @@ fn ring_of_links(size: Int) -> List<Text> {
 }
 
 test "seven steps are decided, however entangled" {
-  found = installing(ring_of_links(7))
+  found = review(installing(ring_of_links(7)))
   expect found.coverage is :complete
   expect found.beginnings() == List<List<Int>>.filled(7, [0, 1, 2, 3, 4, 5, 6])
 }
 
 test "eight may be undecided, which fails, until order lines are added" {
-  found = installing(ring_of_links(8))
+  found = review(installing(ring_of_links(8)))
   expect found.coverage == :undecided(List.filled_by(8, at => "p{at}"))
   expect found.sightings.is_empty() and found.has_failed()
 
-  ordered =
+  ordered = review(
     installing(ring_of_links(8), List.filled_by(4, at => Wait { earlier: at + 1, later: at }))
+  )
   expect ordered.coverage is :complete
   expect ordered.beginnings() == List<List<Int>>.filled(8, [4, 3, 2, 1, 0, 5, 6, 7])
 }
 
 test "a link that keeps moving itself is found to loop, though its target doesn't" {
-  found = installing(["link /b -> /", "link /b/b -> a"])
+  found = review(installing(["link /b -> /", "link /b/b -> a"]))
   expect found.sightings.any(sighting => sighting.problem is :link_loop(_))
 }
 
@@ -64,19 +59,16 @@ test "an undecided tangle holds back a clash that a beginning which wasn't tried
   var bodies: List<Text> = ["file /l3/x", "file /l10/x", "link /l3 -> l10"]
   for at in 3..10 { bodies.push("link /l{at} -> l{at + 1}") }
   bodies.grow_by(9, "")
-  found = installing(bodies, List.filled_by(9, at => Wait { earlier: 10 + at, later: 2 }))
+  found = review(installing(bodies, List.filled_by(9, at => Wait { earlier: 10 + at, later: 2 })))
   expect found.coverage is :undecided(_)
   expect found.sightings is [Sighting { problem: :clash(met), .. }] and met.path == "/l3"
 }
 
+fn written_upgrade(input: Str) -> Upgrade { load_input(input).upgrades[0] }
+
 fn drawn_upgrade(seed: u64) -> Upgrade {
   world = if seed % 2 == 0 { World.with_upgrade(seed) } else { World.with_sparse_upgrade(seed) }
   written_upgrade(world.text)
-}
-
-// Each `;` ends a line.
-fn written_upgrade(text: Str) -> Upgrade {
-  plans.load([Source { name: "test", contents: text.replace(";", "\n").into_bytes() }]).upgrades[0]
 }
 
 test "a sequence of a problem's steps reports that very problem at its last step" {
@@ -110,8 +102,7 @@ test "a lower limit may leave problems out, but it then fails, and changes none 
 }
 
 test "a small upgrade is decided even if its links are a maze" {
-  forks = List.filled_by(10, at => "link /l{at} -> l{at + 1}/x\nlink /l{at} -> l{at + 1}/y")
-  found = installing([forks.join("\n"), "file /f", "file /f"])
+  found = review(installing([maze(), "file /f", "file /f"]))
   expect found.coverage is :complete and found.beginnings().has([1, 2])
 }
 
@@ -140,13 +131,13 @@ fn chain_of_links(size: Int) -> List<Text> {
 
 test "a link that moves between packages isn't entangled with those that it leads through" {
   pair: List<Text> = ["link /x -> l0", "link /x -> l1\nreplaces p0"]
-  found = installing(pair + chain_of_links(10), [Wait { earlier: 0, later: 1 }])
+  found = review(installing(pair + chain_of_links(10), [Wait { earlier: 0, later: 1 }]))
   expect found.sightings.is_empty() and not found.has_failed()
 }
 
 test "ten packages that ship one link pass, however many others it leads through" {
   sharers = List.filled_by(10, at => "link /x -> {["l0", "./l0", "/l0"][at % 3]}")
-  found = installing(sharers + chain_of_links(10))
+  found = review(installing(sharers + chain_of_links(10)))
   expect found.sightings.size == 45 and not found.has_failed()
 }
 

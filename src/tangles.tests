@@ -1,13 +1,8 @@
-import ./helpers { package }
-import ./plans { Step, Wait }
+import ./helpers { installing, maze }
+import ./plans { Wait }
 
-// Of an upgrade that installs p0, p1 and so on, which have these manifests.
 fn split_of(bodies: [Text], take waits: List<Wait> = []) -> Split {
-  steps = List.filled_by(
-    bodies.size,
-    at => Step.install(package("p{at} 1", bodies[at].replace(";", "\n"))),
-  )
-  upgrade = Upgrade { title: "test", start: [], steps, waits }
+  upgrade = installing(bodies, waits)
   Split.of(upgrade, Schedule.of(upgrade))
 }
 
@@ -67,9 +62,7 @@ test "a link that may move itself is tried with all the others" {
 }
 
 test "a maze leaves the upgrade in one piece" {
-  forks = List.filled_by(10, at => "link /l{at} -> l{at + 1}/x; link /l{at} -> l{at + 1}/y")
-  expect tangles_of([forks.join(";"), "file /f"])
-    is [Tangle { scope: :everything, steps: [0, 1], .. }]
+  expect tangles_of([maze(), "file /f"]) is [Tangle { scope: :everything, steps: [0, 1], .. }]
 }
 
 // The steps that settle whether the links of p0 and p1 at /d/l agree, given their targets.

@@ -1,6 +1,6 @@
 import random { Rng }
 import ./disk { Written, installed }
-import ./helpers { package }
+import ./helpers { any_path, load_input, package }
 import ./model { Model }
 import ./plans { Source, Step }
 import ./report { report }
@@ -132,13 +132,14 @@ test "a package's own two links clash if another's link joins them, even though 
   expect outcome.findings is [only] and only.problem is :clash(_)
 }
 
-fn any_path(edit rng: Rng) -> Text {
-  List.filled_by(rng.between(1, 2), _ => "/{["a", "b", "c", "d"][rng.below(4)]}").join("")
-}
+fn any_place(edit rng: Rng) -> Text { "/" + any_path(edit rng, ["a", "b", "c", "d"], 2) }
 
 fn any_links(edit rng: Rng) -> List<Written> {
   List.filled_by(rng.below(3), _ => {
-    Written { path: any_path(edit rng), target: ["", ".", ".."][rng.below(3)] + any_path(edit rng) }
+    Written {
+      path: any_place(edit rng),
+      target: ["", ".", ".."][rng.below(3)] + any_place(edit rng),
+    }
   })
 }
 
@@ -166,8 +167,8 @@ test "a file blocks its own package's directory as a clash just when that's anot
     (own, others) = (any_links(edit rng), any_links(edit rng))
     alone = installed(own) else continue
     together = installed(others + own) else continue
-    file = any_path(edit rng)
-    listed = List.filled_by(rng.between(1, 3), _ => any_path(edit rng))
+    file = any_place(edit rng)
+    listed = List.filled_by(rng.between(1, 3), _ => any_place(edit rng))
     var lines = link_lines(own)
     for line in listed.map(path => "dir {path}") + ["file {file}"] {
       lines.insert(rng.below(lines.size + 1), line)
@@ -195,9 +196,9 @@ test "a package loses a file just when one of the taker's own paths names it on 
   for _ in 0..200 {
     links = any_links(edit rng) + any_links(edit rng)
     disk = installed(links) else continue
-    file = any_path(edit rng)
+    file = any_place(edit rng)
     spot = disk.spot(file) else panic("nothing loops")
-    paths = List.filled_by(rng.between(1, 3), _ => any_path(edit rng))
+    paths = List.filled_by(rng.between(1, 3), _ => any_place(edit rng))
     lines = paths.map(path => if rng.chance(0.5) { "dir {path}" } else { "file {path}/x" })
     base = package("base 1", link_lines(links).join("\n"))
     holder = package("holder 1", "file {file}")
@@ -238,7 +239,7 @@ test "two files or links of a package clash just when they meet, and wouldn't if
     together = installed(others + own) else continue
 
     // No path goes through an x, so the disks needn't know which of these are links.
-    paths = List.filled_by(rng.between(2, 5), _ => "{any_path(edit rng)}/x")
+    paths = List.filled_by(rng.between(2, 5), _ => "{any_place(edit rng)}/x")
     lines = paths.map(path => if rng.chance(0.3) { "link {path} -> /t" } else { "file {path}" })
     var expected = List<(Text, Text, Text, Text?)>()
     for at, first in paths {
@@ -282,10 +283,10 @@ test "if another package's link makes two files or links meet, the note names it
   for _ in 0..400 {
     // Short targets make links loop, and land on the links that led them there.
     links = List.filled_by(4, _ => {
-      "link {any_path(edit rng)} -> {["/", "..", "a", "b", "../c", "/d"][rng.below(6)]}"
+      "link {any_place(edit rng)} -> {["/", "..", "a", "b", "../c", "/d"][rng.below(6)]}"
     })
 
-    lines = links[1..] + List.filled_by(3, _ => "file {any_path(edit rng)}/x")
+    lines = links[1..] + List.filled_by(3, _ => "file {any_place(edit rng)}/x")
     base = package("base 1", links[0])
     var order: List<Frozen<Release>> = [base, package("tool 1", lines.join("\n")), idle]
     rng.shuffle(edit order)
@@ -323,7 +324,7 @@ fn summary(problem: model.Problem) -> Text {
 
 fn compare_with_model(seed: u64) {
   world = World.from_seed(seed)
-  outcome = walk(plans.load([Source { name: "world", contents: copy world.text.bytes }]).plans[0])
+  outcome = walk(load_input(world.text).plans[0])
   var expected = Model.starting_with(world.start)
   moves = world.sequences[0]
   for step in 0..=moves.size {

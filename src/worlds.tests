@@ -1,5 +1,6 @@
 // Makes up small repositories. They use so few names that paths and links often meet.
 import random { Rng }
+import ./helpers { any_path }
 import ./model { Item, Limit, Move, Package, Shape, Version, Versions }
 
 pub data World {
@@ -298,10 +299,6 @@ fn any_item(edit rng: Rng, line: Int) -> Item {
   }
 
   Item { path: "/" + any_path(edit rng, ["a", "b", "c"]), shape, line }
-}
-
-fn any_path(edit rng: Rng, names: [Str]) -> Text {
-  List.filled_by(rng.between(1, 3), _ => "{names[rng.below(names.size)]}").join("/")
 }
 
 fn any_versions(edit rng: Rng) -> Versions {
