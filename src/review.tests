@@ -37,7 +37,7 @@ test "seven steps are decided, however entangled" {
   expect found.beginnings() == List<List<Int>>.filled(7, [0, 1, 2, 3, 4, 5, 6])
 }
 
-test "eight may be undecided, which fails, until order lines are added" {
+test "eight steps may be undecided, which fails, until order lines are added" {
   found = review(installing(ring_of_links(8)))
   expect found.coverage == :undecided(List.filled_by(8, at => "p{at}"))
   expect found.sightings.is_empty() and found.has_failed()

@@ -30,13 +30,13 @@ test "a package that may take the file over joins the pair, if one of them waits
   expect steps_of(bodies, [(2, 1)]) == [[0, 1, 2], [0, 2], [1, 2]]
 }
 
-test "one that's sure to take it stands for all the others" {
+test "a package that's sure to take a file over stands for all the others that may" {
   bodies = List<Text>.filled(2, "file /x") + List<Text>.filled(2, "file /x; replaces p0")
   expect steps_of(bodies, [(2, 1), (3, 1)]).has([0, 1, 2, 3])
   expect steps_of(bodies, [(0, 3), (2, 1), (3, 1)]).has([0, 1, 3])
 }
 
-test "one that may take over a link on the way always joins" {
+test "a package that may take over a link on the way always joins the tangle" {
   expect steps_of(["file /l/x", "file /l/x", "link /l -> d", "file /l; replaces p2"])
     .has([0, 1, 2, 3])
 }

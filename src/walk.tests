@@ -98,7 +98,7 @@ test "a link that turns another package's directory into that package's file is 
   expect outcome.findings is [only] and only.problem is :clash(_)
 }
 
-test "a warning doesn't hide such a clash, if the link comes later" {
+test "a warning doesn't hide the clash of a directory that a later link sends to the file" {
   (a, b) = (package("a 1", "dir /f\nfile /f\ndir /d"), package("b 1", "link /d -> f"))
   outcome = walked([a], [:install(b), :remove("b")])
   expect outcome.spans() == [(0, 1), (1, 2), (2, none)] and outcome.findings[1].problem is :clash(_)
@@ -110,12 +110,12 @@ test "a link in the place of a package's overlap clashes with the file, and the 
   expect outcome.spans() == [(0, none), (1, none)] and outcome.findings[1].problem is :clash(_)
 }
 
-test "the other package's link may be further along a chain" {
+test "a link that's further along a chain can send a directory to its package's file" {
   (a, b) = (package("a 1", "link /m -> l\ndir /m\nfile /f"), package("b 1", "link /l -> f"))
   expect walked([a], [:install(b)]).findings is [only] and only.problem is :clash(_)
 }
 
-test "a warning doesn't hide such a clash, whichever line comes first" {
+test "a warning doesn't hide the clash of a diverted directory, whichever line comes first" {
   a = package("a 1", each("file /f\ndir /d\ndir /f", "file /f\ndir /f\ndir /d"))
   outcome = walked([a, package("b 1", "link /d -> f")], [])
   expect outcome.findings is [only] and only.problem is :clash(_)
