@@ -29,6 +29,44 @@ test "the README's example" with scenarios {
     """)
 }
 
+test "files may come in any order, and reports go by kind and then by the input" with scenarios {
+  plans_file = """
+    upgrade swap from one; install b 1; remove a; order a before b
+    sequence first from one; remove a; install b 1
+    sequence second from two; install a 1
+    """
+  packages_file = """
+    package a 1; file "/my doc"
+    package b 1; file '/my doc'
+    installation one; has a 1
+    installation two; has b 1
+    """
+  typed = """
+    sequence third from one; install b 1; remove a
+    installation spare; has a 1
+    """
+  expected = """
+    installation spare: ok
+    sequence first from one: ok
+    sequence second from two: 1 clash
+      step 1 (install a 1): clash at '/my doc'
+        b 1 has file '/my doc'
+        a 1 has file '/my doc'
+    sequence third from one: 1 clash
+      step 1 (install b 1): clash at '/my doc', until step 2
+        a 1 has file '/my doc'
+        b 1 has file '/my doc'
+    upgrade swap from one: ok
+    5 checked, 2 failed
+    """
+  with_tool(() => {
+    scenarios.write_file("plans.txt", with_line_ends(plans_file))
+    scenarios.write_file("packages.txt", with_line_ends(packages_file))
+    expect run_command("plans.txt - packages.txt", input: with_line_ends(typed))
+      == CommandResult { exit_code: 1, stdout: "{expected}\n" }
+  })
+}
+
 test "wrong or missing input exits with 2, and reports nothing" with scenarios {
   with_tool(() => {
     scenarios.write_file("good", "sequence s")

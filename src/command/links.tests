@@ -156,3 +156,59 @@ test "a third package's link can make two links agree, though neither has a step
     2 checked, 2 failed
     """)
 }
+
+test "links below a looping one are still followed, and may be shared" with scenarios {
+  input = """
+    package a 1; link /p -> p; link /in -> p/x; link /p/l -> d; file /p/d/f
+    package b 1; link /p/l -> ./d; file /p/l/f
+    sequence below; install a 1; install b 1; remove a
+    """
+  expect_report(input, 1, """
+    sequence below: 1 clash, 2 looping links, 1 warning
+      step 1 (install a 1): link loop at /in, until step 3
+        a 1 has link /in -> p/x
+      step 1 (install a 1): link loop at /p, until step 3
+        a 1 has link /p -> p
+      step 2 (install b 1): clash at /p/d/f, until step 3
+        a 1 has file /p/d/f
+        b 1 has file /p/l/f
+          through link /p/l -> ./d of b 1
+      step 2 (install b 1): warning, two packages share a link at /p/l, until step 3
+        a 1 has link /p/l -> d
+        b 1 has link /p/l -> ./d
+    1 checked, 1 failed
+    """)
+}
+
+test "two links clash until a third joins their targets, unless that has to come first"
+    with scenarios {
+  input = """
+    package a 1; link /lib64 -> lib
+    package b 1; link /lib64 -> usr/lib
+    package merge 1; link /lib -> usr/lib
+    sequence late; install a 1; install b 1; install merge 1
+    upgrade early; install a 1; install b 1; install merge 1; order merge before b
+    upgrade any; install a 1; install b 1; install merge 1
+    """
+  expect_report(input, 1, """
+    sequence late: 1 clash, 1 warning
+      step 2 (install b 1): clash at /lib64, until step 3
+        a 1 has link /lib64 -> lib
+        b 1 has link /lib64 -> usr/lib
+      step 3 (install merge 1): warning, two packages share a link at /lib64
+        a 1 has link /lib64 -> lib
+        b 1 has link /lib64 -> usr/lib
+    upgrade early: ok, 1 warning
+      after install a 1, install merge 1, install b 1: warning, two packages share a link at /lib64
+        a 1 has link /lib64 -> lib
+        b 1 has link /lib64 -> usr/lib
+    upgrade any: 1 clash, 1 warning
+      after install a 1, install b 1: clash at /lib64
+        a 1 has link /lib64 -> lib
+        b 1 has link /lib64 -> usr/lib
+      after install a 1, install b 1, install merge 1: warning, two packages share a link at /lib64
+        a 1 has link /lib64 -> lib
+        b 1 has link /lib64 -> usr/lib
+    3 checked, 2 failed
+    """)
+}

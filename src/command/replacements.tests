@@ -77,3 +77,53 @@ test "a directory takes over a file that any of its package's paths names" with 
     3 checked, 1 failed
     """)
 }
+
+test "a range goes by Debian's order of prereleases, numbers and epochs" with scenarios {
+  input = """
+    package old 1.0~rc1; file /x
+    package old 1.0; file /x
+    package old 1.10; file /x
+    package old 1:0.1; file /x
+    package new 1; file /x; replaces old < 1.0; replaces old > 1.9 < 2
+    sequence prerelease; install old 1.0~rc1; install new 1
+    sequence final; install old 1.0; install new 1
+    sequence tenth; install old 1.10; install new 1
+    sequence epoch; install old 1:0.1; install new 1
+    """
+  expect_report(input, 1, """
+    sequence prerelease: ok
+    sequence final: 1 clash
+      step 2 (install new 1): clash at /x
+        old 1.0 has file /x
+        new 1 has file /x
+        note: new 1 only replaces old < 1.0 or > 1.9 < 2
+    sequence tenth: ok
+    sequence epoch: 1 clash
+      step 2 (install new 1): clash at /x
+        old 1:0.1 has file /x
+        new 1 has file /x
+        note: new 1 only replaces old < 1.0 or > 1.9 < 2
+    4 checked, 2 failed
+    """)
+}
+
+test "a ring of replacements at the start leaves a file with the package that takes it"
+    with scenarios {
+  input = """
+    package a 1; replaces b
+    package b 1; file /x; replaces c
+    package c 1; file /x; replaces a
+    package d 1; file /x
+    installation ring; has a 1; has b 1; has c 1
+    sequence gone from ring; remove b; install d 1
+    sequence held from ring; install d 1
+    """
+  expect_report(input, 1, """
+    sequence gone from ring: ok
+    sequence held from ring: 1 clash
+      step 1 (install d 1): clash at /x
+        b 1 has file /x
+        d 1 has file /x
+    2 checked, 1 failed
+    """)
+}

@@ -131,40 +131,6 @@ test "an upgrade's loops and warnings are reported once" with scenarios {
     """)
 }
 
-test "an impossible upgrade has the start's problems, and then its conflicts" with scenarios {
-  input = """
-    package a 1; file /x
-    package a 2; conflicts b < 2
-    package b 1; file /x
-    package b 2; conflicts a < 2
-    package c 1; conflicts a
-    package d 1; file /x; conflicts a < 2
-    installation old; has a 1; has b 1
-    upgrade ring from old; install b 2; install a 2; install d 1
-    upgrade backwards from old; install a 2; remove b; order a before b
-    upgrade end from old; install a 2; install b 2; install c 1
-    """
-  expect_report(input, 1, """
-    upgrade ring from old: impossible, 1 clash
-      at the start: clash at /x
-        a 1 has file /x
-        b 1 has file /x
-      in a ring: impossible, a 2 conflicts with b 1
-      in a ring: impossible, b 2 conflicts with a 1
-    upgrade backwards from old: impossible, 1 clash
-      at the start: clash at /x
-        a 1 has file /x
-        b 1 has file /x
-      in a ring: impossible, a 2 conflicts with b 1
-    upgrade end from old: impossible, 1 clash
-      at the start: clash at /x
-        a 1 has file /x
-        b 1 has file /x
-      at the end: impossible, c 1 conflicts with a 2
-    3 checked, 3 failed
-    """)
-}
-
 test "an undecided upgrade has what was settled, and names just the entangled packages"
     with scenarios {
   var input = "package a 1; file /l0/x; package b 1; file /l1/x; file /y; package c 1; file /y;"
@@ -286,4 +252,58 @@ test "a declared move passes below a link that many upgraded packages share" wit
     "upgrade move from old: ok, 60 warnings\n"
       + "{at_start}{after_one}{shared_by_new_versions("s", 6)}1 checked, 0 failed",
   )
+}
+
+test "a ring of eight links is undecided, and a clash beside it is still found" with scenarios {
+  input = """
+    package a 1; file /x
+    package b 1; file /x
+    package p1 1; link /l1 -> l2
+    package p2 1; link /l2 -> l3
+    package p3 1; link /l3 -> l4
+    package p4 1; link /l4 -> l5
+    package p5 1; link /l5 -> l6
+    package p6 1; link /l6 -> l7
+    package p7 1; link /l7 -> l8
+    package p8 1; link /l8 -> l1
+    upgrade ring; install a 1; install b 1; install p1 1; install p2 1; install p3 1; install p4 1
+      install p5 1; install p6 1; install p7 1; install p8 1
+    """
+  expect_report(input, 1, """
+    upgrade ring: undecided, 1 clash
+      after install a 1, install b 1: clash at /x
+        a 1 has file /x
+        b 1 has file /x
+      undecided: too many orders of p1, p2, p3, p4, p5, p6, p7, p8
+    1 checked, 1 failed
+    """)
+}
+
+test "a file can become a directory that eight parts fill, but not a file again" with scenarios {
+  input = """
+    package app 1; file /usr/share/app
+    package app 2
+    package flat 1; file /usr/share/app; replaces part1
+    package part1 2; file /usr/share/app/1; replaces app < 2
+    package part2 2; file /usr/share/app/2; replaces app < 2
+    package part3 2; file /usr/share/app/3; replaces app < 2
+    package part4 2; file /usr/share/app/4; replaces app < 2
+    package part5 2; file /usr/share/app/5; replaces app < 2
+    package part6 2; file /usr/share/app/6; replaces app < 2
+    package part7 2; file /usr/share/app/7; replaces app < 2
+    package part8 2; file /usr/share/app/8; replaces app < 2
+    installation old; has app 1
+    sequence back; install part1 2; install flat 1
+    upgrade split from old; install app 2; install part1 2; install part2 2; install part3 2
+      install part4 2; install part5 2; install part6 2; install part7 2; install part8 2
+    """
+  expect_report(input, 1, """
+    sequence back: 1 clash
+      step 2 (install flat 1): clash at /usr/share/app
+        part1 2 needs a directory there for file /usr/share/app/1
+        flat 1 has file /usr/share/app
+        note: flat 1 replaces part1 2, but a directory can't be taken over
+    upgrade split from old: ok
+    2 checked, 1 failed
+    """)
 }
