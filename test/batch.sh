@@ -1,18 +1,10 @@
 #!/bin/sh
 # Checks hundreds of short sequences from large installations, which have to be worked out only once.
 set -eu
+. "$(dirname "$0")/distribution.inc"
 
-# Each of 2,000 packages has 200 files and 5 links. One new version ships another package's file.
-awk 'BEGIN {
-  for (p = 0; p < 2000; p++) for (v = 1; v <= 2; v++) {
-    print "package p" p, v
-    for (f = 0; f < 200; f++) print "file /usr/share/p" p "/d" f % 10 "/f" f + v
-    for (f = 0; f < 5; f++) print "link /lib/lib" p "-" f ".so -> lib" p "-" f ".so." v
-    if (p == 250 && v == 2) print "file /usr/share/p0/d0/f1"
-  }
-  print "installation old"
-  for (p = 0; p < 2000; p++) print "has p" p, 1
-}' > repository
+# One new version ships another package's file.
+distribution 2000 'if (p == 250 && v == 2) print "file /usr/share/p0/d0/f1"' > repository
 
 awk 'BEGIN {
   for (p = 0; p < 500; p++) {

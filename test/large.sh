@@ -1,29 +1,22 @@
 #!/bin/sh
 # Runs the built program on a whole distribution's upgrade, and on very long chains and paths.
 set -eu
+. "$(dirname "$0")/distribution.inc"
 
-# Every package is upgraded in turn, and has 200 files and 5 links. /lib becomes a link halfway.
+# Every package is upgraded in turn, and /lib becomes a link halfway.
 packages=${PACKAGES:-1000}
+distribution "$packages" > repository
 awk -v n="$packages" 'BEGIN {
-  for (p = 0; p < n; p++) for (v = 1; v <= 2; v++) {
-    print "package p" p, v
-    for (f = 0; f < 195; f++) print "file /usr/share/p" p "/d" f % 10 "/f" f + v
-    for (f = 0; f < 5; f++) {
-      print "file /lib/lib" p "-" f ".so." v
-      print "link /lib/lib" p "-" f ".so -> lib" p "-" f ".so." v
-    }
-  }
-  print "package merge 1\nlink /lib -> usr/lib\nfile /usr/lib/lib0-0.so.2\ninstallation old"
-  for (p = 0; p < n; p++) print "has p" p, 1
+  print "package merge 1\nlink /lib -> usr/lib\nfile /usr/lib/lib0-0.so.2"
   print "sequence all from old"
   for (p = 0; p < n; p++) {
     if (p == n / 2) print "install merge 1"
     print "install p" p, 2
   }
-}' > distribution
+}' > sequence
 
 code=0
-"$PROGRAM" distribution > out || code=$?
+"$PROGRAM" repository sequence > out || code=$?
 [ "$code" = 1 ]
 diff - out <<END
 sequence all from old: 1 clash

@@ -1,24 +1,19 @@
 #!/bin/sh
 # Checks a whole distribution's release in every order.
 set -eu
+. "$(dirname "$0")/distribution.inc"
 
-# Each of 2,000 packages has 200 files and 5 links, and waits for libc. /lib becomes a link. 100 files
-# move between pairs of packages, half of them from /lib to /usr/lib, and big is split among 30 parts.
+# 100 files move between pairs of packages, half of them from /lib to /usr/lib.
+distribution 2000 '
+  if (p < 100 && v == 1) print "file /lib/moved" p
+  if (p >= 100 && p < 200 && v == 2) {
+    print "file " (p % 2 ? "/usr" : "") "/lib/moved" p - 100
+    if (p > 101) print "replaces p" p - 100, "< 2"
+  }' > repository
+printf 'has %s 1\n' base libc big >> repository
+
+# Every step waits for libc. /lib becomes a link, and big is split among 30 parts.
 awk 'BEGIN {
-  n = 2000
-  for (p = 0; p < n; p++) for (v = 1; v <= 2; v++) {
-    print "package p" p, v
-    for (f = 0; f < 195; f++) print "file /usr/share/p" p "/d" f % 10 "/f" f + v
-    print "link /lib/p" p " -> p" p "-" v "\nfile /lib/p" p "/plugin"
-    for (f = 0; f < 4; f++) print "file /lib/lib" p "-" f ".so." v
-    for (f = 0; f < 3; f++) print "link /lib/lib" p "-" f ".so -> lib" p "-" f ".so." v
-    print "link /lib/next" p " -> /lib/next" p + 1
-    if (p < 100 && v == 1) print "file /lib/moved" p
-    if (p >= 100 && p < 200 && v == 2) {
-      print "file " (p % 2 ? "/usr" : "") "/lib/moved" p - 100
-      if (p > 101) print "replaces p" p - 100, "< 2"
-    }
-  }
   print "package base 1\ndir /lib\npackage base 2\nlink /lib -> usr/lib"
   print "package libc 1\npackage libc 2\npackage big 2\npackage big 1"
   for (f = 0; f < 210; f++) print "file /lib/big/f" f
@@ -29,11 +24,9 @@ awk 'BEGIN {
     print "replaces big < 2"
   }
 
-  print "installation old\nhas base 1\nhas libc 1\nhas big 1"
-  for (p = 0; p < n; p++) print "has p" p, 1
   print "upgrade release from old"
   step("big")
-  for (p = 0; p < n; p++) step("p" p)
+  for (p = 0; p < 2000; p++) step("p" p)
   step("base")
   for (part = 0; part < 30; part++) step("part" part)
   print "install libc 2"
@@ -41,7 +34,7 @@ awk 'BEGIN {
 function step(name) { print "install", name, "2\norder libc before", name }' > release
 
 code=0
-(ulimit -t 60 && exec "$PROGRAM" release > out) || code=$?
+(ulimit -t 60 && exec "$PROGRAM" repository release > out) || code=$?
 [ "$code" = 1 ]
 diff - out <<END
 upgrade release from old: 4 clashes
