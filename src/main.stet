@@ -34,9 +34,13 @@ spec fn are_walked(plans: [Plan], positions: [Int]) -> Bool {
 // held at a time, and a report then waits for those that come before it in the input.
 fn check_plans(plans: [Plan]) -> Int {
   proved require agree_on_starts(plans)
+
+  // Each plan is walked, and nothing else is.
   claim if succeeds {
     every plan in plans { Walker.walk(_, plan) returned _ }
   }
+
+  claim before Walker.walk(_, plan) { plans.has(plan) }
 
   claim if succeeds {
     result >= 0
@@ -80,6 +84,9 @@ fn check_plans(plans: [Plan]) -> Int {
 // Returns true if every check passed.
 fn check_all(all: Checks) -> Bool {
   proved require agree_on_starts(all.plans)
+
+  // The plans are always checked, so it can only return false if one of them or an upgrade failed.
+  claim if succeeds { check_plans(all.plans) returned _ }
   claim if succeeds {
     result
       == (check_plans(all.plans) returned 0
