@@ -6,7 +6,7 @@ import ./links { Link, lay_out }
 // Whether the first two of these links agree. Each is written "PATH -> TARGET".
 fn first_two_agree(written: [Text]) -> Bool {
   release = package("a 1", written.map(link => "link {link}").join("\n"))
-  stakes = List.filled_by(written.size, entry => Stake { release, arrival: 1, entry, kind: :link })
+  stakes = List.filled_by(written.size, entry => Stake { release, arrival: 1, entry, role: :link })
   var tree = Tree.new(), links = List<Link>(), route = List<Place>()
   for entry in release.entries { links.push(Link { path: entry.path, target: entry.target }) }
   layout = lay_out(edit tree, links)

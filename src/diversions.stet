@@ -22,10 +22,10 @@ pub type Diversions {
 // Given two of the package's stakes that collide, returns those that were moved to make them. It's
 // empty if they would meet anyway.
 pub fn Diversions.to_blame(self, earlier: Stake, later: Stake) -> List<Stake> {
-  if earlier.kind == :directory or later.kind == :directory {
-    file = if earlier.kind == :directory { later } else { earlier }
+  if earlier.kind() == :directory or later.kind() == :directory {
+    file = if earlier.kind() == :directory { later } else { earlier }
     if @directories.get(file.entry) is some(entry) {
-      return [Stake { ..file, entry, kind: :directory }]
+      return [Stake { ..file, entry, role: :named_directory }]
     }
 
     return if @intruders.has(file.entry) { [file] } else { [] }

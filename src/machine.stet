@@ -13,7 +13,7 @@ import ./placement {
   place_release, placement_is_kept,
 }
 import ./places { Place, Tree }
-import ./rules { Stake, is_fight, may_displace, must_yield }
+import ./rules { Stake, is_fight, may_displace, must_yield, role_of }
 
 pub data Collision { place: Place, earlier: Stake, later: Stake }
 
@@ -127,9 +127,8 @@ pub spec fn Machine.owns(self, stake: Stake) -> Bool {
 // It's a file or a link, whose path leads to this place through the links that are followed now.
 pub spec fn Machine.lands(self, stake: Stake, place: Place) -> Bool {
   @owns(stake)
-    and stake.kind != :directory
-    and stake.kind == stake.source().kind
-    and not stake.is_sent
+    and stake.kind() != :directory
+    and stake.kind() == stake.source().kind
     and @layout.spot(@tree, stake.source().path) == place
 }
 
@@ -175,7 +174,7 @@ pub fn Machine.install(edit self, release: Frozen<Release>) {
 
   // It owns all its entries, and comes after every other package. They keep what they had.
   claim every at, entry in release.entries {
-    @owns(Stake { release, arrival: @arrivals, entry: at, kind: entry.kind })
+    @owns(Stake { release, arrival: @arrivals, entry: at, role: role_of(entry.kind) })
   }
 
   claim every stake: Stake {
@@ -331,7 +330,7 @@ pub fn Machine.settle(edit self) {
     proof marks_are_fresh(self)
     prove every loser in losers { @may_lose(loser) }
     prove every loser in losers { @is_named_by_taker(loser) }
-    if losers.any(stake => stake.kind == :link) { losers.retain(stake => stake.kind == :link) }
+    if losers.any(stake => stake.kind() == :link) { losers.retain(stake => stake.kind() == :link) }
     @give_up_all(losers)
   }
 
@@ -360,9 +359,9 @@ pub fn Machine.collisions(self) -> List<Collision> {
   claim every place: Place {
     every file: Stake {
       every below: Stake {
-        if @lands(file, place) and file.kind == :file and @passes(below, place) {
+        if @lands(file, place) and file.kind() == :file and @passes(below, place) {
           any directory: Stake {
-            directory.kind == :directory
+            directory.kind() == :directory
               and directory.release == below.release
               and has_pair(result, place, file, directory)
           }
@@ -373,9 +372,7 @@ pub fn Machine.collisions(self) -> List<Collision> {
 
   // A replacement fails to excuse a directory only if none of its package's paths names the place.
   claim every found in result {
-    if found.later.kind == :directory and found.later.is_sent {
-      not @is_named_by_owner(found.later, found.place)
-    }
+    if found.later.role == :sent_directory { not @is_named_by_owner(found.later, found.place) }
   }
 
   // Nothing else does: not two directories, nor what has been removed, taken over or moved away,
@@ -384,9 +381,9 @@ pub fn Machine.collisions(self) -> List<Collision> {
     is_fight(found.earlier, found.later)
       and not must_yield(found.earlier, found.later)
       and @owns(found.earlier)
-      and (found.earlier.kind == :directory or @lands(found.earlier, found.place))
+      and (found.earlier.kind() == :directory or @lands(found.earlier, found.place))
       and @owns(found.later)
-      and (found.later.kind == :directory or @lands(found.later, found.place))
+      and (found.later.kind() == :directory or @lands(found.later, found.place))
   }
 
   var all = List<Collision>()
@@ -403,7 +400,7 @@ pub fn Machine.collisions(self) -> List<Collision> {
   prove every place: Place {
     every file in listed(@stakes, place) {
       every directory in listed(@stakes, place) {
-        if file.kind == :file and directory.kind == :directory {
+        if file.kind() == :file and directory.kind() == :directory {
           has_pair(all, place, file, directory)
         }
       }
@@ -419,7 +416,7 @@ pub fn Machine.looping_links(self) -> List<Stake> {
   proved require @is_settled()
   claim every link: Stake { result.has(link) == @loops(link) }
   claim every link in result {
-    @owns(link) and link.source().kind == :link and not link.is_sent
+    @owns(link) and link.role == :link and link.source().kind == :link
   }
 
   @layout.loops.map(link => @links[link])
@@ -433,16 +430,13 @@ pub proof fn follows_the_installed_links(machine: Machine) {
   claim every place: Place {
     machine.layout.redirects.has(place)
       == (machine.follows(place) is some(link)
-        and link.kind == :link
+        and link.kind() == :link
         and machine.lands(link, place))
   }
 
   // Each installed link loops, or some link in its place is followed or loops.
   claim every link: Stake {
-    if machine.owns(link)
-        and link.kind == :link
-        and link.source().kind == :link
-        and not link.is_sent {
+    if machine.owns(link) and link.kind() == :link and link.source().kind == :link {
       machine.loops(link) or any place: Place {
         machine.lands(link, place)
           and (machine.follows(place) is not none
@@ -452,7 +446,7 @@ pub proof fn follows_the_installed_links(machine: Machine) {
   }
 
   prove every at, link in machine.links {
-    link.kind == :link and every place: Place {
+    link.kind() == :link and every place: Place {
       sits_at(machine.links, at, machine.tree, machine.layout, place) == machine.lands(link, place)
     }
   }
@@ -513,7 +507,7 @@ pub fn Machine.destinations(edit self) -> Destinations {
   var sharing = Map<Place, List<Stake>>()
   for place, collisions in @contested {
     if collisions.any(found => rules.are_rival_links(found.earlier, found.later)) {
-      sharing[place] = @stakes[place].filter(stake => stake.kind == :link)
+      sharing[place] = @stakes[place].filter(stake => stake.kind() == :link)
     }
   }
 
@@ -609,12 +603,12 @@ fn links_of(packages: Map<Text, Package>) -> List<Stake> {
           release: package.release,
           arrival: package.arrival,
           entry: done,
-          kind: :link,
+          role: :link,
         })
       }
 
       if package.lost.has(entry) { continue }
-      links.push(Stake { release: package.release, arrival: package.arrival, entry, kind: :link })
+      links.push(Stake { release: package.release, arrival: package.arrival, entry, role: :link })
     }
   }
 
@@ -626,14 +620,14 @@ fn add_passers(edit names: Set<Text>, held: Map<Place, List<Stake>>, places: [Pl
   claim every name in old names { names.has(name) }
   claim every place in places {
     if held.get(place) is some(stakes) {
-      every stake in stakes { stake.kind != :directory or names.has(stake.release.name) }
+      every stake in stakes { stake.kind() != :directory or names.has(stake.release.name) }
     }
   }
 
   for place in places {
     stakes = held.get(place) else continue
     for stake in stakes {
-      if stake.kind == :directory { names.add(stake.release.name) }
+      if stake.kind() == :directory { names.add(stake.release.name) }
     }
   }
 }
@@ -789,8 +783,8 @@ fn drop_stakes(
 
 spec fn Machine.may_lose(self, stake: Stake) -> Bool {
   @owns(stake)
-    and stake.kind == stake.source().kind
-    and stake.kind != :directory
+    and stake.kind() == stake.source().kind
+    and stake.kind() != :directory
     and any taker: Stake { @owns(taker) and may_displace(taker, stake) }
 }
 
@@ -823,7 +817,7 @@ fn Machine.give_up_all(edit self, losers: [Stake]) {
 
 fn Machine.give_up(edit self, stake: Stake) {
   proved require @releases.get(stake.release.name) == stake.release
-  proved require stake.release.entries.get(stake.entry)?.kind == stake.kind
+  proved require stake.release.entries.get(stake.entry)?.kind == stake.kind()
   claim every other: Stake {
     @owns(other)
       == ((old self).owns(other)
@@ -836,7 +830,7 @@ fn Machine.give_up(edit self, stake: Stake) {
   edit package = @packages[stake.release.name]
   package.lost.add(stake.entry)
   @unplaced.add(stake.release.name)
-  if stake.kind == :link { @have_links_changed = true }
+  if stake.kind() == :link { @have_links_changed = true }
 }
 
 fn losers_at(held: Map<Place, List<Stake>>, places: Set<Place>) -> List<Stake> {

@@ -2,7 +2,7 @@
 import ./links { Layout, names_above, route_is_kept }
 import ./manifest { Entry, Release }
 import ./places { Place, Tree }
-import ./rules { Stake }
+import ./rules { Role, Stake, role_of }
 
 // The names in an entry's path that have to be directories.
 pub spec fn directory_names(entry: Entry) -> List<List<u8>> {
@@ -10,7 +10,7 @@ pub spec fn directory_names(entry: Entry) -> List<List<u8>> {
 }
 
 pub spec fn has_directory(stakes: [(Place, Stake)], place: Place) -> Bool {
-  any (at, stake) in stakes { at == place and stake.kind == :directory }
+  any (at, stake) in stakes { at == place and stake.kind() == :directory }
 }
 
 // An entry has a stake where it lands, and its package has one in each place that it passes.
@@ -31,7 +31,7 @@ pub spec fn is_covered(
 
 pub spec fn is_above_directory(stakes: [(Place, Stake)], tree: Tree, place: Place) -> Bool {
   any (below, stake) in stakes {
-    stake.kind == :directory and below != place and tree.next(below, "..") == place
+    stake.kind() == :directory and below != place and tree.next(below, "..") == place
   }
 }
 
@@ -45,10 +45,10 @@ pub spec fn is_justified(
   stake: Stake,
 ) -> Bool {
   entry = stake.release.entries.get(stake.entry) else return false
-  if stake.kind == :directory {
+  if stake.kind() == :directory {
     layout.passes(tree, directory_names(entry), place) or is_above_directory(stakes, tree, place)
   } else {
-    stake.kind == entry.kind and layout.spot(tree, entry.path) == place
+    stake.kind() == entry.kind and layout.spot(tree, entry.path) == place
   }
 }
 
@@ -71,7 +71,7 @@ pub spec fn is_placement(
         stakes,
         tree,
         layout,
-        Stake { release, arrival, entry: at, kind: entry.kind },
+        Stake { release, arrival, entry: at, role: role_of(entry.kind) },
         entry,
       )
   })
@@ -83,7 +83,7 @@ pub spec fn is_placement(
         and is_justified(stakes, tree, layout, place, stake)
     })
     and every (place, stake) in stakes {
-      stake.kind != :directory
+      stake.kind() != :directory
         or (tree.next(place, "..") is some(parent) and has_directory(stakes, parent))
     }
 }
@@ -113,8 +113,8 @@ pub spec fn are_marked(
 ) -> Bool {
   opaque
   every (place, stake) in stakes {
-    stake.is_sent
-      == (stake.kind == :directory
+    (stake.role == :sent_directory)
+      == (stake.kind() == :directory
         and not is_named_in(tree, layout, release, lost, release.entries.size, place))
   }
 }
@@ -138,37 +138,34 @@ pub fn place_release(
   for at, entry in release.entries {
     invariant tree.extends(first) and is_placement(stakes, tree, layout, release, arrival, lost, at)
     invariant every (place, stake) in stakes {
-      stake.is_sent == (stake.kind == :directory and not named.has(place))
+      (stake.role == :sent_directory) == (stake.kind() == :directory and not named.has(place))
     }
 
     // `directories` is only an index of the stakes so far.
     invariant every place: Place { directories.has(place) == has_directory(stakes, place) }
 
     if lost.has(at) { continue }
-    stake = Stake { release, arrival, entry: at, kind: entry.kind }
+    stake = Stake { release, arrival, entry: at, role: role_of(entry.kind) }
     spec before = tree
     place = locate_entry(edit tree, layout, entry, edit route)
     proof placement_is_kept(stakes, before, layout, tree, layout, release, arrival, lost, at)
     spec earlier = stakes
     if entry.kind != :directory { stakes.push((place, stake)) }
-    add_directories(edit stakes, edit directories, tree, named, edit route, Stake {
-      ..stake,
-      kind: :directory,
-    })
+    add_directories(edit stakes, edit directories, tree, named, edit route, stake)
 
     prove is_covered(
       stakes,
       tree,
       layout,
-      Stake { release, arrival, entry: at, kind: entry.kind },
+      Stake { release, arrival, entry: at, role: role_of(entry.kind) },
       entry,
     )
 
     prove every (spot, held) in stakes {
-      held.kind != :directory
+      held.kind() != :directory
         or (tree.next(spot, "..") is some(parent) and has_directory(stakes, parent))
     } by {
-      prove held.kind != :directory or directories.has(spot)
+      prove held.kind() != :directory or directories.has(spot)
     }
 
     prove every (spot, held) in earlier { is_justified(stakes, tree, layout, spot, held) }
@@ -251,8 +248,12 @@ proof fn names_are_kept(
   }
 }
 
-// Stakes each place on the route that isn't in `directories` yet. The directories above a link's
-// destination are needed too.
+fn directory_role(named: Set<Place>, place: Place) -> Role {
+  if named.has(place) { :named_directory } else { :sent_directory }
+}
+
+// Gives the stake's entry a directory in each place on the route that isn't in `directories` yet.
+// The directories above a link's destination are needed too.
 fn add_directories(
   edit stakes: List<(Place, Stake)>,
   edit directories: Set<Place>,
@@ -261,7 +262,6 @@ fn add_directories(
   edit route: List<Place>,
   stake: Stake,
 ) {
-  proved require stake.kind == :directory
   proved require every place: Place { directories.has(place) == has_directory(stakes, place) }
   proved require every place in directories {
     tree.next(place, "..") is some(parent) and directories.has(parent)
@@ -276,7 +276,7 @@ fn add_directories(
   claim every item in old stakes { stakes.has(item) }
   claim every (place, held) in stakes {
     (old stakes).has((place, held))
-      or (held == Stake { ..stake, is_sent: not named.has(place) }
+      or (held == Stake { ..stake, role: directory_role(named, place) }
         and ((old route).has(place) or is_above_directory(stakes, tree, place)))
   }
 
@@ -295,13 +295,13 @@ fn add_directories(
     invariant every item in old stakes { stakes.has(item) }
     invariant every (place, held) in stakes {
       (old stakes).has((place, held))
-        or (held == Stake { ..stake, is_sent: not named.has(place) }
+        or (held == Stake { ..stake, role: directory_role(named, place) }
           and ((old route).has(place) or is_above_directory(stakes, tree, place)))
     }
 
     if directories.has(directory) { continue }
     directories.add(directory)
-    stakes.push((directory, Stake { ..stake, is_sent: not named.has(directory) }))
+    stakes.push((directory, Stake { ..stake, role: directory_role(named, directory) }))
     if tree.parent(directory) is some(parent) { route.push(parent) }
   }
 }
@@ -339,7 +339,7 @@ pub proof fn placement_is_kept(
 ) {
   require is_placement(stakes, before, was, release, arrival, lost, count), tree.extends(before)
   require every (place, stake) in stakes {
-    stake.kind != :directory or now.onward(place) == was.onward(place)
+    stake.kind() != :directory or now.onward(place) == was.onward(place)
   }
 
   claim is_placement(stakes, tree, now, release, arrival, lost, count)
@@ -372,7 +372,7 @@ pub proof fn marks_are_kept(
   require is_placement(stakes, before, was, release, arrival, lost, release.entries.size)
   require are_marked(stakes, before, was, release, lost), tree.extends(before)
   require every (place, stake) in stakes {
-    stake.kind != :directory or now.onward(place) == was.onward(place)
+    stake.kind() != :directory or now.onward(place) == was.onward(place)
   }
 
   claim are_marked(stakes, tree, now, release, lost)

@@ -140,7 +140,7 @@ fn describe_links(links: [Stake]) -> Text {
 }
 
 fn describe_stake(stake: Stake) -> Text {
-  verb = if stake.kind == stake.source().kind { "has" } else { "needs a directory there for" }
+  verb = if stake.kind() == stake.source().kind { "has" } else { "needs a directory there for" }
   "{stake.release.label()} {verb} {describe_entry(stake.source())}"
 }
 
@@ -159,7 +159,7 @@ fn why_not_excused(earlier: Stake, later: Stake) -> Text? {
 
   declared = newcomer.replacements.filter(relation => relation.name == holder.name)
   if rules.replaces(newcomer, holder) {
-    obstacle = if later.is_sent {
+    obstacle = if later.role == :sent_directory {
       "a link sends its directory there"
     } else {
       "a directory can't be taken over"

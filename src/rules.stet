@@ -1,5 +1,5 @@
-// Decides who conflicts, who may take over a file, and what's left to clash. Nothing here knows
-// about paths or links.
+// Decides who conflicts, who may take over a file or a link, and what's left to collide. It judges
+// the stakes in one place, and leaves it to other modules to follow paths and links there.
 import graph
 import ./manifest { Entry, Kind, Relation, Release }
 
@@ -92,24 +92,39 @@ pub fn conflicts(wanted: Map<Text, Frozen<Release>>) -> List<(Text, Text)> {
   found.keys()
 }
 
+// What a package needs a place for.
+pub type Role =
+  | file
+  | link
+  | named_directory  // one of the package's own paths names the place
+  | sent_directory   // none does, and only a link's target leads to it or through it
+
+// The role that an entry has in the place that its own path names.
+pub table role_of(kind: Kind) -> Role {
+  :file      => :file
+  :link      => :link
+  :directory => :named_directory
+}
+
 // Why a package needs some place in the file system: `entry` is the position of one of its entries.
 // That entry either goes there, or goes below it and so needs a directory there. A package that's
 // installed later has a higher `arrival`.
-pub data Stake {
-  release: Frozen<Release>,
-  arrival: Int,
-  entry: Int,
-  kind: Kind,
+pub data Stake { release: Frozen<Release>, arrival: Int, entry: Int, role: Role }
 
-  // It's a directory that none of the package's paths names. A link's target leads to or through
-  // it.
-  is_sent: Bool = false,
+pub fn Stake.kind(self) -> Kind {
+  claim (result == :file) == (@role == :file) and (result == :link) == (@role == :link)
+
+  match @role {
+    :file => :file
+    :link => :link
+    :named_directory | :sent_directory => :directory
+  }
 }
 
 pub fn Stake.source(self) -> read Entry { @release.entries[@entry] }
 
 // Orders the stakes in one place, oldest first.
-pub fn Stake.seniority(self) -> (Int, Int, Int) { (@arrival, @entry, Int(@kind)) }
+pub fn Stake.seniority(self) -> (Int, Int, Int) { (@arrival, @entry, Int(@kind())) }
 
 // A directory doesn't collide with a link, because it follows it and is judged where that leads.
 table collide(first: Kind, second: Kind) -> Bool {
@@ -121,8 +136,8 @@ table collide(first: Kind, second: Kind) -> Bool {
 
 fn takes_over(taker: Stake, loser: Stake) -> Bool {
   taker.arrival > loser.arrival
-    and not taker.is_sent
-    and collide(taker.kind, loser.kind)
+    and taker.role != :sent_directory
+    and collide(taker.kind(), loser.kind())
     and replaces(taker.release, loser.release)
 }
 
@@ -136,8 +151,8 @@ pub spec fn may_displace(taker: Stake, held: Stake) -> Bool {
 // file or a link there. Neither is lost to a directory that a link sent there.
 pub spec fn must_yield(held: Stake, taker: Stake) -> Bool {
   may_displace(taker, held)
-    and not taker.is_sent
-    and (held.kind == :file or (held.kind == :link and taker.kind != :directory))
+    and taker.role != :sent_directory
+    and (held.kind() == :file or (held.kind() == :link and taker.kind() != :directory))
 }
 
 // Given all the stakes in one place, returns those that are taken over. A directory never is, since
@@ -148,8 +163,8 @@ pub fn losers(stakes: [Stake]) -> List<Stake> {
   claim every lost in result {
     stakes.has(lost) and any taker in stakes {
       may_displace(taker, lost)
-        and not taker.is_sent
-        and (lost.kind == :file or taker.kind != :directory)
+        and taker.role != :sent_directory
+        and (lost.kind() == :file or taker.kind() != :directory)
     }
   }
 
@@ -163,20 +178,22 @@ pub fn losers(stakes: [Stake]) -> List<Stake> {
   // The harm: no directory vanishes, and packages that replace each other can't leave a file with
   // no owner, which would hide later clashes over it.
   claim every kept in stakes {
-    if kept.kind == :directory or (every other in stakes { other.arrival <= kept.arrival }) {
+    if kept.kind() == :directory or (every other in stakes { other.arrival <= kept.arrival }) {
       not result.has(kept)
     }
   }
 
-  stakes.filter(stake => stake.kind != :directory and stakes.any(other => takes_over(other, stake)))
+  stakes.filter(
+    stake => stake.kind() != :directory and stakes.any(other => takes_over(other, stake))
+  )
 }
 
 pub spec fn is_fight(a: Stake, b: Stake) -> Bool {
-  a.kind == :file or b.kind == :file or (a.kind == :link and b.kind == :link)
+  a.kind() == :file or b.kind() == :file or (a.kind() == :link and b.kind() == :link)
 }
 
 pub fn are_rival_links(a: Stake, b: Stake) -> Bool {
-  a.kind == :link and b.kind == :link and a.arrival != b.arrival
+  a.kind() == :link and b.kind() == :link and a.arrival != b.arrival
 }
 
 // Given the stakes that remain in one place, returns the positions of each pair that collides.
@@ -198,17 +215,19 @@ pub fn collisions(stakes: [Stake]) -> List<(Int, Int)> {
   for i, first in stakes {
     invariant every a in 0..i {
       every b in 0..stakes.size {
-        if stakes[a].kind != :directory and is_fight(stakes[a], stakes[b]) {
+        if stakes[a].kind() != :directory and is_fight(stakes[a], stakes[b]) {
           (if a < b { pairs.has((a, b)) })
-            and (if b < a and stakes[b].kind == :directory { pairs.has((b, a)) })
+            and (if b < a and stakes[b].kind() == :directory { pairs.has((b, a)) })
         }
       }
     }
 
-    if first.kind == :directory { continue }
+    if first.kind() == :directory { continue }
     for j, second in stakes {
-      is_first_visit = i < j or second.kind == :directory
-      if is_first_visit and collide(first.kind, second.kind) { pairs.push((min(i, j), max(i, j))) }
+      is_first_visit = i < j or second.kind() == :directory
+      if is_first_visit and collide(first.kind(), second.kind()) {
+        pairs.push((min(i, j), max(i, j)))
+      }
     }
   }
 

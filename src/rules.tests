@@ -1,7 +1,7 @@
 import ./helpers { package }
 
-fn stake(release: Frozen<Release>, arrival: Int, kind: Kind = :file) -> Stake {
-  Stake { release, arrival, entry: 0, kind }
+fn stake(release: Frozen<Release>, arrival: Int, role: Role = :file) -> Stake {
+  Stake { release, arrival, entry: 0, role }
 }
 
 test "a replacement holds in its direction and its ranges" {
@@ -15,25 +15,25 @@ test "only the later package takes over, and never a directory" {
   (taker, loser) = (package("new 1", "replaces old"), package("old 1"))
   expect losers([stake(taker, 2), stake(loser, 1)]) == [stake(loser, 1)]
   expect losers([stake(taker, 1), stake(loser, 2)]).is_empty()
-  expect losers([stake(taker, 2), stake(loser, 1, :directory)]).is_empty()
-  expect losers([stake(taker, 2, :directory), stake(loser, 1, :link)]).is_empty()
+  expect losers([stake(taker, 2), stake(loser, 1, :named_directory)]).is_empty()
+  expect losers([stake(taker, 2, :named_directory), stake(loser, 1, :link)]).is_empty()
 }
 
 test "a link is lost to a file or a link" {
   (taker, link) = (package("new 1", "replaces old"), stake(package("old 1"), 1, :link))
-  expect losers([link, stake(taker, 2, each(Kind.file, :link))]) == [link]
+  expect losers([link, stake(taker, 2, each(Role.file, :link))]) == [link]
 }
 
 test "a file is lost to a directory, unless a link sent that there" {
   file = stake(package("old 1"), 1)
-  directory = stake(package("new 1", "replaces old"), 2, :directory)
+  directory = stake(package("new 1", "replaces old"), 2, :named_directory)
   expect losers([file, directory]) == [file]
-  expect losers([file, Stake { ..directory, is_sent: true }]).is_empty()
+  expect losers([file, Stake { ..directory, role: :sent_directory }]).is_empty()
 }
 
 test "each colliding pair is given once" {
-  kinds: List<Kind> = [:directory, :link, :file, :link, :directory]
-  expect collisions(kinds.map(kind => stake(package("a 1"), 0, kind))).sorted()
+  roles: List<Role> = [:named_directory, :link, :file, :link, :named_directory]
+  expect collisions(roles.map(role => stake(package("a 1"), 0, role))).sorted()
     == [(0, 2), (1, 2), (1, 3), (2, 3), (2, 4)]
 }
 

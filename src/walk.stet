@@ -68,7 +68,7 @@ spec fn Problem.is_about(self, collision: Collision) -> Bool {
 spec fn is_same(a: Stake, b: Stake) -> Bool { a.release == b.release and id_of(a) == id_of(b) }
 
 spec fn are_links_of_two(earlier: Stake, later: Stake) -> Bool {
-  earlier.arrival != later.arrival and earlier.kind is :link and later.kind is :link
+  earlier.arrival != later.arrival and earlier.kind() is :link and later.kind() is :link
 }
 
 spec fn Problem.is_real(self, machine: Machine) -> Bool {
@@ -315,7 +315,7 @@ type Identity = collision(Place, StakeId, StakeId, Cause) | link_loop(StakeId)
 data StakeId { arrival: Int, entry: Int, kind: Kind }
 
 fn id_of(stake: Stake) -> StakeId {
-  StakeId { arrival: stake.arrival, entry: stake.entry, kind: stake.kind }
+  StakeId { arrival: stake.arrival, entry: stake.entry, kind: stake.kind() }
 }
 
 type History {
@@ -385,7 +385,7 @@ fn survey(
   }
 
   claim every link: Stake {
-    if (old machine).loops(link) { (old machine).owns(link) and not link.is_sent }
+    if (old machine).loops(link) { (old machine).owns(link) and link.role == :link }
   }
 
   var present = Set<Identity>(), fresh = List<(Identity, Problem)>()
@@ -507,7 +507,7 @@ fn explain(edit machine: Machine, collision: Collision) -> Meeting {
     machine.diverted(collision).map(stake => Party { stake, links: machine.links_behind(stake) })
   var needed_search = false
   for edit party in diversions {
-    if party.links.is_empty() and party.stake.kind != :directory {
+    if party.links.is_empty() and party.stake.kind() != :directory {
       party.links = machine.search_links(party.stake)
       needed_search = true
     }
@@ -528,7 +528,7 @@ type Cause = two_packages | agreeing_links | diverted_file_or_link | diverted_di
 fn find_cause(edit machine: Machine, destinations: Destinations, collision: Collision) -> Cause {
   if is_shared_link(destinations, collision) { return :agreeing_links }
   if collision.earlier.arrival != collision.later.arrival { return :two_packages }
-  match machine.diverted(collision).first()?.kind {
+  match machine.diverted(collision).first()?.kind() {
     none => :own_doing
     some(:directory) => :diverted_directory
     some(_) => :diverted_file_or_link

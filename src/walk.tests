@@ -151,7 +151,7 @@ fn link_lines(links: [Written]) -> List<Text> {
 fn Outcome.blockages(self) -> List<Text> {
   @findings.filter_map(finding => {
     (:clash(meeting) | :overlap(meeting)) = finding.problem else return none
-    if meeting.earlier.stake.kind != :directory and meeting.later.stake.kind != :directory {
+    if meeting.earlier.stake.kind() != :directory and meeting.later.stake.kind() != :directory {
       return none
     }
 
@@ -293,7 +293,9 @@ test "if another package's link makes two files or links meet, the note names it
     for finding in walked([], order.map(release => Step.install(release))).findings {
       :clash(meeting) = finding.problem else continue
       for party in meeting.diversions {
-        if party.stake.kind != :directory { expect party.links.map(link => link.release) == [base] }
+        if party.stake.kind() != :directory {
+          expect party.links.map(link => link.release) == [base]
+        }
       }
     }
   }

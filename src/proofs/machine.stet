@@ -27,7 +27,7 @@ proof fn placements_are_kept(
   require are_placed(packages, unplaced, before, was), tree.extends(before)
   require every name, package in packages {
     unplaced.has(name) or every (place, stake) in package.placed {
-      stake.kind != :directory or now.onward(place) == was.onward(place)
+      stake.kind() != :directory or now.onward(place) == was.onward(place)
     }
   }
 
@@ -117,7 +117,7 @@ proof fn stakes_are_fresh(machine: Machine) {
     every below: Stake {
       if machine.passes(below, place) {
         any stake in listed(machine.stakes, place) {
-          stake.kind == :directory and stake.release == below.release
+          stake.kind() == :directory and stake.release == below.release
         }
       }
     }
@@ -125,7 +125,7 @@ proof fn stakes_are_fresh(machine: Machine) {
 
   claim every place: Place {
     every stake in listed(machine.stakes, place) {
-      machine.owns(stake) and (stake.kind == :directory or machine.lands(stake, place))
+      machine.owns(stake) and (stake.kind() == :directory or machine.lands(stake, place))
     }
   }
 }
@@ -136,14 +136,15 @@ proof fn marks_are_fresh(machine: Machine) {
 
   claim every place: Place {
     every stake in listed(machine.stakes, place) {
-      if stake.kind == :directory { stake.is_sent == not machine.is_named_by_owner(stake, place) }
+      if stake.kind() == :directory {
+        (stake.role == :named_directory) == machine.is_named_by_owner(stake, place)
+      }
     }
   }
 }
 
 spec fn is_link_of(link: Stake, packages: Map<Text, Package>) -> Bool {
-  link.kind == :link
-    and not link.is_sent
+  link.kind() == :link
     and packages.get(link.release.name) is some(owner)
     and owner.release == link.release
     and owner.arrival == link.arrival
@@ -159,7 +160,7 @@ spec fn are_links_of(links: [Stake], packages: Map<Text, Package>) -> Bool {
         release: package.release,
         arrival: package.arrival,
         entry,
-        kind: :link,
+        role: :link,
       })
     }
   }

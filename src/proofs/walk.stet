@@ -20,8 +20,7 @@ spec fn is_current(identity: Identity, problem: Problem, machine: Machine) -> Bo
         and machine.owns(meeting.earlier.stake)
         and machine.owns(meeting.later.stake)
     }
-    :link_loop(link) =>
-      identity == :link_loop(id_of(link)) and machine.owns(link) and not link.is_sent
+    :link_loop(link) => identity == :link_loop(id_of(link)) and machine.owns(link)
   }
 }
 
@@ -94,7 +93,7 @@ proof fn open_ones_report_all(
   }
 
   require every link: Stake {
-    if machine.loops(link) { machine.owns(link) and not link.is_sent }
+    if machine.loops(link) { machine.owns(link) and link.role == :link }
   }
 
   claim reports_all(findings, step, machine)
