@@ -48,16 +48,33 @@ pub spec fn Layout.spot(self, tree: Tree, path: Str) -> Place? {
   tree.next(try @leads(tree, names_above(path)), try path.cut_last('/').1)
 }
 
-// Returns where a directory's path leads, and sets `route` to the places that it passes.
+// Which places to list for a path: all that it passes, or just those that it names.
+pub type Stops = passed | named
+
+pub spec fn Layout.stops_at(
+  self,
+  tree: Tree,
+  names: [List<u8>],
+  place: Place,
+  stops: Stops,
+) -> Bool {
+  match stops {
+    :passed => @passes(tree, names, place)
+    :named => @names(tree, names, place)
+  }
+}
+
+// Returns where a directory's path leads, and sets `route` to its stops.
 pub inline fn Layout.enter(
   self,
   edit tree: Tree,
   directory: Str,
   edit route: List<Place>,
+  stops: Stops = :passed,
 ) -> Place {
   claim @leads(tree, directory.parts('/')) == result and tree.extends(old tree)
   claim every place: Place {
-    route.has(place) == @passes(tree, directory.parts('/'), place)
+    route.has(place) == @stops_at(tree, directory.parts('/'), place, stops)
   }
 
   var at = tree.root()
@@ -66,7 +83,7 @@ pub inline fn Layout.enter(
   for name in directory.split('/') {
     invariant done + _rest.remaining() == directory.parts('/')
     invariant @leads(tree, done) == at and tree.extends(old tree)
-    invariant every place: Place { route.has(place) == @passes(tree, done, place) }
+    invariant every place: Place { route.has(place) == @stops_at(tree, done, place, stops) }
 
     spec before = tree
     at = tree.step(at, name)
@@ -74,7 +91,7 @@ pub inline fn Layout.enter(
     route.push(at)
     if @redirects.get(at) is some(redirect) {
       at = redirect.destination
-      route.push(at)
+      if stops == :passed { route.push(at) }
     }
 
     spec done = done + [name.bytes]
@@ -94,31 +111,6 @@ pub inline fn Layout.locate(self, edit tree: Tree, path: Str, edit route: List<P
   spot = tree.step(parent, name)
   proof route_is_kept(self, before, self, tree, names_above(path))
   spot
-}
-
-// Adds the places that a directory's path names.
-pub fn Layout.add_named(self, edit tree: Tree, directory: Str, edit named: Set<Place>) {
-  claim @leads(tree, directory.parts('/')) is not none and tree.extends(old tree)
-  claim every place: Place {
-    named.has(place) == ((old named).has(place) or @names(tree, directory.parts('/'), place))
-  }
-
-  var at = tree.root()
-  spec var done: [List<u8>] = []
-  for name in directory.split('/') {
-    invariant done + _rest.remaining() == directory.parts('/')
-    invariant @leads(tree, done) == at and tree.extends(old tree)
-    invariant every place: Place {
-      named.has(place) == ((old named).has(place) or @names(tree, done, place))
-    }
-
-    spec before = tree
-    at = tree.step(at, name)
-    proof route_is_kept(self, before, self, tree, done)
-    named.add(at)
-    at = @redirects.get(at)?.destination else at
-    spec done = done + [name.bytes]
-  }
 }
 
 // The places from which the two layouts send a path different ways.

@@ -184,7 +184,7 @@ fn named_directories(
   claim tree.extends(old tree)
     and are_named(result, tree, layout, release, lost, release.entries.size)
 
-  var named = Set<Place>(), seen = Set<Str>()
+  var named = Set<Place>(), seen = Set<Str>(), route = List<Place>()
   for at, entry in release.entries {
     invariant tree.extends(old tree) and are_named(named, tree, layout, release, lost, at)
     invariant every directory in seen {
@@ -199,7 +199,8 @@ fn named_directories(
     seen.add(directory)
     spec before = tree
     spec earlier = named
-    layout.add_named(edit tree, directory, edit named)
+    _ = layout.enter(edit tree, directory, edit route, :named)
+    named.extend(route)
     proof names_are_kept(earlier, before, tree, layout, release, lost, at)
   }
 
