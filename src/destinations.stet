@@ -1,6 +1,6 @@
 // Works out where links that share a place would lead, each as if it were the one that's followed.
 import graph { Graph }
-import ./links { Layout }
+import ./links { Layout, Trail }
 import ./places { Place, Tree }
 import ./rules { Stake }
 
@@ -28,47 +28,27 @@ pub fn find_destinations(
   if sharing.is_empty() { return found }
 
   looping = Set.of(layout.loops.map(at => key(installed[at])))
-  var trails = List<Trail>()
+  var sharers = List<Sharer>()
   for spot, links in sharing {
     for link in links {
       if looping.has(key(link)) { continue }
-      if trail_of(edit tree, layout, spot, link) is some(trail) { trails.push(trail) }
+      trail = layout.trail(edit tree, spot, link.source().target) else continue
+      sharers.push(Sharer { link, spot, trail })
     }
   }
 
-  onward = links_onward(edit tree, layout, installed, trails.flat_map(trail => copy trail.met))
-  rings = label_rings(copy onward, trails)
-  for trail in trails {
-    if not comes_back(trail, onward, rings) { found.by_link[key(trail.link)] = trail.end }
+  met = sharers.flat_map(sharer => copy sharer.trail.met)
+  onward = links_onward(edit tree, layout, installed, met)
+  rings = label_rings(copy onward, sharers)
+  for sharer in sharers {
+    if not comes_back(sharer, onward, rings) { found.by_link[key(sharer.link)] = sharer.trail.end }
   }
 
   found
 }
 
-// From the link at `spot`, the target names the links in `met`, and leads to `end`.
-data Trail { link: Stake, spot: Place, met: List<Place>, end: Place }
-
-// Returns none if the target runs into a loop.
-fn trail_of(edit tree: Tree, layout: Layout, spot: Place, link: Stake) -> Trail? {
-  claim tree.extends(old tree)
-
-  target = link.source().target
-  directory = tree.parent(spot) else panic("the root is never a link")
-  var at = if target.starts_with("/") { tree.root() } else { directory }, met = List<Place>()
-  names = target.split('/').list()
-  for depth, name in names {
-    // ./x is the same as x, even in a directory that's a looping link.
-    if (name == "" or name == ".") and depth < names.size - 1 { continue }
-    at = tree.step(at, name)
-    if layout.dead_ends.has(at) { return none }
-    if layout.redirects.get(at) is some(redirect) {
-      met.push(at)
-      at = redirect.destination
-    }
-  }
-
-  Trail { link, spot, met, end: at }
-}
+// A link that shares its place, and where its target goes by the links that are followed now.
+data Sharer { link: Stake, spot: Place, trail: Trail }
 
 // For the links that are followed at these places, and all that they lead through, returns the
 // places of the links that each one's target names.
@@ -85,7 +65,8 @@ fn links_onward(
     decreases ((1 << 32) - onward.size, waiting.size)
 
     if onward.has(spot) { continue }
-    trail = trail_of(edit tree, layout, spot, installed[layout.redirects[spot].link])
+    link = installed[layout.redirects[spot].link]
+    trail = layout.trail(edit tree, spot, link.source().target)
       else panic("a link that's followed leads somewhere")
     waiting.extend(trail.met)
     onward[spot] = trail.met
@@ -95,8 +76,11 @@ fn links_onward(
 }
 
 // Two places get the same label if each may lead to the other, by `onward` and the trails together.
-fn label_rings(take onward: Map<Place, List<Place>>, trails: [Trail]) -> Map<Place, Int> {
-  for trail in trails { onward.get_or_insert(trail.spot, []).extend(trail.met) }
+fn label_rings(take onward: Map<Place, List<Place>>, sharers: [Sharer]) -> Map<Place, Int> {
+  for sharer in sharers {
+    onward.get_or_insert(sharer.spot, []).extend(sharer.trail.met)
+  }
+
   places = onward.keys()
   positions = Map.of_pairs(List.filled_by(places.size, at => (places[at], at)))
   leads = Graph.of_lists(places.map(place => onward[place].map(next => positions[next])))
@@ -107,13 +91,13 @@ fn label_rings(take onward: Map<Place, List<Place>>, trails: [Trail]) -> Map<Pla
 // A target that comes back to its link's place would loop, and only gets past it by the link that's
 // followed there now. The search keeps to one ring, or a long chain would be searched for each
 // link.
-fn comes_back(trail: Trail, onward: Map<Place, List<Place>>, rings: Map<Place, Int>) -> Bool {
-  var seen = Set<Place>(), waiting = copy trail.met
+fn comes_back(sharer: Sharer, onward: Map<Place, List<Place>>, rings: Map<Place, Int>) -> Bool {
+  var seen = Set<Place>(), waiting = copy sharer.trail.met
   while waiting.pop() is some(place) {
     decreases ((1 << 32) - seen.size, waiting.size)
 
-    if place == trail.spot { return true }
-    if seen.has(place) or rings[place] != rings[trail.spot] { continue }
+    if place == sharer.spot { return true }
+    if seen.has(place) or rings[place] != rings[sharer.spot] { continue }
     seen.add(place)
     waiting.extend(onward[place])
   }

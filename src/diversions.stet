@@ -95,6 +95,37 @@ fn directories(edit tree: Tree, layout: Layout, entry: Entry) -> Set<Place> {
   found
 }
 
+// Finds the other packages' links that an entry's path names, those that their own paths and
+// targets name, and so on. `layout` is that of the `installed` links.
+pub fn find_links_behind(
+  edit tree: Tree,
+  layout: Layout,
+  installed: [Stake],
+  moved: Stake,
+) -> List<Stake> {
+  claim tree.extends(old tree)
+
+  var found = Set<Int>(), route = List<Place>()
+  _ = locate_entry(edit tree, layout, moved.source(), edit route)
+  var waiting = copy route
+  while waiting.pop() is some(place) {
+    decreases ((1 << 32) - found.size, waiting.size)
+    invariant tree.extends(old tree)
+
+    link = layout.redirects.get(place)?.link else continue
+    if found.has(link) { continue }
+    found.add(link)
+    entry = installed[link].source()
+    _ = layout.enter(edit tree, entry.path.cut_last('/').0, edit route)
+    waiting.extend(route)
+    trail = layout.trail(edit tree, place, entry.target)
+      else panic("a link that's followed leads somewhere")
+    waiting.extend(trail.met)
+  }
+
+  found.keys().sorted().map(at => installed[at]).filter(link => link.arrival != moved.arrival)
+}
+
 // Finds the other packages' links that send a file or a link where it lands, by laying out fewer of
 // them. That's slow, but it needs no trace of them on the path. `links` are all that are installed.
 pub fn links_that_send(moved: Stake, links: [Stake]) -> List<Stake> {

@@ -113,6 +113,40 @@ pub inline fn Layout.locate(self, edit tree: Tree, path: Str, edit route: List<P
   spot
 }
 
+// Where the target of a link that sits at `spot` starts.
+pub inline fn target_origin(tree: Tree, spot: Place, target: Str) -> Place {
+  if target.starts_with("/") { return tree.root() }
+  tree.parent(spot) else panic("the root is never a link")
+}
+
+// Whether to pass over one of a target's names without looking for a link. That makes ./x the same
+// as x, even in a directory that's a looping link.
+inline fn is_skipped(name: Str, is_last: Bool) -> Bool {
+  (name == "" or name == ".") and not is_last
+}
+
+// A target names the links that sit at `met`, and leads to `end`.
+pub data Trail { met: List<Place>, end: Place }
+
+// Follows the target of a link that sits at `spot`. Returns none if it runs into a loop.
+pub fn Layout.trail(self, edit tree: Tree, spot: Place, target: Str) -> Trail? {
+  claim tree.extends(old tree)
+
+  var at = target_origin(tree, spot, target), met = List<Place>()
+  names = target.split('/').list()
+  for depth, name in names {
+    if is_skipped(name, is_last: depth == names.size - 1) { continue }
+    at = tree.step(at, name)
+    if @dead_ends.has(at) { return none }
+    if @redirects.get(at) is some(redirect) {
+      met.push(at)
+      at = redirect.destination
+    }
+  }
+
+  Trail { met, end: at }
+}
+
 // The places from which the two layouts send a path different ways.
 pub fn Layout.differences(self, other: Layout) -> List<Place> {
   claim every place: Place { result.has(place) or @onward(place) == other.onward(place) }
@@ -307,8 +341,7 @@ fn follow(
           progress[link] = :entered
           target = links[link].target
           stack.push(Frame { link, rest: target })
-          directory = tree.parent(at) else panic("the root is never a link")
-          at = if target.starts_with("/") { tree.root() } else { directory }
+          at = target_origin(tree, at, target)
         }
       }
     }
@@ -324,9 +357,7 @@ fn follow(
       if frame.rest is some(remaining) {
         (name, rest) = remaining.cut('/')
         stack.push(Frame { link: frame.link, rest })
-
-        // ./x is the same as x, even in a directory that's a looping link.
-        if (name == "" or name == ".") and rest is not none { continue }
+        if is_skipped(name, is_last: rest is none) { continue }
         at = tree.step(at, name)
         break
       }

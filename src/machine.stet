@@ -5,7 +5,7 @@
 part proofs/machine
 
 import ./destinations { Destinations, find_destinations }
-import ./diversions { Diversions, find_diversions, links_that_send }
+import ./diversions { Diversions, find_diversions, find_links_behind, links_that_send }
 import ./links { Layout, Link, lay_out, spot_is_kept }
 import ./manifest { Release }
 import ./placement {
@@ -466,34 +466,15 @@ pub fn Machine.links_passed(edit self, stake: Stake) -> List<Stake> {
   route.filter_map(place => @links[(try @layout.redirects.get(place)).link])
 }
 
-// The other packages' links that decide where a diverted stake's path leads, oldest first: those
-// that it names, those that their own paths and targets name, and so on.
+// The other packages' links that decide where a diverted stake's path leads, oldest first.
 pub fn Machine.links_behind(edit self, stake: Stake) -> List<Stake> {
   claim @has_owners_of(old self)
 
-  var found = Set<Int>(), route = List<Place>()
   spec before = @tree
-  _ = locate_entry(edit @tree, @layout, stake.source(), edit route)
-  var waiting = copy route
-  while waiting.pop() is some(place) {
-    decreases ((1 << 32) - found.size, waiting.size)
-    invariant @tree.extends(before)
-
-    link = @layout.redirects.get(place)?.link else continue
-    if found.has(link) { continue }
-    found.add(link)
-    entry = @links[link].source()
-    directory = entry.path.cut_last('/').0
-    _ = @layout.enter(edit @tree, directory, edit route)
-    waiting.extend(route)
-    start = if entry.target.starts_with("/") { "" } else { directory }
-    _ = @layout.enter(edit @tree, "{start}/{entry.target}", edit route)
-    waiting.extend(route)
-  }
-
+  found = find_links_behind(edit @tree, @layout, @links, stake)
   proof placements_are_kept(@packages, @unplaced, before, @layout, @tree, @layout)
   proof layout_is_kept(@links, @layout, before, @tree)
-  found.keys().sorted().map(at => @links[at]).filter(link => link.arrival != stake.arrival)
+  found
 }
 
 // For a diverted file or link that has none behind it, because they only moved or broke one of its

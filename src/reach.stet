@@ -1,6 +1,7 @@
 // Works out all the places that a path may go, whichever of some links are installed, and in
 // whatever order. Each link is taken both ways, as there and as not, so no place is missed, though
 // some may never be reached.
+import ./links { target_origin }
 import ./manifest { Entry }
 import ./places { Place, Tree }
 
@@ -86,7 +87,7 @@ pub fn Reach.may_agree(edit self, spot: Place, a: Str, b: Str) -> Bool {
 // the names that are left. A link that sits at `spot` has none above it that's followed.
 fn Reach.up_to_link(edit self, spot: Place, target: Str) -> (Place, Text) {
   names = target.split('/').filter(name => name != "" and name != ".")
-  var at = @origin(spot, target)
+  var at = target_origin(@tree, spot, target)
   for done, name in names {
     at = @tree.step(at, name)
     if @targets.has(at) and not @path(spot).starts_with("{@path(at)}/") {
@@ -99,13 +100,7 @@ fn Reach.up_to_link(edit self, spot: Place, target: Str) -> (Place, Text) {
 
 fn Reach.ends(edit self, spot: Place, target: Str) -> Set<Place> {
   var trip = Trip {}
-  @enter(@origin(spot, target), target, edit trip)
-}
-
-// Where the target of a link that sits here starts.
-fn Reach.origin(self, spot: Place, target: Str) -> Place {
-  if target.starts_with("/") { return @tree.root() }
-  @tree.parent(spot) else panic("the root is never a link")
+  @enter(target_origin(@tree, spot, target), target, edit trip)
 }
 
 // `following` has the links whose targets we're partway through. To meet one again is a loop.
@@ -139,7 +134,7 @@ fn Reach.hop(edit self, spot: Place, target: Str, edit trip: Trip) -> List<Place
   if trip.hops > max_hops { fail Maze {} }
 
   trip.following.add(spot)
-  spots = @locate(@origin(spot, target), target, edit trip)
+  spots = @locate(target_origin(@tree, spot, target), target, edit trip)
   trip.following.swap_remove(spot)
   spots
 }
