@@ -13,7 +13,7 @@ import ./placement {
   place_release, placement_is_kept,
 }
 import ./places { Place, Tree }
-import ./rules { Stake, is_fight, may_displace, must_yield, role_of }
+import ./rules { Installed, Stake, is_fight, may_displace, must_yield, role_of }
 
 pub data Collision { place: Place, earlier: Stake, later: Stake }
 
@@ -37,7 +37,7 @@ type Package {
   claim every at, entry in @release.entries { entry.kind != :link or @links.has(at) }
 
 pub type Machine {
-  pub readonly releases: Map<Text, Frozen<Release>> = Map(),  // what's installed, by name
+  pub readonly releases: Installed = Map(),
   tree: Tree,
   packages: Map<Text, Package> = Map(),  // in order of arrival
   arrivals: Int = 0,

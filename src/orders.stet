@@ -6,13 +6,12 @@
 import graph { Graph }
 import ./manifest { Release }
 import ./plans { Upgrade, Wait }
-import ./rules
+import ./rules { Conflict, Installed, find_conflicts }
 
 pub type Stage = start | end | ring
 
 // The conflicts that leave no order possible, in the order of the report.
-pub data Impasse { stage: Stage, conflicts: List<Exclusion> }
-pub data Exclusion { declarer: Frozen<Release>, other: Frozen<Release> }
+pub data Impasse { stage: Stage, conflicts: List<Conflict> }
 
 // The possible orders are those in which each step comes after all that it waits for. There's one
 // at least, so any beginning that keeps the waits can be continued.
@@ -34,10 +33,10 @@ pub fn Schedule.of(upgrade: Upgrade) -> Schedule {
   positions = upgrade.positions()
 
   // Old declarers come first, and the sort below keeps them so.
-  forced = exclusions(before, after).map(pair => {
+  forced = conflicts_between(before, after).map(pair => {
     (pair, Wait { earlier: positions[pair.declarer.name], later: positions[pair.other.name] })
   })
-    + exclusions(after, before).map(pair => {
+    + conflicts_between(after, before).map(pair => {
       (pair, Wait { earlier: positions[pair.other.name], later: positions[pair.declarer.name] })
     })
 
@@ -55,19 +54,14 @@ pub fn Schedule.of(upgrade: Upgrade) -> Schedule {
   Schedule { awaited }
 }
 
-type Installed = Map<Text, Frozen<Release>>
-
 fn refuse_conflicts(stage: Stage, installed: Installed) {
-  conflicts = rules.conflicts(installed).sorted().map(((declarer, other)) => {
-    Exclusion { declarer: installed[declarer], other: installed[other] }
-  })
-
+  conflicts = find_conflicts(installed)
   if not conflicts.is_empty() { fail Impasse { stage, conflicts } }
 }
 
 // The conflicts that the packages of one installation declare with those of another.
-fn exclusions(declarers: Installed, others: Installed) -> List<Exclusion> {
-  var found = List<Exclusion>()
+fn conflicts_between(declarers: Installed, others: Installed) -> List<Conflict> {
+  var found = List<Conflict>()
   for name, declarer in declarers {
     met = declarer.conflicts.filter(relation => {
       relation.name != name
@@ -76,7 +70,7 @@ fn exclusions(declarers: Installed, others: Installed) -> List<Exclusion> {
     })
 
     for other in Set<Text>.of(met.map(relation => relation.name)) {
-      found.push(Exclusion { declarer, other: others[other] })
+      found.push(Conflict { declarer, other: others[other] })
     }
   }
 

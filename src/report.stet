@@ -1,10 +1,10 @@
 // Words the outcome of a walk, or the review of an upgrade.
 import shlex
-import ./manifest { Entry, Relation, Release }
+import ./manifest { Entry, Relation }
 import ./orders { Stage }
 import ./plans { Plan, Step, Upgrade }
 import ./review { Review }
-import ./rules { Stake }
+import ./rules { Conflict, Stake }
 import ./walk { Meeting, Outcome, Party, Problem }
 
 pub fn report(plan: Plan, outcome: Outcome) -> Text {
@@ -20,7 +20,7 @@ pub fn report(plan: Plan, outcome: Outcome) -> Text {
   }
 
   for conflict in outcome.conflicts {
-    text.add(describe_conflict(step_name(plan, conflict.step), conflict.declarer, conflict.other))
+    text.add(describe_conflict(step_name(plan, outcome.last_step), conflict))
   }
 
   text
@@ -41,7 +41,7 @@ pub fn report_upgrade(upgrade: Upgrade, found: Review) -> Text {
   match found.coverage {
     :complete => {}
     :impossible(impasse) => for conflict in impasse.conflicts {
-      text.add(describe_conflict(stage_name(impasse.stage), conflict.declarer, conflict.other))
+      text.add(describe_conflict(stage_name(impasse.stage), conflict))
     }
     :undecided(names) => text.add("  undecided: too many orders of {names.join(", ")}\n")
   }
@@ -91,8 +91,8 @@ fn describe_step(step: Step) -> Text {
   }
 }
 
-fn describe_conflict(heading: Str, declarer: Release, other: Release) -> Text {
-  "  {heading}: impossible, {declarer.label()} conflicts with {other.label()}\n"
+fn describe_conflict(heading: Str, conflict: Conflict) -> Text {
+  "  {heading}: impossible, {conflict.declarer.label()} conflicts with {conflict.other.label()}\n"
 }
 
 fn describe_problem(problem: Problem, until: Str = "") -> Text {

@@ -34,7 +34,39 @@ pub spec fn rules_out(declarer: Release, other: Release) -> Bool {
   declarer.name != other.name and is_named(other, declarer.conflicts)
 }
 
-spec fn is_conflict(wanted: Map<Text, Frozen<Release>>, declarer: Text, other: Text) -> Bool {
+// The releases that are installed together, or would be, by name.
+pub type Installed = Map<Text, Frozen<Release>>
+
+pub data Conflict { declarer: Frozen<Release>, other: Frozen<Release> }
+
+// `found` has each conflict among what's installed, and no other.
+pub spec fn are_conflicts(found: [Conflict], installed: Installed) -> Bool {
+  (every _, declarer in installed {
+    every _, other in installed {
+      if rules_out(declarer, other) {
+        any conflict in found { conflict.declarer == declarer and conflict.other == other }
+      }
+    }
+  })
+    and every conflict in found {
+      rules_out(conflict.declarer, conflict.other)
+        and installed.get(conflict.declarer.name) == conflict.declarer
+        and installed.get(conflict.other.name) == conflict.other
+    }
+}
+
+// They're in order of the two names.
+pub fn find_conflicts(installed: Installed) -> List<Conflict> {
+  claim if (every name, release in installed { release.name == name }) {
+    are_conflicts(result, installed)
+  }
+
+  conflicts(installed).sorted().map(((declarer, other)) => {
+    Conflict { declarer: installed[declarer], other: installed[other] }
+  })
+}
+
+spec fn is_conflict(wanted: Installed, declarer: Text, other: Text) -> Bool {
   declarer != other
     and wanted.has(declarer)
     and wanted.has(other)
@@ -42,8 +74,7 @@ spec fn is_conflict(wanted: Map<Text, Frozen<Release>>, declarer: Text, other: T
 }
 
 // Returns the names of each package that declares a conflict, and of the one that it rules out.
-// `wanted` has the releases by name.
-pub fn conflicts(wanted: Map<Text, Frozen<Release>>) -> List<(Text, Text)> {
+fn conflicts(wanted: Installed) -> List<(Text, Text)> {
   claim every name, release in wanted {
     every other_name, other in wanted {
       if other.name == other_name and name != other_name and is_named(other, release.conflicts) {

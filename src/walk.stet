@@ -7,7 +7,7 @@ import ./machine { Collision, Machine, arrivals_are_unique }
 import ./manifest { Kind, Release }
 import ./places { Place }
 import ./plans { Plan, Step }
-import ./rules { Rivals, Stake, rules_out }
+import ./rules { Conflict, Installed, Rivals, Stake, are_conflicts, find_conflicts, rules_out }
 
 // One side of a collision, and the links that its path goes through.
 pub data Party { stake: Stake, links: List<Stake> }
@@ -31,17 +31,15 @@ pub type Problem =
 pub fn Problem.is_warning(self) -> Bool { self is :overlap(_) | :shared_link(_) }
 
 pub data Finding { problem: Problem, step: Int, mended_at: Int? = none }
-pub data Conflict { step: Int, declarer: Frozen<Release>, other: Frozen<Release> }
 
-// If there are conflicts, they're all at one step, and the walk stopped before taking it.
+// If there are conflicts, they're those of the last step, and the walk stopped before taking it.
 pub data Outcome {
   findings: List<Finding>,
   conflicts: List<Conflict>,
+  last_step: Int,                      // that was tried
   machines: ProofOnly<List<Machine>>,  // after each step that was taken
-  wanted: ProofOnly<Installed>,        // by the last step that was tried
+  wanted: ProofOnly<Installed>,        // by the last step
 }
-
-type Installed = Map<Text, Frozen<Release>>
 
 pub fn Outcome.has_failed(self) -> Bool {
   claim result
@@ -129,23 +127,6 @@ spec fn follow_plan(machines: [Machine], plan: Plan) -> Bool {
   }
 }
 
-// `conflicts` has each conflict among what's installed, and no other.
-spec fn are_conflicts(conflicts: [Conflict], installed: Installed, step: Int) -> Bool {
-  (every _, declarer in installed {
-    every _, other in installed {
-      if rules_out(declarer, other) {
-        any found in conflicts { found.declarer == declarer and found.other == other }
-      }
-    }
-  })
-    and every found in conflicts {
-      found.step == step
-        and rules_out(found.declarer, found.other)
-        and installed.get(found.declarer.name) == found.declarer
-        and installed.get(found.other.name) == found.other
-    }
-}
-
 pub fn walk(plan: Plan) -> Outcome {
   var walker = Walker.new(plan.start)
   walker.walk(plan)
@@ -161,7 +142,7 @@ pub type Walker {
 }
   claim @machine.continues(@checkpoint)
   claim is_start(@checkpoint.releases, @start)
-  claim are_conflicts(@conflicts, @checkpoint.releases, 0)
+  claim are_conflicts(@conflicts, @checkpoint.releases)
   claim if @conflicts.is_empty() {
     @history.machines is [first] and first.is_settled() and goes_on_from(@checkpoint, first)
   } else {
@@ -178,7 +159,7 @@ pub fn Walker.new(start: [Frozen<Release>]) -> Walker {
 
   var machine = Machine.new(), history = History {}
   install_start(edit machine, start)
-  conflicts = find_conflicts(machine, 0)
+  conflicts = find_conflicts(machine.releases)
   if conflicts.is_empty() {
     machine.settle()
     history.observe(edit machine, 0)
@@ -198,7 +179,8 @@ pub fn Walker.walk(edit self, plan: Plan) -> Outcome {
     result.machines.size == plan.steps.size + 1
   } else {
     is_asked_for(result.wanted, plan, result.machines)
-      and are_conflicts(result.conflicts, result.wanted, result.machines.size)
+      and are_conflicts(result.conflicts, result.wanted)
+      and result.last_step == result.machines.size
   }
 
   // Each collision and loop after a step is reported, even if a later step mends it.
@@ -210,7 +192,7 @@ pub fn Walker.walk(edit self, plan: Plan) -> Outcome {
   }
 
   var history = copy @history
-  if not @conflicts.is_empty() { return history.outcome(@conflicts, @checkpoint) }
+  if not @conflicts.is_empty() { return history.outcome(0, @conflicts, @checkpoint) }
 
   edit machine = @machine
   machine.rewind(@checkpoint)
@@ -220,8 +202,8 @@ pub fn Walker.walk(edit self, plan: Plan) -> Outcome {
     invariant machine.continues(@checkpoint)
 
     take_step(edit machine, plan.steps[step - 1])
-    conflicts = find_conflicts(machine, step)
-    if not conflicts.is_empty() { return history.outcome(conflicts, machine) }
+    conflicts = find_conflicts(machine.releases)
+    if not conflicts.is_empty() { return history.outcome(step, conflicts, machine) }
 
     machine.settle()
     spec earlier = history.machines
@@ -230,7 +212,7 @@ pub fn Walker.walk(edit self, plan: Plan) -> Outcome {
     proof plan_is_followed(earlier, now, plan)
   }
 
-  history.outcome([], machine)
+  history.outcome(plan.steps.size, [], machine)
 }
 
 fn install_start(edit machine: Machine, start: [Frozen<Release>]) {
@@ -275,14 +257,6 @@ fn take_step(edit machine: Machine, step: Step) {
     :install(release) => machine.install(release)
     :remove(name) => machine.remove(name)
   }
-}
-
-fn find_conflicts(machine: Machine, step: Int) -> List<Conflict> {
-  claim are_conflicts(result, machine.releases, step)
-
-  rules.conflicts(machine.releases).sorted().map(((declarer, other)) => {
-    Conflict { step, declarer: machine.releases[declarer], other: machine.releases[other] }
-  })
 }
 
 // A walk that's given one step at a time, and can be copied to try several. It keeps no history,
@@ -333,10 +307,16 @@ type History {
     @machines.get(finding.step) is some(machine) and finding.problem.is_real(machine)
   }
 
-fn History.outcome(take self, take conflicts: List<Conflict>, machine: Machine) -> Outcome {
+fn History.outcome(
+  take self,
+  last_step: Int,
+  take conflicts: List<Conflict>,
+  machine: Machine,
+) -> Outcome {
   Outcome {
     findings: @findings,
     conflicts,
+    last_step,
     machines: @machines,
     wanted: proof_only(machine.releases),
   }

@@ -24,9 +24,10 @@ test "a conflict stops the walk, whoever declares it, and its packages don't cla
   (a, b) = (package("a 1", "file /x\nconflicts b\nreplaces b"), package("b 1", "file /x"))
   (first, second) = if each(true, false) { (a, b) } else { (b, a) }
   outcome = walked([first], [:install(second), :install(package("c 1", "file /x"))])
-  expect outcome.conflicts == [Conflict { step: 1, declarer: a, other: b }]
+  expect outcome.conflicts == [Conflict { declarer: a, other: b }] and outcome.last_step == 1
   expect outcome.findings.is_empty() and outcome.has_failed()
-  expect walked([first, second], []).conflicts == [Conflict { step: 0, declarer: a, other: b }]
+  at_start = walked([first, second], [])
+  expect at_start.conflicts == [Conflict { declarer: a, other: b }] and at_start.last_step == 0
   expect not walked([first], [:remove(first.name), :install(second)]).has_failed()
 }
 
@@ -336,7 +337,7 @@ fn compare_with_model(seed: u64) {
     if not conflicts.is_empty() {
       expect outcome.conflicts.map(found => (found.declarer.label(), found.other.label()))
         == conflicts
-      expect outcome.conflicts.all(conflict => conflict.step == step)
+      expect outcome.last_step == step
       expect outcome.findings.all(finding => finding.step < step)
       return
     }
