@@ -7,7 +7,12 @@ import ./rules { Stake }
 // A link is known by its arrival and entry. One that would lead nowhere is left out.
 pub type Destinations { by_link: Map<(Int, Int), Place> = Map() }
 
-pub fn Destinations.agree(self, a: Stake, b: Stake) -> Bool {
+// The two stakes, which are in one place, are links of two packages that lead to the same place.
+pub fn Destinations.is_shared_link(self, a: Stake, b: Stake) -> Bool {
+  rules.are_links_of_two_packages(a, b) and @agree(a, b)
+}
+
+fn Destinations.agree(self, a: Stake, b: Stake) -> Bool {
   @by_link.get(key(a)) is some(place) and @by_link.get(key(b)) == place
 }
 

@@ -487,7 +487,7 @@ pub fn Machine.destinations(edit self) -> Destinations {
 
   var sharing = Map<Place, List<Stake>>()
   for place, collisions in @contested {
-    if collisions.any(found => rules.are_rival_links(found.earlier, found.later)) {
+    if collisions.any(found => rules.are_links_of_two_packages(found.earlier, found.later)) {
       sharing[place] = @stakes[place].filter(stake => stake.kind() == :link)
     }
   }

@@ -1,6 +1,5 @@
 // Decides who conflicts, who may take over a file or a link, and what's left to collide. It judges
 // the stakes in one place, and leaves it to other modules to follow paths and links there.
-import graph
 import ./manifest { Entry, Kind, Relation, Release }
 
 // What it means for some declarations to name a release. Only claims use it, so that a slip in the
@@ -223,7 +222,7 @@ pub spec fn is_fight(a: Stake, b: Stake) -> Bool {
   a.kind() == :file or b.kind() == :file or (a.kind() == :link and b.kind() == :link)
 }
 
-pub fn are_rival_links(a: Stake, b: Stake) -> Bool {
+pub fn are_links_of_two_packages(a: Stake, b: Stake) -> Bool {
   a.kind() == :link and b.kind() == :link and a.arrival != b.arrival
 }
 
@@ -263,58 +262,4 @@ pub fn collisions(stakes: [Stake]) -> List<(Int, Int)> {
   }
 
   pairs
-}
-
-// The names of the packages that would collide if neither took anything over, both ways round.
-pub data Rivals {
-  all: Set<(Text, Text)> = Set(),
-  clashing: Set<(Text, Text)> = Set(),  // not just by links that agree
-}
-
-// An installation doesn't say how it came about, so we suppose that each package arrived after
-// those that it replaces. Two that replace each other can come in either order.
-//
-// No order can honor a longer ring, so that's broken between packages that aren't rivals, if it has
-// any, or else between two that wouldn't clash. `find_rivals` is only called then, with the
-// packages in a provisional order.
-pub fn arrival_order(
-  start: [Frozen<Release>],
-  find_rivals: fn([Frozen<Release>]) -> Rivals,
-) -> List<Frozen<Release>> {
-  // No package is dropped, which would hide its clashes, and none is made up.
-  claim every release in start { result.has(release) }
-  claim every release in result { start.has(release) }
-
-  releases = start.sorted_by(release => release.name[..])
-  everyone = List.filled_by(releases.size, at => at)
-  positions = Map<Text, Int>.of(everyone, at => (releases[at].name, at))
-  follows = graph.Graph.of(releases, (edges, release) => {
-    for relation in release.replacements {
-      at = positions.get(relation.name) else continue
-      if replaces(release, releases[at]) and not replaces(releases[at], release) { edges.add(at) }
-    }
-  })
-
-  order = follows.postorder(everyone)
-  provisional = order.map(at => releases[at])
-  rings = follows.strongly_connected_components()
-  if rings.count == releases.size { return provisional }
-
-  rivals = find_rivals(provisional)
-  var waived = Set<(Int, Int)>()
-  for protected in [rivals.all, rivals.clashing] {
-    for taker in order {
-      for loser in follows.successors(taker) {
-        if rings.labels[taker] != rings.labels[loser] or waived.has((taker, loser)) { continue }
-        if protected.has((releases[taker].name, releases[loser].name)) { continue }
-        is_in_ring = follows.reached_along([loser], (from, to) => not waived.has((from, to)))[taker]
-        if is_in_ring { waived.add((taker, loser)) }
-      }
-    }
-
-    if rivals.clashing == rivals.all { break }
-  }
-
-  honored = follows.filter_edges((taker, edge) => not waived.has((taker, edge.target)))
-  honored.postorder(everyone).map(at => releases[at])
 }

@@ -17,8 +17,9 @@ import ./places { Place }
 import ./plans { Upgrade }
 import ./reach { Maze, Reach }
 import ./rules
+import ./start { start_order }
 import ./timeline { Origin, Piece, Timeline }
-import ./walk { Problem, start_order }
+import ./walk { Problem }
 
 // Where there may be problems: between two packages in one place, or with one package's link.
 pub type Subject = meeting(path: Text, first: Text, second: Text) | link(path: Text, package: Text)
@@ -38,7 +39,7 @@ pub fn subject_of(problem: Problem) -> Subject {
 // It's about links of two packages.
 pub fn is_between_links(problem: Problem) -> Bool {
   problem is :clash(met) | :shared_link(met)
-    and rules.are_rival_links(met.earlier.stake, met.later.stake)
+    and rules.are_links_of_two_packages(met.earlier.stake, met.later.stake)
 }
 
 pub type Scope =

@@ -7,7 +7,8 @@ import ./machine { Collision, Machine, arrivals_are_unique }
 import ./manifest { Kind, Release }
 import ./places { Place }
 import ./plans { Plan, Step }
-import ./rules { Conflict, Installed, Rivals, Stake, are_conflicts, find_conflicts, rules_out }
+import ./rules { Conflict, Installed, Stake, are_conflicts, find_conflicts, rules_out }
+import ./start { start_order }
 
 // One side of a collision, and the links that its path goes through.
 pub data Party { stake: Stake, links: List<Stake> }
@@ -222,32 +223,6 @@ fn install_start(edit machine: Machine, start: [Frozen<Release>]) {
 
   order = start_order(start)
   for release in order { machine.install(release) }
-}
-
-// The order in which a starting installation's packages are taken to have come.
-pub fn start_order(start: [Frozen<Release>]) -> List<Frozen<Release>> {
-  rules.arrival_order(start, find_rivals)
-}
-
-// Installs the packages on a spare machine, without their replacements, to see which collide.
-fn find_rivals(releases: [Frozen<Release>]) -> Rivals {
-  var machine = Machine.new(), rivals = Rivals {}
-  for release in releases {
-    bare = Release { name: release.name, version: release.version, entries: copy release.entries }
-    machine.install(Frozen.of(bare))
-  }
-
-  machine.settle()
-  collisions = machine.collisions()
-  destinations = machine.destinations()
-  for collision in collisions {
-    (a, b) = (collision.earlier.release.name, collision.later.release.name)
-    both_ways: List<(Text, Text)> = [(a, b), (b, a)]
-    rivals.all.extend(both_ways)
-    if not is_shared_link(destinations, collision) { rivals.clashing.extend(both_ways) }
-  }
-
-  rivals
 }
 
 fn take_step(edit machine: Machine, step: Step) {
@@ -506,18 +481,13 @@ fn explain(edit machine: Machine, collision: Collision) -> Meeting {
 type Cause = two_packages | agreeing_links | diverted_file_or_link | diverted_directory | own_doing
 
 fn find_cause(edit machine: Machine, destinations: Destinations, collision: Collision) -> Cause {
-  if is_shared_link(destinations, collision) { return :agreeing_links }
+  if destinations.is_shared_link(collision.earlier, collision.later) { return :agreeing_links }
   if collision.earlier.arrival != collision.later.arrival { return :two_packages }
   match machine.diverted(collision).first()?.kind() {
     none => :own_doing
     some(:directory) => :diverted_directory
     some(_) => :diverted_file_or_link
   }
-}
-
-fn is_shared_link(destinations: Destinations, collision: Collision) -> Bool {
-  rules.are_rival_links(collision.earlier, collision.later)
-    and destinations.agree(collision.earlier, collision.later)
 }
 
 // Within a step, problems are listed by path.

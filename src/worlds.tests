@@ -80,8 +80,8 @@ pub fn World.with_upgrade(seed: u64) -> World {
   is_hostile = rng.chance(0.3)
   for name in package_names {
     var former = any_package(edit rng, name, 1), latter = any_package(edit rng, name, 3)
-    if is_hostile and rng.chance(0.5) { former.excluded.push(any_rival(edit rng, 3)) }
-    if is_hostile and rng.chance(0.5) { latter.excluded.push(any_rival(edit rng, 1)) }
+    if is_hostile and rng.chance(0.5) { former.excluded.push(any_conflict(edit rng, 3)) }
+    if is_hostile and rng.chance(0.5) { latter.excluded.push(any_conflict(edit rng, 1)) }
     pairs.push((former, latter))
   }
 
@@ -230,7 +230,7 @@ fn taker(edit rng: Rng, name: Str, rank: Int, names: [Text]) -> Package {
   Package { name, version: spelled(edit rng, rank), items, replaced, excluded: [] }
 }
 
-fn any_rival(edit rng: Rng, rank: Int) -> Versions {
+fn any_conflict(edit rng: Rng, rank: Int) -> Versions {
   Versions {
     ..any_versions(edit rng),
     limits: [Limit { symbol: "=", version: spelled(edit rng, rank) }],
