@@ -1,9 +1,10 @@
 // An upgrade that's cut down to the entries of one tangle, so that its steps are cheap to try.
 import ./manifest { Release }
 import ./plans { Step, Upgrade }
+import ./problems { Meeting, Party, Problem }
 import ./rules { Stake }
 import ./timeline { Piece }
-import ./walk { Meeting, Party, Problem, Trial }
+import ./walk { Trial }
 
 pub type Excerpt {
   upgrade: read Upgrade,

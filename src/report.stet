@@ -3,9 +3,10 @@ import shlex
 import ./manifest { Entry, Relation }
 import ./orders { Stage }
 import ./plans { Plan, Step, Upgrade }
+import ./problems { Meeting, Party, Problem }
 import ./review { Review }
 import ./rules { Conflict, Stake }
-import ./walk { Meeting, Outcome, Party, Problem }
+import ./walk { Outcome }
 
 pub fn report(plan: Plan, outcome: Outcome) -> Text {
   var verdict = List<Text>()

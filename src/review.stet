@@ -2,9 +2,10 @@
 import ./excerpt { Excerpt }
 import ./orders { Impasse, Schedule }
 import ./plans { Upgrade }
+import ./problems { Problem, report_order }
 import ./rules { Stake }
 import ./tangles { Split, Subject, Tangle, is_between_links, subject_of }
-import ./walk { Problem, Trial, Walker, report_order, walk }
+import ./walk { Trial, Walker, walk }
 
 // Seven steps that may come in any order have this many beginnings, counting the empty one.
 const max_beginnings = 13_700

@@ -15,11 +15,11 @@ import ./manifest { Entry, Release }
 import ./orders { Schedule }
 import ./places { Place }
 import ./plans { Upgrade }
+import ./problems { Problem }
 import ./reach { Maze, Reach }
 import ./rules
 import ./start { start_order }
 import ./timeline { Origin, Piece, Timeline }
-import ./walk { Problem }
 
 // Where there may be problems: between two packages in one place, or with one package's link.
 pub type Subject = meeting(path: Text, first: Text, second: Text) | link(path: Text, package: Text)

@@ -3,6 +3,7 @@ import ./disk { Written, installed }
 import ./helpers { any_path, load_input, package }
 import ./model { Model }
 import ./plans { Source, Step }
+import ./problems { Meeting }
 import ./report { report }
 import ./worlds { World }
 
@@ -304,16 +305,16 @@ test "if another package's link makes two files or links meet, the note names it
 
 fn in_model_words(stake: Stake) -> Text { "{stake.release.label()} {stake.source().path}" }
 
-fn Meeting.summary(self) -> Text {
-  "{@path} {in_model_words(@earlier.stake)} {in_model_words(@later.stake)}"
+fn meeting_summary(meeting: Meeting) -> Text {
+  "{meeting.path} {in_model_words(meeting.earlier.stake)} {in_model_words(meeting.later.stake)}"
 }
 
 fn Outcome.problems_after(self, step: Int) -> List<Text> {
   open = @findings.filter(finding => finding.step <= step < (finding.mended_at else step + 1))
   problems = open.map(finding => match finding.problem {
-    :clash(meeting) => "clash {meeting.summary()}"
-    :overlap(meeting) => "overlap {meeting.summary()}"
-    :shared_link(meeting) => "shared {meeting.summary()}"
+    :clash(meeting) => "clash {meeting_summary(meeting)}"
+    :overlap(meeting) => "overlap {meeting_summary(meeting)}"
+    :shared_link(meeting) => "shared {meeting_summary(meeting)}"
     :link_loop(link) => "loop {link.source().path} {in_model_words(link)}"
   })
 
