@@ -4,7 +4,7 @@ import ./plans { Step, Upgrade }
 import ./problems { Meeting, Party, Problem }
 import ./rules { Stake }
 import ./timeline { Piece }
-import ./walk { Trial }
+import ./trial { Trial }
 
 pub type Excerpt {
   upgrade: read Upgrade,

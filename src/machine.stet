@@ -13,6 +13,7 @@ import ./placement {
   place_release, placement_is_kept,
 }
 import ./places { Place, Tree }
+import ./plans { Step }
 import ./rules { Installed, Stake, is_fight, may_displace, must_yield, role_of }
 
 pub data Collision { place: Place, earlier: Stake, later: Stake }
@@ -165,6 +166,25 @@ pub spec fn Machine.is_named_by_owner(self, stake: Stake, place: Place) -> Bool 
 }
 
 pub fn Machine.new() -> Machine { Machine { tree: Tree.new() } }
+
+pub spec fn is_after(installed: Installed, step: Step, had: Installed) -> Bool {
+  every name: Text {
+    match step {
+      :install(release) => installed.get(name)
+        == if name == release.name { release } else { had.get(name) }
+      :remove(gone) => installed.get(name) == if name == gone { none } else { had.get(name) }
+    }
+  }
+}
+
+pub fn Machine.take_step(edit self, step: Step) {
+  claim is_after(@releases, step, old @releases)
+
+  match step {
+    :install(release) => @install(release)
+    :remove(name) => @remove(name)
+  }
+}
 
 // Any other version of the package is removed.
 pub fn Machine.install(edit self, release: Frozen<Release>) {

@@ -67,17 +67,17 @@ pub fn id_of(stake: Stake) -> StakeId {
   StakeId { arrival: stake.arrival, entry: stake.entry, kind: stake.kind() }
 }
 
-// Returns the identities of all the machine's problems, and explains those that aren't open yet.
+// Returns the identities of all the machine's problems, and explains those that aren't known yet.
 pub fn survey(
   edit machine: Machine,
-  open: Map<Identity, Int>,
+  is_known: fn(Identity) -> Bool,
 ) -> (Set<Identity>, List<(Identity, Problem)>) {
   proved require machine.is_settled()
   claim machine.continues(old machine) and identical(machine.releases, old machine.releases)
   claim has_all(result.0, old machine)
   claim every identity in result.0 {
     is_owned(identity, old machine)
-      and (open.has(identity) or any item in result.1 { item.0 == identity })
+      and (is_known(identity) or any item in result.1 { item.0 == identity })
   }
 
   claim every (identity, problem) in result.1 {
@@ -105,7 +105,7 @@ pub fn survey(
 
     invariant every identity in present {
       is_owned(identity, old machine)
-        and (open.has(identity) or any item in fresh { item.0 == identity })
+        and (is_known(identity) or any item in fresh { item.0 == identity })
     }
 
     invariant every (identity, problem) in fresh {
@@ -116,7 +116,7 @@ pub fn survey(
     identity =
       Identity.collision(collision.place, id_of(collision.earlier), id_of(collision.later), cause)
     present.add(identity)
-    if not open.has(identity) {
+    if not is_known(identity) {
       meeting = explain(edit machine, collision)
       fresh.push(
         (
@@ -137,7 +137,7 @@ pub fn survey(
     invariant every done in loops[..at] { present.has(:link_loop(id_of(done))) }
     invariant every identity in present {
       is_owned(identity, old machine)
-        and (open.has(identity) or any item in fresh { item.0 == identity })
+        and (is_known(identity) or any item in fresh { item.0 == identity })
     }
 
     invariant every (identity, problem) in fresh {
@@ -146,7 +146,7 @@ pub fn survey(
 
     identity = Identity.link_loop(id_of(link))
     present.add(identity)
-    if not open.has(identity) { fresh.push((identity, :link_loop(link))) }
+    if not is_known(identity) { fresh.push((identity, :link_loop(link))) }
   }
 
   fresh.sort_by(((_, problem)) => report_order(problem))

@@ -5,7 +5,8 @@ import ./plans { Upgrade }
 import ./problems { Problem, report_order }
 import ./rules { Stake }
 import ./tangles { Split, Subject, Tangle, is_between_links, subject_of }
-import ./walk { Trial, Walker, walk }
+import ./trial { Trial }
+import ./walk { Walker, walk }
 
 // Seven steps that may come in any order have this many beginnings, counting the empty one.
 const max_beginnings = 13_700
@@ -57,7 +58,7 @@ fn Leftovers.defer(edit self, sighting: Sighting, is_settled: Bool) {
 // Its two links meet after no better steps, so no beginning that wasn't tried can improve on it.
 fn Leftovers.is_first_meeting(self, sighting: Sighting) -> Bool {
   sighting.problem is :clash(met) | :shared_link(met)
-    and @first_meetings.sightings.get(identify(:clash(met)))?.steps == sighting.steps
+    and @first_meetings.sightings.get(signature_of(:clash(met)))?.steps == sighting.steps
 }
 
 fn search(upgrade: Upgrade, limit: Int, edit best: Best) -> Coverage {
@@ -153,19 +154,19 @@ fn redo_searches(upgrade: Upgrade, edit best: Best) {
   var walker = Walker.new(upgrade.start)
   for steps in Set.of(searched) {
     for finding in reverse walker.walk(upgrade.sequence(steps)).findings {
-      edit sighting = best.sightings.get(identify(finding.problem)) else continue
+      edit sighting = best.sightings.get(signature_of(finding.problem)) else continue
       if sighting.steps == steps { sighting.problem = finding.problem }
     }
   }
 }
 
 // The best sighting so far of each problem.
-type Best { sightings: Map<Identity, Sighting> = Map() }
+type Best { sightings: Map<Signature, Sighting> = Map() }
 
 fn Best.offer(edit self, steps: [Int], problem: Problem) {
-  identity = identify(problem)
-  if @sightings.get(identity) is some(known) and rank(known.steps) <= rank(steps) { return }
-  @sightings[identity] = Sighting { steps, problem }
+  signature = signature_of(problem)
+  if @sightings.get(signature) is some(known) and rank(known.steps) <= rank(steps) { return }
+  @sightings[signature] = Sighting { steps, problem }
 }
 
 fn Best.ranked(self) -> List<Sighting> {
@@ -175,8 +176,9 @@ fn Best.ranked(self) -> List<Sighting> {
 // Shorter beginnings come first, and then those whose first differing step is written earlier.
 fn rank(steps: [Int]) -> (Int, [Int]) { (steps.size, steps) }
 
-// What makes a problem the same one from order to order.
-type Identity =
+// What makes a problem the same one from order to order. It goes by paths and releases, since each
+// order has places and arrivals of its own.
+type Signature =
   | clash(Text, Sides)
   | overlap(Text, Sides)
   | shared_link(Text, Sides)
@@ -185,7 +187,7 @@ type Identity =
 type Sides = (Side, Side)
 type Side = (Text, Int)  // a release's label, and one of its entries
 
-fn identify(problem: Problem) -> Identity {
+fn signature_of(problem: Problem) -> Signature {
   match problem {
     :clash(met) => :clash(met.path, sides(met.earlier.stake, met.later.stake))
     :overlap(met) => :overlap(met.path, sides(met.earlier.stake, met.later.stake))

@@ -147,14 +147,14 @@ fn expect_passes(upgrade: Upgrade, seed: u64) {
   expect found.coverage is :complete and not found.has_failed()
   expect_sequences_agree(upgrade)
 
-  best = Map.of(found.sightings, sighting => (identify(sighting.problem), sighting.steps))
+  best = Map.of(found.sightings, sighting => (signature_of(sighting.problem), sighting.steps))
   schedule = Schedule.of(upgrade)
   var rng = random.new(seed)
   for _ in 0..10 {
     var order = List<Int>()
     while rng.choice(schedule.next_steps(order)) is some(step) { order.push(step) }
     for finding in walk(upgrade.sequence(order)).findings {
-      expect best.get(identify(finding.problem)) is some(steps)
+      expect best.get(signature_of(finding.problem)) is some(steps)
         and rank(steps) <= rank(order[..finding.step])
     }
   }

@@ -2,9 +2,9 @@
 // starting installation is step 0.
 part proofs/walk
 
-import ./machine { Collision, Machine, arrivals_are_unique }
+import ./machine { Collision, Machine, arrivals_are_unique, is_after }
 import ./manifest { Release }
-import ./plans { Plan, Step }
+import ./plans { Plan }
 import ./problems { Identity, Problem, has_all, id_of, is_current, survey }
 import ./rules { Conflict, Installed, Stake, are_conflicts, find_conflicts, rules_out }
 import ./start { start_order }
@@ -58,16 +58,6 @@ spec fn is_asked_for(installed: Installed, plan: Plan, earlier: [Machine]) -> Bo
 spec fn is_start(installed: Installed, start: [Frozen<Release>]) -> Bool {
   (every release in start { installed.has(release.name) })
     and every _, release in installed { start.has(release) }
-}
-
-spec fn is_after(installed: Installed, step: Step, had: Installed) -> Bool {
-  every name: Text {
-    match step {
-      :install(release) => installed.get(name)
-        == if name == release.name { release } else { had.get(name) }
-      :remove(gone) => installed.get(name) == if name == gone { none } else { had.get(name) }
-    }
-  }
 }
 
 spec fn is_possible(installed: Installed) -> Bool {
@@ -159,7 +149,7 @@ pub fn Walker.walk(edit self, plan: Plan) -> Outcome {
     invariant history.machines.last() is some(last) and goes_on_from(machine, last)
     invariant machine.continues(@checkpoint)
 
-    take_step(edit machine, plan.steps[step - 1])
+    machine.take_step(plan.steps[step - 1])
     conflicts = find_conflicts(machine.releases)
     if not conflicts.is_empty() { return history.outcome(step, conflicts, machine) }
 
@@ -180,40 +170,6 @@ fn install_start(edit machine: Machine, start: [Frozen<Release>]) {
 
   order = start_order(start)
   for release in order { machine.install(release) }
-}
-
-fn take_step(edit machine: Machine, step: Step) {
-  claim is_after(machine.releases, step, old machine.releases) and machine.continues(old machine)
-
-  match step {
-    :install(release) => machine.install(release)
-    :remove(name) => machine.remove(name)
-  }
-}
-
-// A walk that's given one step at a time, and can be copied to try several. It keeps no history,
-// and leaves it to the caller to avoid conflicts.
-pub type Trial { machine: Machine, open: Map<Identity, Int> = Map() }
-
-// `start` is in order of arrival.
-pub fn Trial.new(start: [Frozen<Release>]) -> Trial {
-  var trial = Trial { machine: Machine.new() }
-  for release in start { trial.machine.install(release) }
-  _ = trial.settle()
-  trial
-}
-
-// Returns the problems that a sequence would report at this step.
-pub fn Trial.advance(edit self, step: Step) -> List<Problem> {
-  take_step(edit @machine, step)
-  @settle()
-}
-
-fn Trial.settle(edit self) -> List<Problem> {
-  @machine.settle()
-  (present, fresh) = survey(edit @machine, @open)
-  @open = Map.of(present.keys(), identity => (identity, 0))
-  fresh.map(((_, problem)) => problem)
 }
 
 type History {
@@ -254,7 +210,7 @@ fn History.observe(edit self, edit machine: Machine, step: Int) {
 
   spec now = machine
   spec earlier = @findings
-  (present, fresh) = survey(edit machine, @open)
+  (present, fresh) = survey(edit machine, identity => @open.has(identity))
   close(edit @findings, edit @open, present, step)
   spec closed = @findings
   proof if @machines.last() is some(last) { arrivals_are_unique(last, now) }
