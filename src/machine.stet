@@ -479,10 +479,8 @@ pub fn Machine.links_passed(edit self, stake: Stake) -> List<Stake> {
   claim @has_owners_of(old self)
 
   var route = List<Place>()
-  spec before = @tree
   _ = locate_entry(edit @tree, @layout, stake.source(), edit route)
-  proof placements_are_kept(@packages, @unplaced, before, @layout, @tree, @layout)
-  proof layout_is_kept(@links, @layout, before, @tree)
+  proof tree_may_grow(old self, @tree)
   route.filter_map(place => @links[(try @layout.redirects.get(place)).link])
 }
 
@@ -490,10 +488,8 @@ pub fn Machine.links_passed(edit self, stake: Stake) -> List<Stake> {
 pub fn Machine.links_behind(edit self, stake: Stake) -> List<Stake> {
   claim @has_owners_of(old self)
 
-  spec before = @tree
   found = find_links_behind(edit @tree, @layout, @links, stake)
-  proof placements_are_kept(@packages, @unplaced, before, @layout, @tree, @layout)
-  proof layout_is_kept(@links, @layout, before, @tree)
+  proof tree_may_grow(old self, @tree)
   found
 }
 
@@ -512,10 +508,8 @@ pub fn Machine.destinations(edit self) -> Destinations {
     }
   }
 
-  spec before = @tree
   destinations = find_destinations(edit @tree, @layout, @links, sharing)
-  proof placements_are_kept(@packages, @unplaced, before, @layout, @tree, @layout)
-  proof layout_is_kept(@links, @layout, before, @tree)
+  proof tree_may_grow(old self, @tree)
   destinations
 }
 
@@ -528,10 +522,8 @@ pub fn Machine.diverted(edit self, collision: Collision) -> List<Stake> {
   if earlier.arrival != later.arrival { return [] }
   name = earlier.release.name
   if not @diversions.has(name) {
-    spec before = @tree
     @diversions[name] = find_diversions(edit @tree, @layout, earlier.release, @packages[name].lost)
-    proof placements_are_kept(@packages, @unplaced, before, @layout, @tree, @layout)
-    proof layout_is_kept(@links, @layout, before, @tree)
+    proof tree_may_grow(old self, @tree)
   }
 
   @diversions[name].to_blame(earlier, later)
@@ -645,11 +637,9 @@ fn Machine.place_entries(edit self, name: Str) {
   }
 
   edit package = @packages[name]
-  spec before = @tree
   spec packages = @packages
   stakes = place_release(edit @tree, @layout, package.release, package.arrival, package.lost)
-  proof placements_are_kept(packages, @unplaced, before, @layout, @tree, @layout)
-  proof layout_is_kept(@links, @layout, before, @tree)
+  proof tree_may_grow(old self, @tree)
   package.placed = proof_only(stakes)
   spec held = @stakes
   spec added = stakes

@@ -84,16 +84,6 @@ pub fn survey(
     is_current(identity, problem, old machine) and problem.is_real(old machine)
   }
 
-  claim every collision: Collision {
-    if (old machine).collides(collision) {
-      (old machine).owns(collision.earlier) and (old machine).owns(collision.later)
-    }
-  }
-
-  claim every link: Stake {
-    if (old machine).loops(link) { (old machine).owns(link) and link.role == :link }
-  }
-
   var present = Set<Identity>(), fresh = List<(Identity, Problem)>()
   (collisions, loops) = (machine.collisions(), machine.looping_links())
   destinations = machine.destinations()

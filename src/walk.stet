@@ -2,7 +2,7 @@
 // starting installation is step 0.
 part proofs/walk
 
-import ./machine { Collision, Machine, arrivals_are_unique, is_after }
+import ./machine { Collision, Machine, arrivals_are_unique, is_after, problems_are_owned }
 import ./manifest { Release }
 import ./plans { Plan }
 import ./problems { Identity, Problem, has_all, id_of, is_current, survey }

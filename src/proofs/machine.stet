@@ -185,12 +185,16 @@ spec fn is_layout_of(links: [Stake], tree: Tree, layout: Layout) -> Bool {
     }
 }
 
-proof fn layout_is_kept(links: [Stake], layout: Layout, before: Tree, tree: Tree) {
-  require is_layout_of(links, before, layout), tree.extends(before)
+// Following a path numbers more places, and that changes nothing that the machine has worked out.
+proof fn tree_may_grow(machine: Machine, tree: Tree) {
+  require tree.extends(machine.tree)
 
-  claim is_layout_of(links, tree, layout)
+  claim are_placed(machine.packages, machine.unplaced, tree, machine.layout)
+  claim is_layout_of(machine.links, tree, machine.layout)
 
-  spot_is_kept(layout, before, tree)
+  layout = machine.layout
+  placements_are_kept(machine.packages, machine.unplaced, machine.tree, layout, tree, layout)
+  spot_is_kept(layout, machine.tree, tree)
 }
 
 // It shrinks with each entry that's taken over, since a Set holds less than 2^32 items.
@@ -302,6 +306,23 @@ spec fn has_dropped(
         was.has(stake) and not (arrivals.has(stake.arrival) and places.has(place))
       }
     }
+}
+
+// Whatever collides or loops is still held by an installed package.
+pub proof fn problems_are_owned(machine: Machine) {
+  require machine.is_settled()
+
+  claim every collision: Collision {
+    if machine.collides(collision) {
+      machine.owns(collision.earlier) and machine.owns(collision.later)
+    }
+  }
+
+  claim every link: Stake {
+    if machine.loops(link) { machine.owns(link) and link.role == :link }
+  }
+
+  stakes_are_fresh(machine)
 }
 
 // An arrival stands for one release, even from step to step.

@@ -39,18 +39,11 @@ proof fn open_ones_report_all(
   require are_open(open, findings, machine), has_all(present, machine)
   require every identity in present { open.has(identity) }
   require every finding in findings { finding.step <= step }
-  require every collision: Collision {
-    if machine.collides(collision) {
-      machine.owns(collision.earlier) and machine.owns(collision.later)
-    }
-  }
-
-  require every link: Stake {
-    if machine.loops(link) { machine.owns(link) and link.role == :link }
-  }
+  require machine.is_settled()
 
   claim reports_all(findings, step, machine)
 
+  problems_are_owned(machine)
   prove every link: Stake {
     if machine.loops(link) {
       open.get(:link_loop(id_of(link))) is some(position)
