@@ -2,7 +2,7 @@
 //
 // A step places just the entries that it can have moved: those of its own package, and of packages
 // that go through a link that changed.
-part proofs/machine
+part machine/comparisons, proofs/machine
 
 import ./destinations { Destinations, find_destinations }
 import ./diversions { Diversions, find_diversions, find_links_behind, links_that_send }
@@ -73,40 +73,7 @@ pub type Machine {
     @unjudged.has(place) or is_judged(place, listed(@stakes, place), listed(@contested, place))
   }
 
-  claim every pub method except [rewind] { @continues(old self) }
-
-// Whatever it owns that isn't newer than the earlier machine, that owned too.
-pub spec fn Machine.continues(self, earlier: Machine) -> Bool {
-  @arrivals >= earlier.arrivals and @shares_arrivals_with(earlier) and every stake: Stake {
-    if @owns(stake) and stake.arrival <= earlier.arrivals { earlier.owns(stake) }
-  }
-}
-
-// Each of its packages that isn't newer than the earlier machine was on that too.
-pub spec fn Machine.shares_arrivals_with(self, earlier: Machine) -> Bool {
-  every name: Text {
-    if @arrived_as(name) is some((arrival, _)) and arrival <= earlier.arrivals {
-      earlier.arrived_as(name) == @arrived_as(name)
-    }
-  }
-}
-
-pub spec fn Machine.has_packages_of(self, other: Machine) -> Bool {
-  every name: Text { @arrived_as(name) == other.arrived_as(name) }
-}
-
-spec fn Machine.arrived_as(self, name: Text) -> (Int, Frozen<Release>)? {
-  package = try @packages.get(name)
-  (package.arrival, package.release)
-}
-
-// It has the same packages, which came in the same order and own the same entries.
-pub spec fn Machine.is_like(self, other: Machine) -> Bool {
-  identical(@releases, other.releases)
-    and @arrivals == other.arrivals
-    and @has_packages_of(other)
-    and every stake: Stake { @owns(stake) == other.owns(stake) }
-}
+  claim every pub method except [rewind] { @has_regained_nothing_since(old self) }
 
 // `collisions` lists it.
 pub spec fn Machine.collides(self, collision: Collision) -> Bool {
@@ -131,17 +98,6 @@ pub spec fn Machine.lands(self, stake: Stake, place: Place) -> Bool {
     and stake.kind() != :directory
     and stake.kind() == stake.source().kind
     and @layout.spot(@tree, stake.source().path) == place
-}
-
-// Nothing has been gained, and only files and links have been lost, each to a later package that
-// replaces its owner's version.
-pub spec fn Machine.has_only_yielded_since(self, earlier: Machine) -> Bool {
-  @has_packages_of(earlier) and every stake: Stake {
-    @owns(stake) == earlier.owns(stake)
-      or (earlier.owns(stake)
-        and stake.source().kind != :directory
-        and any taker: Stake { earlier.owns(taker) and may_displace(taker, stake) })
-  }
 }
 
 // The link that paths follow at this place.
@@ -238,7 +194,7 @@ pub fn Machine.remove(edit self, name: Str) {
 
 // A machine with the same packages, which is small since it has placed none of them.
 pub fn Machine.checkpoint(self) -> Machine {
-  claim result.is_like(self)
+  claim result.has_same_entries_as(self)
 
   var saved = Machine.new()
   saved.rewind(self)
@@ -248,8 +204,8 @@ pub fn Machine.checkpoint(self) -> Machine {
 // Goes back to an earlier machine's packages, with what each had lost. Only those that differ have
 // to be placed again.
 pub fn Machine.rewind(edit self, to: Machine) {
-  proved require @shares_arrivals_with(to)
-  claim @is_like(to)
+  proved require @has_regained_no_package_since(to)
+  claim @has_same_entries_as(to)
 
   stale = names_unlike(@packages, to.packages)
   missing = names_unlike(to.packages, @packages)
@@ -476,7 +432,7 @@ pub fn Machine.path(self, place: Place) -> Text { @tree.path(place) }
 
 // The links that the stake's own path names, in order.
 pub fn Machine.links_passed(edit self, stake: Stake) -> List<Stake> {
-  claim @has_owners_of(old self)
+  claim identical(@packages, old @packages)
 
   var route = List<Place>()
   _ = locate_entry(edit @tree, @layout, stake.source(), edit route)
@@ -486,7 +442,7 @@ pub fn Machine.links_passed(edit self, stake: Stake) -> List<Stake> {
 
 // The other packages' links that decide where a diverted stake's path leads, oldest first.
 pub fn Machine.links_behind(edit self, stake: Stake) -> List<Stake> {
-  claim @has_owners_of(old self)
+  claim identical(@packages, old @packages)
 
   found = find_links_behind(edit @tree, @layout, @links, stake)
   proof tree_may_grow(old self, @tree)
@@ -499,7 +455,7 @@ pub fn Machine.search_links(self, stake: Stake) -> List<Stake> { links_that_send
 
 // Where the links lead that collide with another package's.
 pub fn Machine.destinations(edit self) -> Destinations {
-  claim @has_owners_of(old self)
+  claim identical(@packages, old @packages)
 
   var sharing = Map<Place, List<Stake>>()
   for place, collisions in @contested {
@@ -516,7 +472,7 @@ pub fn Machine.destinations(edit self) -> Destinations {
 // If a package collides with itself, and that's the doing of other packages' links, returns what
 // they send there.
 pub fn Machine.diverted(edit self, collision: Collision) -> List<Stake> {
-  claim @has_owners_of(old self)
+  claim identical(@packages, old @packages)
 
   (earlier, later) = (collision.earlier, collision.later)
   if earlier.arrival != later.arrival { return [] }
@@ -531,7 +487,8 @@ pub fn Machine.diverted(edit self, collision: Collision) -> List<Stake> {
 
 // Lays out the links and places the packages, as far as that's out of date.
 fn Machine.catch_up(edit self) {
-  claim not @have_links_changed and @unplaced.is_empty() and @has_owners_of(old self)
+  claim not @have_links_changed and @unplaced.is_empty() and @has_same_entries_as(old self)
+  claim room_to_lose(@packages) == room_to_lose(old @packages)
 
   if @have_links_changed { @lay_out_links() }
   waiting = copy @unplaced
@@ -543,7 +500,8 @@ fn Machine.catch_up(edit self) {
       }
     }
 
-    invariant not @have_links_changed and @has_owners_of(old self)
+    invariant not @have_links_changed and @has_same_entries_as(old self)
+    invariant room_to_lose(@packages) == room_to_lose(old @packages)
     invariant every other in @unplaced { _rest.has(other) }
 
     @place_entries(name)
@@ -627,7 +585,8 @@ fn add_passers(edit names: Set<Text>, held: Map<Place, List<Stake>>, places: [Pl
 
 fn Machine.place_entries(edit self, name: Str) {
   proved require @packages.get(name) is some(waiting) and waiting.placed.is_empty()
-  claim @has_owners_of(old self)
+  claim @has_same_entries_as(old self)
+  claim room_to_lose(@packages) == room_to_lose(old @packages)
   claim every other: Text {
     @unplaced.has(other) == (other != name and (old @unplaced).has(other))
   }
@@ -679,7 +638,8 @@ fn Machine.withdraw_stakes(edit self, names: Set<Text>) {
     @packages.get(name) is some(package) and package.placed.is_empty()
   }
 
-  claim @has_owners_of(old self)
+  claim @has_same_entries_as(old self)
+  claim room_to_lose(@packages) == room_to_lose(old @packages)
   claim every name, package in old @packages { @packages.get(name)?.links == package.links }
   claim every name: Text {
     @unplaced.has(name) == (names.has(name) or (old @unplaced).has(name))
@@ -704,7 +664,8 @@ fn Machine.withdraw_stakes(edit self, names: Set<Text>) {
 
   drop_stakes(edit @stakes, places, edit @unjudged, arrivals)
   for name in names {
-    invariant @has_owners_of(old self)
+    invariant @has_same_entries_as(old self)
+    invariant room_to_lose(@packages) == room_to_lose(old @packages)
     invariant every other: Text { @packages.has(other) == (old @packages).has(other) }
     invariant every other, was in old @packages {
       @packages.get(other) is some(now)
@@ -797,7 +758,7 @@ fn Machine.give_up_all(edit self, losers: [Stake]) {
 
   for at, stake in losers {
     invariant if at == 0 {
-      @has_owners_of(old self)
+      @has_same_entries_as(old self) and room_to_lose(@packages) == room_to_lose(old @packages)
     } else {
       room_to_lose(@packages) < room_to_lose(old @packages)
     }
@@ -815,7 +776,7 @@ fn Machine.give_up(edit self, stake: Stake) {
         and (other.release.name, other.entry) != (stake.release.name, stake.entry))
   }
 
-  claim @has_packages_of(old self)
+  claim @has_same_packages_as(old self)
   claim room_to_lose(@packages) <= room_to_lose(old @packages) - Int((old self).owns(stake))
 
   edit package = @packages[stake.release.name]

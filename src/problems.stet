@@ -73,7 +73,8 @@ pub fn survey(
   is_known: fn(Identity) -> Bool,
 ) -> (Set<Identity>, List<(Identity, Problem)>) {
   proved require machine.is_settled()
-  claim machine.continues(old machine) and identical(machine.releases, old machine.releases)
+  claim machine.has_regained_nothing_since(old machine)
+    and identical(machine.releases, old machine.releases)
   claim has_all(result.0, old machine)
   claim every identity in result.0 {
     is_owned(identity, old machine)
@@ -88,7 +89,8 @@ pub fn survey(
   (collisions, loops) = (machine.collisions(), machine.looping_links())
   destinations = machine.destinations()
   for at, collision in collisions {
-    invariant machine.continues(old machine) and identical(machine.releases, old machine.releases)
+    invariant machine.has_regained_nothing_since(old machine)
+      and identical(machine.releases, old machine.releases)
     invariant every done in collisions[..at] {
       any identity in present { identifies(identity, done.earlier, done.later) }
     }

@@ -88,7 +88,7 @@ pub type Walker {
   checkpoint: Machine,        // after step 0
   machine: Machine,           // as the last walk left it
 }
-  claim @machine.continues(@checkpoint)
+  claim @machine.has_regained_nothing_since(@checkpoint)
   claim is_start(@checkpoint.releases, @start)
   claim are_conflicts(@conflicts, @checkpoint.releases)
   claim if @conflicts.is_empty() {
@@ -98,7 +98,7 @@ pub type Walker {
   }
 
 spec fn goes_on_from(machine: Machine, last: Machine) -> Bool {
-  machine.continues(last) and identical(machine.releases, last.releases)
+  machine.has_regained_nothing_since(last) and identical(machine.releases, last.releases)
 }
 
 pub fn Walker.new(start: [Frozen<Release>]) -> Walker {
@@ -147,7 +147,7 @@ pub fn Walker.walk(edit self, plan: Plan) -> Outcome {
   for step in 1..plan.steps.size + 1 {
     invariant history.machines.size == step and follow_plan(history.machines, plan)
     invariant history.machines.last() is some(last) and goes_on_from(machine, last)
-    invariant machine.continues(@checkpoint)
+    invariant machine.has_regained_nothing_since(@checkpoint)
 
     machine.take_step(plan.steps[step - 1])
     conflicts = find_conflicts(machine.releases)
@@ -204,9 +204,10 @@ fn History.outcome(
 
 fn History.observe(edit self, edit machine: Machine, step: Int) {
   proved require machine.is_settled() and step == @machines.size
-  proved require if @machines.last() is some(last) { machine.continues(last) }
+  proved require if @machines.last() is some(last) { machine.has_regained_nothing_since(last) }
   claim identical(@machines, old @machines + [old machine])
-  claim machine.continues(old machine) and identical(machine.releases, old machine.releases)
+  claim machine.has_regained_nothing_since(old machine)
+    and identical(machine.releases, old machine.releases)
 
   spec now = machine
   spec earlier = @findings

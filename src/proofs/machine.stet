@@ -204,12 +204,6 @@ spec fn room_to_lose(packages: Map<Text, Package>) -> Int {
   packages.values().sum(package => max((1 << 32) - package.lost.size, 0))
 }
 
-spec fn Machine.has_owners_of(self, earlier: Machine) -> Bool {
-  room_to_lose(@packages) == room_to_lose(earlier.packages)
-    and @has_packages_of(earlier)
-    and every stake: Stake { @owns(stake) == earlier.owns(stake) }
-}
-
 // The index stays right when a package that had no stakes is given some.
 proof fn index_after_adding(
   had: Map<Place, List<Stake>>,
@@ -327,7 +321,7 @@ pub proof fn problems_are_owned(machine: Machine) {
 
 // An arrival stands for one release, even from step to step.
 pub proof fn arrivals_are_unique(earlier: Machine, machine: Machine) {
-  require machine.continues(earlier)
+  require machine.has_regained_nothing_since(earlier)
 
   claim every a: Stake {
     every b: Stake {
