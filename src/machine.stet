@@ -2,7 +2,7 @@
 //
 // A step places just the entries that it can have moved: those of its own package, and of packages
 // that go through a link that changed.
-part machine/comparisons, proofs/machine
+part machine/checkpoints, machine/comparisons, machine/explanations, machine/stakes, proofs/machine
 
 import ./destinations { Destinations, find_destinations }
 import ./diversions { Diversions, find_diversions, find_links_behind, links_that_send }
@@ -192,101 +192,6 @@ pub fn Machine.remove(edit self, name: Str) {
   @unplaced.swap_remove(name)
 }
 
-// A machine with the same packages, which is small since it has placed none of them.
-pub fn Machine.checkpoint(self) -> Machine {
-  claim result.has_same_entries_as(self)
-
-  var saved = Machine.new()
-  saved.rewind(self)
-  saved
-}
-
-// Goes back to an earlier machine's packages, with what each had lost. Only those that differ have
-// to be placed again.
-pub fn Machine.rewind(edit self, to: Machine) {
-  proved require @has_regained_no_package_since(to)
-  claim @has_same_entries_as(to)
-
-  stale = names_unlike(@packages, to.packages)
-  missing = names_unlike(to.packages, @packages)
-  prove every name in stale { missing.has(name) or not to.packages.has(name) }
-  if stale.any(name => not @packages[name].links.is_empty())
-      or missing.any(name => not to.packages[name].links.is_empty()) {
-    @have_links_changed = true
-  }
-
-  @withdraw_stakes(stale)
-  spec had = @packages
-  spec waiting = @unplaced
-  prove are_placed(had, waiting, @tree, @layout)
-  @packages = restored(replace(edit @packages, Map()), to.packages, missing)
-  @unplaced.retain(name => not stale.has(name))
-  @unplaced.add_all(missing)
-  prove every name, package in @packages {
-    @unplaced.has(name)
-      or (not waiting.has(name) and had.get(name) is some(was) and identical(package, was))
-  }
-
-  proof if not @have_links_changed { links_are_kept(@links, had, @packages) }
-  @releases = to.releases
-  @arrivals = to.arrivals
-}
-
-// The packages that `others` hasn't got, or has in another state.
-fn names_unlike(packages: Map<Text, Package>, others: Map<Text, Package>) -> Set<Text> {
-  claim every name: Text {
-    result.has(name)
-      == (packages.get(name) is some(package)
-        and not (others.get(name) is some(other)
-          and other.arrival == package.arrival
-          and other.lost == package.lost))
-  }
-
-  var names = Set<Text>()
-  for name, package in packages {
-    is_alike = others.get(name) is some(other)
-      and other.arrival == package.arrival
-      and other.lost == package.lost
-    if not is_alike { names.add(name) }
-  }
-
-  names
-}
-
-// The wanted packages, in their order. Those that aren't missing keep the places that they had.
-fn restored(
-  take had: Map<Text, Package>,
-  wanted: Map<Text, Package>,
-  missing: Set<Text>,
-) -> Map<Text, Package> {
-  claim every name: Text { result.has(name) == wanted.has(name) }
-  claim every name, package in result { is_restored(package, name, old had, wanted, missing) }
-
-  var packages = Map<Text, Package>()
-  for name, saved in wanted {
-    invariant every other: Text {
-      packages.has(other) == (wanted.has(other) and not _rest.has(other))
-    }
-
-    invariant every other: Text {
-      packages.has(other) or identical(had.get(other), (old had).get(other))
-    }
-
-    packages[name] = if missing.has(name) {
-      Package {
-        release: saved.release,
-        arrival: saved.arrival,
-        links: saved.links,
-        lost: saved.lost,
-      }
-    } else {
-      had.swap_remove(name) else panic("it isn't missing")
-    }
-  }
-
-  packages
-}
-
 // Carries out the takeovers, and finds what collides. Call it after installs and removals, and
 // before asking about the machine.
 pub fn Machine.settle(edit self) {
@@ -428,63 +333,6 @@ pub proof fn follows_the_installed_links(machine: Machine) {
   }
 }
 
-pub fn Machine.path(self, place: Place) -> Text { @tree.path(place) }
-
-// The links that the stake's own path names, in order.
-pub fn Machine.links_passed(edit self, stake: Stake) -> List<Stake> {
-  claim identical(@packages, old @packages)
-
-  var route = List<Place>()
-  _ = locate_entry(edit @tree, @layout, stake.source(), edit route)
-  proof tree_may_grow(old self, @tree)
-  route.filter_map(place => @links[(try @layout.redirects.get(place)).link])
-}
-
-// The other packages' links that decide where a diverted stake's path leads, oldest first.
-pub fn Machine.links_behind(edit self, stake: Stake) -> List<Stake> {
-  claim identical(@packages, old @packages)
-
-  found = find_links_behind(edit @tree, @layout, @links, stake)
-  proof tree_may_grow(old self, @tree)
-  found
-}
-
-// For a diverted file or link that has none behind it, because they only moved or broke one of its
-// package's own links.
-pub fn Machine.search_links(self, stake: Stake) -> List<Stake> { links_that_send(stake, @links) }
-
-// Where the links lead that collide with another package's.
-pub fn Machine.destinations(edit self) -> Destinations {
-  claim identical(@packages, old @packages)
-
-  var sharing = Map<Place, List<Stake>>()
-  for place, collisions in @contested {
-    if collisions.any(found => rules.are_links_of_two_packages(found.earlier, found.later)) {
-      sharing[place] = @stakes[place].filter(stake => stake.kind() == :link)
-    }
-  }
-
-  destinations = find_destinations(edit @tree, @layout, @links, sharing)
-  proof tree_may_grow(old self, @tree)
-  destinations
-}
-
-// If a package collides with itself, and that's the doing of other packages' links, returns what
-// they send there.
-pub fn Machine.diverted(edit self, collision: Collision) -> List<Stake> {
-  claim identical(@packages, old @packages)
-
-  (earlier, later) = (collision.earlier, collision.later)
-  if earlier.arrival != later.arrival { return [] }
-  name = earlier.release.name
-  if not @diversions.has(name) {
-    @diversions[name] = find_diversions(edit @tree, @layout, earlier.release, @packages[name].lost)
-    proof tree_may_grow(old self, @tree)
-  }
-
-  @diversions[name].to_blame(earlier, later)
-}
-
 // Lays out the links and places the packages, as far as that's out of date.
 fn Machine.catch_up(edit self) {
   claim not @have_links_changed and @unplaced.is_empty() and @has_same_entries_as(old self)
@@ -564,173 +412,6 @@ fn links_of(packages: Map<Text, Package>) -> List<Stake> {
   }
 
   links
-}
-
-// Adds the packages whose paths go through these places. Each has a directory stake there.
-fn add_passers(edit names: Set<Text>, held: Map<Place, List<Stake>>, places: [Place]) {
-  claim every name in old names { names.has(name) }
-  claim every place in places {
-    if held.get(place) is some(stakes) {
-      every stake in stakes { stake.kind() != :directory or names.has(stake.release.name) }
-    }
-  }
-
-  for place in places {
-    stakes = held.get(place) else continue
-    for stake in stakes {
-      if stake.kind() == :directory { names.add(stake.release.name) }
-    }
-  }
-}
-
-fn Machine.place_entries(edit self, name: Str) {
-  proved require @packages.get(name) is some(waiting) and waiting.placed.is_empty()
-  claim @has_same_entries_as(old self)
-  claim room_to_lose(@packages) == room_to_lose(old @packages)
-  claim every other: Text {
-    @unplaced.has(other) == (other != name and (old @unplaced).has(other))
-  }
-
-  claim every other: Text {
-    other == name or identical(@packages.get(other), (old @packages).get(other))
-  }
-
-  edit package = @packages[name]
-  spec packages = @packages
-  stakes = place_release(edit @tree, @layout, package.release, package.arrival, package.lost)
-  proof tree_may_grow(old self, @tree)
-  package.placed = proof_only(stakes)
-  spec held = @stakes
-  spec added = stakes
-  prove every (_, stake) in added {
-    stake.release == package.release and stake.arrival == package.arrival
-  }
-
-  add_stakes(edit @stakes, edit package.places, edit @unjudged, stakes)
-  proof index_after_adding(held, packages, @stakes, @packages, name, added)
-  @unplaced.swap_remove(name)
-}
-
-fn add_stakes(
-  edit held: Map<Place, List<Stake>>,
-  edit places: Set<Place>,
-  edit unjudged: Set<Place>,
-  take added: List<(Place, Stake)>,
-) {
-  claim has_gained(held, old held, old added)
-    and every (place, _) in old added { places.has(place) }
-  claim every place: Place {
-    unjudged.has(place)
-      or (not (old unjudged).has(place) and held.get(place) == (old held).get(place))
-  }
-
-  for (place, stake) in take added {
-    held.get_or_insert(place, []).push(stake)
-    places.add(place)
-    unjudged.add(place)
-  }
-}
-
-// The packages are then waiting to be placed. They go together, so that a directory which thousands
-// of them share is searched only once.
-fn Machine.withdraw_stakes(edit self, names: Set<Text>) {
-  claim every name in names {
-    @packages.get(name) is some(package) and package.placed.is_empty()
-  }
-
-  claim @has_same_entries_as(old self)
-  claim room_to_lose(@packages) == room_to_lose(old @packages)
-  claim every name, package in old @packages { @packages.get(name)?.links == package.links }
-  claim every name: Text {
-    @unplaced.has(name) == (names.has(name) or (old @unplaced).has(name))
-  }
-
-  var places = Set<Place>(), arrivals = Set<Int>()
-  for name in names {
-    invariant every done in names {
-      _rest.has(done)
-        or (@packages.get(done) is some(package)
-          and arrivals.has(package.arrival)
-          and every place in package.places { places.has(place) })
-    }
-
-    invariant every arrival in arrivals {
-      any done in names { @packages.get(done)?.arrival == arrival }
-    }
-
-    places.add_all(@packages[name].places)
-    arrivals.add(@packages[name].arrival)
-  }
-
-  drop_stakes(edit @stakes, places, edit @unjudged, arrivals)
-  for name in names {
-    invariant @has_same_entries_as(old self)
-    invariant room_to_lose(@packages) == room_to_lose(old @packages)
-    invariant every other: Text { @packages.has(other) == (old @packages).has(other) }
-    invariant every other, was in old @packages {
-      @packages.get(other) is some(now)
-        and if names.has(other) and not _rest.has(other) {
-          now.placed.is_empty()
-            and now.release == was.release
-            and now.arrival == was.arrival
-            and now.links == was.links
-            and identical(now.lost, was.lost)
-        } else {
-          identical(now, was)
-        }
-    }
-
-    invariant every other: Text {
-      @unplaced.has(other)
-        == ((names.has(other) and not _rest.has(other)) or (old @unplaced).has(other))
-    }
-
-    edit package = @packages[name]
-    package.places.clear()
-    package.placed = proof_only([])
-    @diversions.swap_remove(name)
-    @unplaced.add(name)
-  }
-
-  proof index_after_dropping(
-    old @stakes,
-    old @packages,
-    @stakes,
-    @packages,
-    names,
-    places,
-    arrivals,
-  )
-}
-
-fn drop_stakes(
-  edit held: Map<Place, List<Stake>>,
-  places: Set<Place>,
-  edit unjudged: Set<Place>,
-  arrivals: Set<Int>,
-) {
-  claim has_dropped(held, old held, places, arrivals)
-  claim every place: Place {
-    unjudged.has(place)
-      or (not (old unjudged).has(place) and held.get(place) == (old held).get(place))
-  }
-
-  for place in places {
-    invariant every spot, stakes in held {
-      (old held).get(spot) is some(had) and every stake in stakes {
-        had.has(stake)
-          and not (arrivals.has(stake.arrival) and places.has(spot) and not _rest.has(spot))
-      }
-    }
-
-    invariant every spot, had in old held {
-      held.get(spot) is some(stakes)
-        and every stake in had { arrivals.has(stake.arrival) or stakes.has(stake) }
-    }
-
-    held[place].retain(stake => not arrivals.has(stake.arrival))
-    unjudged.add(place)
-  }
 }
 
 spec fn Machine.may_lose(self, stake: Stake) -> Bool {
