@@ -4,7 +4,8 @@ import ./orders { Impasse, Schedule }
 import ./plans { Upgrade }
 import ./problems { Problem, report_order }
 import ./rules { Stake }
-import ./tangles { Split, Subject, Tangle, is_between_links, subject_of }
+import ./subjects { Subject, is_between_links, subject_of }
+import ./tangles { Split, Tangle }
 import ./trial { Trial }
 import ./walk { Walker, walk }
 

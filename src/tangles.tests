@@ -1,5 +1,6 @@
 import ./helpers { installing, maze }
 import ./plans { Wait }
+import ./subjects { meeting }
 
 fn split_of(bodies: [Text], take waits: List<Wait> = []) -> Split {
   upgrade = installing(bodies, waits)
