@@ -1,23 +1,26 @@
 // Finds the problems that any possible order of an upgrade has, and the best steps to show each by.
-import ./excerpt { Excerpt }
+//
+// There are far too many orders to try, so the work is cut down like this:
+// 1. The schedule (orders.stet) says which steps have to wait for which.
+// 2. The chart (chart.stet) says where every entry may be in any order. From that it lists the
+//    subjects, which are where problems may arise, and the steps and entries that each depends on.
+// 3. Subjects that depend on the same steps form a tangle (tangles.stet), which README.md calls a
+//    group. The tangle's scope is those subjects, and its pieces are the releases that take part,
+//    with just the entries that matter.
+// 4. The excerpt (excerpt.stet) is a small upgrade that's made of the pieces. The search
+//    (search.stet) tries every order of it, and keeps the problems that are in the scope.
+// 5. This module decides which of those are settled. Where two packages' links were seen to meet,
+//    it does 3 and 4 again, with the links that decide whether they agree.
 import ./orders { Impasse, Schedule }
 import ./plans { Upgrade }
-import ./problems { Problem, report_order }
-import ./rules { Stake }
+import ./search { Attempt, try_orders }
+import ./sightings { Best, Encounter, Sighting, encounter_of, rank, signature_of }
 import ./subjects { Subject, is_between_links, subject_of }
 import ./tangles { Split, Tangle }
-import ./trial { Trial }
 import ./walk { Walker, walk }
 
 // Seven steps that may come in any order have this many beginnings, counting the empty one.
 const max_beginnings = 13_700
-
-// A tangle with more is undecided, and is only worth this much: its entries, times the beginnings
-// tried.
-const max_undecided_work = 50_000
-
-// A sequence of these steps reports the problem at its last one.
-pub data Sighting { steps: List<Int>, problem: Problem }
 
 pub type Coverage =
   | complete
@@ -36,117 +39,85 @@ pub fn Review.has_failed(self) -> Bool {
 
 // A tangle with more than `limit` beginnings is undecided.
 pub fn review(upgrade: Upgrade, limit: Int = max_beginnings) -> Review {
-  var best = Best {}
-  for finding in walk(upgrade.sequence([])).findings { best.offer([], finding.problem) }
-  coverage = search(upgrade, limit, edit best) catch impasse { Coverage.impossible(impasse) }
-  redo_searches(upgrade, edit best)
-  Review { sightings: best.ranked(), coverage }
+  var evidence = Evidence {}
+  evidence.add_start(upgrade)
+  coverage = evidence.try_tangles(upgrade, limit) catch impasse { Coverage.impossible(impasse) }
+  redo_link_searches(upgrade, edit evidence.best)
+  Review { sightings: evidence.best.ranked(), coverage }
 }
 
-type Leftovers {
-  deferred: Set<Subject> = Set(),  // where two packages' links meet
-  first_meetings: Best = Best {},  // of such links, taken as clashes whether or not they agree
-  undecided: Set<Int> = Set(),     // the steps of the tangles that have too many orders
+// What has been learned from the start, and from the tangles that have been tried so far.
+type Evidence {
+  best: Best = Best {},  // the problems that are settled, and will be reported
+
+  // Where two packages' links meet. It takes a second tangle to say whether they agree.
+  deferred: Set<Subject> = Set(),
+
+  // The best steps after which two such links meet at all, where that's settled.
+  first_meetings: Map<Encounter, List<Int>> = Map(),
+
+  undecided: Set<Int> = Set(),  // the steps of the tangles that have too many orders
 }
 
-fn Leftovers.defer(edit self, sighting: Sighting, is_settled: Bool) {
-  @deferred.add(subject_of(sighting.problem))
-  if is_settled and sighting.problem is :clash(met) | :shared_link(met) {
-    @first_meetings.offer(sighting.steps, :clash(met))
-  }
+fn Evidence.add_start(edit self, upgrade: Upgrade) {
+  for finding in walk(upgrade.sequence([])).findings { @best.offer([], finding.problem) }
 }
 
-// Its two links meet after no better steps, so no beginning that wasn't tried can improve on it.
-fn Leftovers.is_first_meeting(self, sighting: Sighting) -> Bool {
-  sighting.problem is :clash(met) | :shared_link(met)
-    and @first_meetings.sightings.get(signature_of(:clash(met)))?.steps == sighting.steps
-}
-
-fn search(upgrade: Upgrade, limit: Int, edit best: Best) -> Coverage {
+fn Evidence.try_tangles(edit self, upgrade: Upgrade, limit: Int) -> Coverage {
   schedule = Schedule.of(upgrade)
-  var split = Split.of(upgrade, schedule), left = Leftovers {}
+  var split = Split.of(upgrade, schedule)
 
   // Links that meet at the start may agree or not after a step of neither package.
-  for _, sighting in best.sightings {
-    if is_between_links(sighting.problem) { left.deferred.add(subject_of(sighting.problem)) }
+  for _, sighting in @best.sightings {
+    if is_between_links(sighting.problem) { @deferred.add(subject_of(sighting.problem)) }
   }
 
   for tangle in split.tangles {
-    try_orders(upgrade, schedule, tangle, limit, edit best, edit left)
+    @add_attempt(tangle, try_orders(upgrade, schedule, tangle, limit))
   }
 
-  for tangle in split.link_tangles(left.deferred) {
-    try_orders(upgrade, schedule, tangle, limit, edit best, edit left)
+  for tangle in split.link_tangles(@deferred) {
+    @add_attempt(tangle, try_orders(upgrade, schedule, tangle, limit))
   }
 
-  if left.undecided.is_empty() { return :complete }
-  :undecided(left.undecided.map(step => "{upgrade.steps[step].name()}").sorted())
+  if @undecided.is_empty() { return :complete }
+  :undecided(@undecided.map(step => "{upgrade.steps[step].name()}").sorted())
 }
 
-// Tries each beginning of the tangle's steps. If there are too many, it tries the shortest, and
-// keeps what those settle.
-fn try_orders(
-  upgrade: Upgrade,
-  schedule: Schedule,
-  tangle: Tangle,
-  limit: Int,
-  edit best: Best,
-  edit left: Leftovers,
-) {
-  own = schedule.among(tangle.steps)
-  cutoff = find_cutoff(own, tangle, limit)
-  excerpt = Excerpt.of(upgrade, tangle.pieces)
-
-  // In the whole upgrade, any beginning that isn't tried is longer than this.
-  var horizon = upgrade.steps.size
-  var found = Best {}, waiting: List<(Trial, List<Int>)> = [(excerpt.begin(), [])]
-  while waiting.pop() is some((before, taken)) {
-    if taken.size == cutoff {
-      horizon = min(horizon, whole_beginning(schedule, tangle, taken).size)
-      continue
-    }
-
-    for next in own.next_steps(taken) {
-      longer = (copy taken) + [next]
-      var trial = copy before
-      var problems = trial.advance(excerpt.step(tangle.steps[next]))
-      problems.retain(problem => tangle.scope.covers(problem))
-      if not problems.is_empty() {
-        steps = whole_beginning(schedule, tangle, longer)
-        for problem in problems { found.offer(steps, excerpt.restore(problem, steps)) }
-      }
-
-      waiting.push((trial, longer))
-    }
-  }
-
-  for _, sighting in found.sightings {
-    is_settled = sighting.steps.size <= horizon
+// Keeps what's settled, and defers what the tangle can't judge. The rest is dropped, since its
+// steps may not be the best.
+fn Evidence.add_attempt(edit self, tangle: Tangle, attempt: Attempt) {
+  for _, sighting in attempt.found.sightings {
     if tangle.scope.defers(sighting.problem) {
-      left.defer(sighting, is_settled)
-    } else if is_settled or left.is_first_meeting(sighting) {
-      best.offer(sighting.steps, sighting.problem)
+      @deferred.add(subject_of(sighting.problem))
+      if attempt.settles(sighting) { @add_first_meeting(sighting) }
+    } else if attempt.settles(sighting) or @is_first_meeting(sighting) {
+      @best.offer(sighting.steps, sighting.problem)
     }
   }
 
-  if cutoff is not none { left.undecided.extend(tangle.steps) }
+  if not attempt.is_complete { @undecided.extend(tangle.steps) }
 }
 
-// The length of the longest beginnings to try, unless they all can be.
-fn find_cutoff(own: Schedule, tangle: Tangle, limit: Int) -> Int? {
-  if own.cutoff(limit) is none { return none }
-  entries = tangle.pieces.sum(piece => piece.entries.size)
-  own.cutoff(min(limit, max_undecided_work / entries))
-    else panic("it has too many for a higher limit")
+fn Evidence.add_first_meeting(edit self, sighting: Sighting) {
+  (:clash(met) | :shared_link(met)) = sighting.problem else panic("only links are deferred")
+  encounter = encounter_of(met)
+  if @first_meetings.get(encounter) is some(known) and rank(known) <= rank(sighting.steps) {
+    return
+  }
+
+  @first_meetings[encounter] = sighting.steps
 }
 
-fn whole_beginning(schedule: Schedule, tangle: Tangle, taken: [Int]) -> List<Int> {
-  schedule.beginning_with(taken.map(at => tangle.steps[at]))
+// Its two links meet after no better steps, so no beginning that wasn't tried can improve on it.
+fn Evidence.is_first_meeting(self, sighting: Sighting) -> Bool {
+  sighting.problem is :clash(met) | :shared_link(met)
+    and @first_meetings.get(encounter_of(met)) == sighting.steps
 }
 
 // A search for links can end differently when it has more to choose from, so such a problem is
 // explained again with the whole upgrade.
-fn redo_searches(upgrade: Upgrade, edit best: Best) {
+fn redo_link_searches(upgrade: Upgrade, edit best: Best) {
   searched = best.sightings.filter_map((_, sighting) => {
     if sighting.problem is :clash(met) and met.needed_search { copy sighting.steps } else { none }
   })
@@ -160,46 +131,3 @@ fn redo_searches(upgrade: Upgrade, edit best: Best) {
     }
   }
 }
-
-// The best sighting so far of each problem.
-type Best { sightings: Map<Signature, Sighting> = Map() }
-
-fn Best.offer(edit self, steps: [Int], problem: Problem) {
-  signature = signature_of(problem)
-  if @sightings.get(signature) is some(known) and rank(known.steps) <= rank(steps) { return }
-  @sightings[signature] = Sighting { steps, problem }
-}
-
-fn Best.ranked(self) -> List<Sighting> {
-  @sightings.values().sorted_by(sighting => (rank(sighting.steps), report_order(sighting.problem)))
-}
-
-// Shorter beginnings come first, and then those whose first differing step is written earlier.
-fn rank(steps: [Int]) -> (Int, [Int]) { (steps.size, steps) }
-
-// What makes a problem the same one from order to order. It goes by paths and releases, since each
-// order has places and arrivals of its own.
-type Signature =
-  | clash(Text, Sides)
-  | overlap(Text, Sides)
-  | shared_link(Text, Sides)
-  | link_loop(Side)
-
-type Sides = (Side, Side)
-type Side = (Text, Int)  // a release's label, and one of its entries
-
-fn signature_of(problem: Problem) -> Signature {
-  match problem {
-    :clash(met) => :clash(met.path, sides(met.earlier.stake, met.later.stake))
-    :overlap(met) => :overlap(met.path, sides(met.earlier.stake, met.later.stake))
-    :shared_link(met) => :shared_link(met.path, sides(met.earlier.stake, met.later.stake))
-    :link_loop(link) => :link_loop(side(link))
-  }
-}
-
-fn sides(a: Stake, b: Stake) -> Sides {
-  (first, second) = (side(a), side(b))
-  if first <= second { (first, second) } else { (second, first) }
-}
-
-fn side(stake: Stake) -> Side { (stake.release.label(), stake.entry) }
