@@ -87,6 +87,7 @@ pub fn survey(
 
   var present = Set<Identity>(), fresh = List<(Identity, Problem)>()
   (collisions, loops) = (machine.collisions(), machine.looping_links())
+  present.reserve(collisions.size + loops.size)
   destinations = machine.destinations()
   for at, collision in collisions {
     invariant machine.has_regained_nothing_since(old machine)
@@ -154,7 +155,11 @@ pub type Cause =
   | diverted_directory
   | own_doing
 
-fn find_cause(edit machine: Machine, destinations: Destinations, collision: Collision) -> Cause {
+inline fn find_cause(
+  edit machine: Machine,
+  destinations: Destinations,
+  collision: Collision,
+) -> Cause {
   if destinations.is_shared_link(collision.earlier, collision.later) { return :agreeing_links }
   if collision.earlier.arrival != collision.later.arrival { return :two_packages }
   match machine.diverted(collision).first()?.kind() {

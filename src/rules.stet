@@ -223,7 +223,7 @@ pub spec fn is_fight(a: Stake, b: Stake) -> Bool {
 }
 
 pub fn are_links_of_two_packages(a: Stake, b: Stake) -> Bool {
-  a.kind() == :link and b.kind() == :link and a.arrival != b.arrival
+  a.role == :link and b.role == :link and a.arrival != b.arrival
 }
 
 // Given the stakes that remain in one place, returns the positions of each pair that collides.
