@@ -4,7 +4,9 @@ import server/scenarios { CommandResult, run_command, start_command }
 import ./helpers { with_line_ends }
 import ./worlds { World }
 
-const example: [u8] = embed "../examples/editor.txt"
+const readme: [u8] = embed "../README.md"
+const release_example: [u8] = embed "../examples/release.txt"
+const sequences_example: [u8] = embed "../examples/editor.txt"
 
 pub fn with_tool(scene: fn()) { scenarios.run(main, autostart: false, scene) }
 
@@ -15,8 +17,34 @@ pub fn expect_report(input: Str, exit_code: u8, expected: Str) {
   })
 }
 
-test "the README's example" with scenarios {
-  expect_report(example.utf8_lossy(), 1, """
+test "the README's release runs as it's shown" with scenarios {
+  printed = """
+    upgrade release from stable: 1 clash
+      after install editor-doc 2: clash at /usr/share/editor/help
+        editor 1 has file /usr/share/editor/help
+        editor-doc 2 has file /usr/share/editor/help
+    1 checked, 1 failed
+    """
+  expect readme.contains(release_example) and readme.contains(printed)
+  expect_report(release_example.utf8_lossy(), 1, printed)
+}
+
+test "each line that the README suggests mends its release" with scenarios {
+  (block, line) = each(
+    ("package editor-doc 2", "replaces editor < 2"),
+    ("package editor-doc 2", "conflicts editor < 2"),
+    ("upgrade release from stable", "order editor before editor-doc"),
+  )
+  expect readme.contains(line)
+  expect_report(release_example.utf8_lossy().replace(block, "{block}; {line}"), 0, """
+    upgrade release from stable: ok
+    1 checked, 0 failed
+    """)
+}
+
+test "the example of sequences has one that passes, one that clashes and one that can't be done"
+    with scenarios {
+  expect_report(sequences_example.utf8_lossy(), 1, """
     sequence careful from stable: ok
     sequence base-first from stable: 1 clash
       step 1 (install base 2): clash at /usr/bin/edit, until step 2
