@@ -142,6 +142,12 @@ pub fn survey(
     if not is_known(identity) { fresh.push((identity, :link_loop(link))) }
   }
 
+  // Without these two steps, the search for a proof of `has_all` is long.
+  prove every collision in collisions {
+    any identity in present { identifies(identity, collision.earlier, collision.later) }
+  }
+
+  prove every link in loops { present.has(:link_loop(id_of(link))) }
   fresh.sort_by(((_, problem)) => report_order(problem))
   (present, fresh)
 }
